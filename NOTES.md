@@ -1,0 +1,15 @@
+# Notes
+
+## Open questions
+- **Is a rung's cost its whole cost, or what it adds to the rung before?** SPEC.md only says "a cost for every rung". It's taken as the whole cost, and a rung that's cheaper than the one before it is refused.
+- **What if no loosening reaches the requested count?** There's no offer, since every offer has to meet the count. The caller is told the most that can be reached, and can ask again for that many.
+- **Which offers are "worthwhile"?** The cheapest few of those that can't be tightened. Nothing else is done to vary them, so two may loosen the same conditions by different amounts.
+
+## Rules that must always hold
+1. If I take an offer, I get exactly as many records as it promised, and that's at least as many as I asked for.
+2. What I said is mandatory is never loosened.
+3. I never give up more than I have to: no offer could be tightened by one rung and still have enough.
+4. If my search already has enough results, it's left alone.
+5. Taking an offer never loses me a result that I already had, and its near misses are just the records that are new.
+6. I'm only told that nothing can be done when no loosening would be enough.
+7. No cheaper offer is kept from me while a dearer one is shown.
