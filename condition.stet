@@ -1,0 +1,104 @@
+// One condition of a search, with its ladder of looser versions.
+
+// What it costs to stand on a rung, in any unit that the caller likes. It's the whole cost of that
+// rung, and isn't added to those of the rungs before it.
+pub type Cost = u32
+
+// One version of a condition. The label is for people, as in "up to $100".
+pub data Rung<R> { label: Text, cost: Cost, matches: fn(R) -> Bool }
+
+// A condition on records of type R. Rung 0 is what was asked for, and each later one is looser.
+pub type Condition<R> {
+  pub readonly name: Text,
+  pub readonly rungs: List<Rung<R>>,
+  pub readonly is_mandatory: Bool = false,
+} where rungs.size > 0
+
+// A rung costs less than the one before it. On such a ladder, the offer that gives up the least
+// could be the dearest.
+pub data CheaperRung { condition: Text, label: Text }
+
+CheaperRung is Shown {
+  fn text(self) -> Text {
+    "{@condition}: \"{@label}\" costs less than the rung before it"
+  }
+}
+
+// Makes a condition that has no looser versions yet.
+pub fn Condition.new(name: Str, label: Str, take matches: fn(R) -> Bool) -> Condition<R> {
+  Condition { name, rungs: [Rung { label, cost: 0, matches }] }
+}
+
+// Adds a rung, which has to accept every record that the one before it does.
+pub fn Condition.or_else(
+  take self,
+  label: Str,
+  take matches: fn(R) -> Bool,
+  cost: Cost,
+) -> Condition<R> fails CheaperRung {
+  if cost < @rungs[@rungs.size - 1].cost { fail CheaperRung { condition: @name, label } }
+  @rungs.push(Rung { label, cost, matches })
+  self
+}
+
+// Adds a rung that drops the condition. Its label is "any".
+pub fn Condition.or_drop(take self, cost: Cost) -> Condition<R> fails CheaperRung {
+  @or_else("any", accepts_all, cost)
+}
+
+fn accepts_all<R>(_record: R) -> Bool { true }
+
+// Marks the condition as one that's never loosened, whatever its ladder has or is given later.
+pub fn Condition.mandatory(take self) -> Condition<R> {
+  claim result.is_mandatory
+
+  @is_mandatory = true
+  self
+}
+
+// Returns the loosest rung that an offer may use.
+pub fn Condition.top_rung(self) -> Size {
+  claim result == if @is_mandatory { 0 } else { @rungs.size - 1 }
+
+  if @is_mandatory { 0 } else { @rungs.size - 1 }
+}
+
+// A rung rejects a record that the one before it accepts. Climbing such a ladder would lose
+// results, so it's refused.
+pub data NotLooser { condition: Text, label: Text }
+
+NotLooser is Shown {
+  fn text(self) -> Text {
+    "{@condition}: \"{@label}\" rejects a record that the rung before it accepts"
+  }
+}
+
+// Returns the first rung that accepts the record, or none if no rung that an offer may use does.
+pub fn Condition.rung_needed(self, record: R) -> Size? fails NotLooser {
+  claim fails == any rung in 0..@top_rung() {
+    @rungs[rung].matches(record) and not @rungs[rung + 1].matches(record)
+  }
+
+  claim if succeeds and result is some(needed) { needed <= @top_rung() }
+  claim if succeeds {
+    every rung in 0..@top_rung() + 1 {
+      @rungs[rung].matches(record) == (result is some(needed) and needed <= rung)
+    }
+  }
+
+  var needed: Size? = none
+  for at in 0..@top_rung() + 1 {
+    invariant if needed is some(first) { first < at }
+    invariant every rung in 0..at {
+      @rungs[rung].matches(record) == (needed is some(first) and first <= rung)
+    }
+
+    if @rungs[at].matches(record) {
+      if needed is none { needed = at }
+    } else if needed is not none {
+      fail NotLooser { condition: @name, label: @rungs[at].label }
+    }
+  }
+
+  needed
+}
