@@ -1,0 +1,44 @@
+fn group(needs: [Size], count: Size = 1) -> Group { Group { needs, count } }
+
+test "the cheapest loosenings come first, and only as many as were asked for" {
+  groups = [group([1, 0, 0]), group([0, 1, 0]), group([0, 0, 1])]
+  costs: List<List<Cost>> = [[0, 5], [0, 1], [0, 900]]
+  expect find(groups, costs, wanted: 1, limit: 9) == [[0, 1, 0], [1, 0, 0], [0, 0, 1]]
+  expect find(groups, costs, wanted: 1, limit: 2) == [[0, 1, 0], [1, 0, 0]]
+}
+
+test "the needs of several records are combined when none has enough alone" {
+  groups = [group([2, 0]), group([0, 1], count: 2), group([1, 0])]
+  expect find(groups, [[0, 1, 2], [0, 1]], wanted: 3, limit: 9) == [[1, 1]]
+  expect find(groups, [[0, 1, 2], [0, 1]], wanted: 4, limit: 9) == [[2, 1]]
+  expect find(groups, [[0, 1, 2], [0, 1]], wanted: 5, limit: 9).is_empty()
+}
+
+test "a rung that isn't needed isn't climbed, even if it's free" {
+  groups = [group([1, 0]), group([2, 1], count: 50)]
+  expect find(groups, [[0, 0, 0], [0, 0]], wanted: 1, limit: 9) == [[1, 0]]
+}
+
+test "a tie goes to fewer rungs, then to more records, then to keeping earlier conditions" {
+  groups = [
+    group([2, 0, 0, 0], count: 9),
+    group([0, 1, 0, 0], count: 2),
+    group([0, 0, 1, 0]),
+    group([0, 0, 0, 1]),
+  ]
+
+  expect find(groups, [[0, 1, 4], [0, 4], [0, 4], [0, 4]], wanted: 1, limit: 9)
+    == [[0, 1, 0, 0], [0, 0, 0, 1], [0, 0, 1, 0], [2, 0, 0, 0]]
+}
+
+test "the largest costs are added up exactly" {
+  most = u32.max_value()
+  groups = [group([1, 1, 0]), group([0, 1, 1])]
+  expect find(groups, [[0, most - 1], [0, most], [0, most]], wanted: 1, limit: 1) == [[1, 1, 0]]
+}
+
+test "forty ladders don't take a trillion tries" {
+  groups = List.filled_by(40, own => group(List.filled_by(40, at => Size(at == own))))
+  costs = List.filled_by(40, at => List.filled_by(2, rung => Cost(rung * (at + 1))))
+  expect find(groups, costs, wanted: 3, limit: 1) == [List.filled_by(40, at => Size(at < 3))]
+}
