@@ -17,6 +17,11 @@ pub spec fn passes<R>(record: R, conditions: [Condition<R>], rungs: [Size]) -> B
   }
 }
 
+// Whether the search as it was asked for returns the record.
+pub spec fn is_exact<R>(record: R, conditions: [Condition<R>]) -> Bool {
+  every condition in conditions { condition.rungs[0].matches(record) }
+}
+
 pub spec fn count_passing<R>(records: [R], conditions: [Condition<R>], rungs: [Size]) -> Int {
   records.count(record => passes(record, conditions, rungs))
 }

@@ -1,0 +1,97 @@
+// Turns a loosening into an offer, by running the search that it stands for.
+
+import ./condition { Condition, Cost }
+import ./search { count_passing, is_allowed, passes, strictest }
+
+// One thing to give up: the condition at this position goes from the label `asked` to `offered`.
+pub data Concession { condition: Size, name: Text, asked: Text, offered: Text, cost: Cost }
+
+pub data Offer {
+  // The rung of every condition, in their order. It's 0 for those that stay as they were.
+  rungs: List<Size>,
+  // What to give up, in the order of the conditions, and the sum of its costs.
+  concessions: List<Concession>,
+  cost: Int,
+  // How many records the loosened search returns, including those that were already found.
+  count: Size,
+  // The positions of the records that it adds, in order.
+  near_misses: List<Size>,
+}
+
+pub fn describe<R>(records: [R], conditions: [Condition<R>], rungs: [Size]) -> Offer {
+  require is_allowed(conditions, rungs)
+  claim result.rungs == rungs
+  claim result.count == count_passing(records, conditions, rungs)
+  claim lists_near_misses(result, records, conditions)
+
+  found = search.positions(records, conditions, rungs)
+  asked = strictest(conditions)
+  concessions = concessions_of(conditions, rungs)
+  Offer {
+    rungs,
+    concessions,
+    cost: concessions.sum(concession => Int(concession.cost)),
+    count: found.size,
+    near_misses: found.filter(at => not search.accepts(records[at], conditions, asked)),
+  }
+}
+
+fn concessions_of<R>(conditions: [Condition<R>], rungs: [Size]) -> List<Concession> {
+  require is_allowed(conditions, rungs)
+
+  var concessions = List<Concession>()
+  for at, condition in conditions {
+    if rungs[at] == 0 { continue }
+    offered = condition.rungs[rungs[at]]
+    concessions.push(Concession {
+      condition: at,
+      name: condition.name,
+      asked: condition.rungs[0].label,
+      offered: offered.label,
+      cost: offered.cost,
+    })
+  }
+
+  concessions
+}
+
+// The near misses are just the records that the offer returns and the original search doesn't.
+pub spec fn lists_near_misses<R>(offer: Offer, records: [R], conditions: [Condition<R>]) -> Bool {
+  (every at in offer.near_misses { at < records.size }) and every at, record in records {
+    offer.near_misses.has(at)
+      == (passes(record, conditions, offer.rungs) and not search.is_exact(record, conditions))
+  }
+}
+
+// Whether the search has enough records, and wouldn't if any one condition went back a rung.
+pub spec fn is_just_enough<R>(
+  records: [R],
+  conditions: [Condition<R>],
+  rungs: [Size],
+  wanted: Size,
+) -> Bool {
+  count_passing(records, conditions, rungs) >= wanted and every at, rung in rungs {
+    rung == 0 or count_passing(records, conditions, rungs.with_item_at(at, rung - 1)) < wanted
+  }
+}
+
+// Confirms `is_just_enough` by the caller's own tests, so that nothing rests on how the rungs were
+// found.
+pub fn check_just_enough<R>(
+  records: [R],
+  conditions: [Condition<R>],
+  rungs: [Size],
+  wanted: Size,
+) -> Bool {
+  require is_allowed(conditions, rungs)
+  claim result == is_just_enough(records, conditions, rungs, wanted)
+
+  for at, rung in rungs {
+    if rung == 0 { continue }
+    var tighter = copy rungs
+    tighter[at] = rung - 1
+    if search.count(records, conditions, tighter) >= wanted { return false }
+  }
+
+  search.count(records, conditions, rungs) >= wanted
+}

@@ -1,0 +1,25 @@
+import ./shop { shoes, wishes }
+
+test "an offer says what to give up, and which records would appear" {
+  expect describe(shoes(), wishes(), [1, 1, 0]) == Offer {
+    rungs: [1, 1, 0],
+    concessions: [
+      Concession { condition: 0, name: "price", asked: "up to 80", offered: "up to 100", cost: 2 },
+      Concession { condition: 1, name: "color", asked: "red", offered: "any", cost: 3 },
+    ],
+    cost: 5,
+    count: 5,
+    near_misses: [0, 1, 5, 6],
+  }
+}
+
+test "an offer only pays for the rung that it ends on" {
+  expect describe(shoes(), wishes(), [2, 0, 0]).cost == 6
+}
+
+test "the check refuses rungs that have too few records, or could be tightened" {
+  expect check_just_enough(shoes(), wishes(), [1, 0, 0], wanted: 3)
+  expect not check_just_enough(shoes(), wishes(), [1, 0, 0], wanted: 4)
+  expect not check_just_enough(shoes(), wishes(), [2, 0, 0], wanted: 3)
+  expect not check_just_enough(shoes(), wishes(), [1, 1, 0], wanted: 3)
+}
