@@ -1,11 +1,102 @@
 // Finds the gentlest ways to loosen a search that returned too little.
+//
+// Give each Condition a ladder of looser versions, and pass them to `suggest` with the records.
 
 pub module
 
 import ./condition
+import ./gentlest
+import ./needs
+import ./offer { is_just_enough, lists_near_misses }
+import ./search { count_passing, is_exact, passes }
 
 pub type Condition<R> = condition.Condition<R>
 pub type Rung<R> = condition.Rung<R>
 pub type Cost = condition.Cost
 pub type CheaperRung = condition.CheaperRung
 pub type NotLooser = condition.NotLooser
+pub type Offer = offer.Offer
+pub type Concession = offer.Concession
+
+pub type OfferLimit = Size where it >= 1
+
+pub type Outcome =
+  // The search already returns this many records, which is enough.
+  | enough(Size)
+  // There's at least one offer, and the gentlest is first.
+  | offers(List<Offer>)
+  // No loosening returns enough records. This is the most that any does.
+  | out_of_reach(Size)
+
+// Finds the cheapest ways to loosen the conditions so that at least `wanted` records meet them all.
+// Offers of equal cost go by fewest rungs climbed, then by most records, and then by keeping the
+// earlier conditions tighter.
+pub fn suggest<R>(
+  records: [R],
+  conditions: [Condition<R>],
+  wanted: Size = 1,
+  max_offers: OfferLimit = 3,
+) -> Outcome fails NotLooser {
+  spec exact = records.count(record => is_exact(record, conditions))
+
+  // A search is left alone just when it already has enough results.
+  claim (succeeds and result is :enough(_)) == (exact >= wanted)
+  claim if succeeds and result is :enough(count) { count == exact }
+
+  // An offer returns exactly the number of records that it promises, and names those that are new.
+  claim if succeeds and result is :offers(offers) {
+    every each in offers {
+      each.count == count_passing(records, conditions, each.rungs)
+        and lists_near_misses(each, records, conditions)
+    }
+  }
+
+  // An offer never loosens a mandatory condition.
+  claim if succeeds and result is :offers(offers) {
+    every each in offers {
+      every at, kept in conditions { not kept.is_mandatory or each.rungs.get(at) == 0 }
+    }
+  }
+
+  // An offer has enough records, and wouldn't if it were tightened by one rung.
+  // - This holds because it's checked on every call.
+  claim if succeeds and result is :offers(offers) {
+    every each in offers { is_just_enough(records, conditions, each.rungs, wanted) }
+  }
+
+  found = search.count(records, conditions, search.strictest(conditions))
+  if found >= wanted { return :enough(found) }
+
+  groups = needs.groups(records, conditions)
+  most = search.count(records, conditions, search.loosest(conditions))
+  if most < wanted { return :out_of_reach(most) }
+
+  costs = conditions.map(each => each.rungs.map(rung => rung.cost))
+  var offers = List<Offer>()
+  for rungs in gentlest.find(groups, costs, wanted, max_offers) {
+    if not offer.check_just_enough(records, conditions, rungs, wanted) {
+      panic("an offer has too few records, or could be tightened")
+    }
+
+    offers.push(offer.describe(records, conditions, rungs))
+  }
+
+  :offers(offers)
+}
+
+// Runs the search with each condition on the given rung, such as those of an offer that was taken,
+// and returns the positions of its records in order. It panics unless there's a rung for each
+// condition, on its ladder, and every mandatory condition's is 0.
+pub fn results<R>(records: [R], conditions: [Condition<R>], rungs: [Size]) -> List<Size> {
+  require search.is_allowed(conditions, rungs)
+  claim result.size == count_passing(records, conditions, rungs)
+  claim every at, record in records { result.has(at) == passes(record, conditions, rungs) }
+
+  search.positions(records, conditions, rungs)
+}
+
+// Returns the rung that the record needs on each ladder, which says how a near miss falls short. It
+// returns none if no loosening would return the record.
+pub fn rungs_needed<R>(record: R, conditions: [Condition<R>]) -> List<Size>? fails NotLooser {
+  needs.of_record(record, conditions)
+}

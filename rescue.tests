@@ -1,0 +1,50 @@
+import ./shop { Shoe, costs_at_most, shoes, wishes }
+
+fn offers_of(outcome: Outcome) -> List<Offer> {
+  :offers(offers) = outcome else panic("expected offers")
+  offers
+}
+
+test "a search with too few results gets offers, cheapest first" {
+  offers = offers_of(suggest(shoes(), wishes(), wanted: 2))
+  expect offers.map(each => each.rungs) == [[1, 0, 0], [0, 1, 0]]
+  expect offers.map(each => (each.cost, each.count)) == [(2, 3), (3, 2)]
+  expect offers.map(each => each.near_misses) == [[0, 5], [1]]
+}
+
+test "taking an offer returns what was found before, and its near misses" {
+  best = offers_of(suggest(shoes(), wishes(), wanted: 4, max_offers: 1))[0]
+  expect best.near_misses == [0, 1, 5, 6]
+  expect results(shoes(), wishes(), best.rungs) == [0, 1, 3, 5, 6]
+  expect rungs_needed(shoes()[5], wishes()) is some(rungs) and rungs == [1, 0, 0]
+}
+
+test "a search that has enough is left alone" {
+  expect suggest(shoes(), wishes()) == :enough(1)
+  expect suggest(List<Shoe>(), wishes(), wanted: 0) == :enough(0)
+  expect suggest(shoes(), [], wanted: 8) == :enough(8)
+}
+
+test "a mandatory condition isn't loosened, even when it's free and nothing else would do" {
+  expect suggest(shoes(), wishes(), wanted: 7) == :out_of_reach(6)
+}
+
+test "nothing can be offered without records, or without conditions" {
+  expect suggest(List<Shoe>(), wishes()) == :out_of_reach(0)
+  expect suggest(shoes(), [], wanted: 9) == :out_of_reach(8)
+}
+
+test "a ladder that would lose a record is refused, unless the search is left alone" {
+  conditions = [
+    Condition<Shoe>.new("price", "up to 80", costs_at_most(_, 80))
+      .or_else("up to 70", costs_at_most(_, 70), cost: 1)
+      .or_drop(cost: 2),
+  ]
+
+  expect suggest(shoes(), conditions, wanted: 4) fails NotLooser {
+    condition: "price",
+    label: "up to 70",
+  }
+
+  expect suggest(shoes(), conditions, wanted: 3) == :enough(3)
+}
