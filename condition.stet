@@ -73,12 +73,18 @@ NotLooser is Shown {
   }
 }
 
+// Whether each rung that an offer may use accepts the record if an earlier one does.
+pub spec fn Condition.never_loses(self, record: R) -> Bool {
+  every looser in 0..@top_rung() + 1 {
+    every tighter in 0..looser {
+      if @rungs[tighter].matches(record) { @rungs[looser].matches(record) }
+    }
+  }
+}
+
 // Returns the first rung that accepts the record, or none if no rung that an offer may use does.
 pub fn Condition.rung_needed(self, record: R) -> Size? fails NotLooser {
-  claim fails == any rung in 0..@top_rung() {
-    @rungs[rung].matches(record) and not @rungs[rung + 1].matches(record)
-  }
-
+  claim succeeds == @never_loses(record)
   claim if succeeds and result is some(needed) { needed <= @top_rung() }
   claim if succeeds {
     every rung in 0..@top_rung() + 1 {

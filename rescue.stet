@@ -8,7 +8,7 @@ import ./condition
 import ./gentlest
 import ./needs
 import ./offer { is_just_enough, lists_near_misses }
-import ./search { count_passing, is_exact, passes }
+import ./search { count_passing, is_allowed, is_exact, is_never_lost, passes }
 
 pub type Condition<R> = condition.Condition<R>
 pub type Rung<R> = condition.Rung<R>
@@ -64,6 +64,28 @@ pub fn suggest<R>(
     every each in offers { is_just_enough(records, conditions, each.rungs, wanted) }
   }
 
+  // Taking an offer loses no result that the search already had.
+  claim if succeeds and result is :offers(offers) {
+    every each in offers {
+      every record in records {
+        if is_exact(record, conditions) { passes(record, conditions, each.rungs) }
+      }
+    }
+  }
+
+  // It gives up only if no loosening has enough, and then says the most that one has.
+  claim if succeeds and result is :out_of_reach(most) {
+    most < wanted
+      and most == count_passing(records, conditions, search.loosest(conditions))
+      and every rungs: List<Size> {
+        if is_allowed(conditions, rungs) { count_passing(records, conditions, rungs) <= most }
+      }
+  }
+
+  // It fails only if it has to loosen the search, and a ladder would lose one of the records.
+  claim fails
+    == (exact < wanted and any record in records { not is_never_lost(record, conditions) })
+
   found = search.count(records, conditions, search.strictest(conditions))
   if found >= wanted { return :enough(found) }
 
@@ -88,7 +110,7 @@ pub fn suggest<R>(
 // and returns the positions of its records in order. It panics unless there's a rung for each
 // condition, on its ladder, and every mandatory condition's is 0.
 pub fn results<R>(records: [R], conditions: [Condition<R>], rungs: [Size]) -> List<Size> {
-  require search.is_allowed(conditions, rungs)
+  require is_allowed(conditions, rungs)
   claim result.size == count_passing(records, conditions, rungs)
   claim every at, record in records { result.has(at) == passes(record, conditions, rungs) }
 

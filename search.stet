@@ -22,6 +22,11 @@ pub spec fn is_exact<R>(record: R, conditions: [Condition<R>]) -> Bool {
   every condition in conditions { condition.rungs[0].matches(record) }
 }
 
+// Whether the record is never lost by climbing a ladder.
+pub spec fn is_never_lost<R>(record: R, conditions: [Condition<R>]) -> Bool {
+  every condition in conditions { condition.never_loses(record) }
+}
+
 pub spec fn count_passing<R>(records: [R], conditions: [Condition<R>], rungs: [Size]) -> Int {
   records.count(record => passes(record, conditions, rungs))
 }

@@ -1,0 +1,11 @@
+// This file is only here for its proofs, and the package's users can't import it.
+
+import ./rescue { Condition }
+
+// The claims about a rung's test are only proved for the functions that the package stores. This
+// one can accept any set of records, so it stands for whatever test a caller may write.
+pub fn any_condition(accepted: [Int]) -> Condition<Int> {
+  Condition<Int>.new("any condition", "some records", is_among(_, accepted))
+}
+
+fn is_among(record: Int, accepted: [Int]) -> Bool { accepted.has(record) }
