@@ -1,0 +1,147 @@
+// Compares the package with a slow model that tries every combination of rungs. The model is
+// written from the rules, and calls none of the package's code.
+
+import random
+import rescue { Condition, Cost }
+
+// A record has a distance from the ideal on each ladder, and each rung reaches a certain distance.
+data Item { distances: List<Int> }
+data Step { reach: Int, cost: Cost }
+data Ladder { steps: List<Step>, is_mandatory: Bool }
+data World { items: List<Item>, ladders: List<Ladder> }
+
+data Expected { cost: Int, rungs: List<Size>, found: List<Size> }
+
+const farthest = 3
+
+// There are few distances and costs, so that ties, free rungs and rungs that add nothing are all
+// common. Most ladders reach every record, since otherwise there's seldom more than one offer.
+fn random_world(edit rng: random.Rng) -> World {
+  cost_steps = rng.choice([1, 2, 4, 1_000_000]) else panic("there are choices")
+  ladder_count = if rng.below(6) == 0 { rng.below(4) } else { 4 + rng.below(2) }
+  ladders = List.filled_by(Size(ladder_count), _ => {
+    var steps: List<Step> = [Step { reach: 0, cost: 0 }]
+    step_count = if rng.below(6) == 0 { rng.below(2) } else { 2 + rng.below(2) }
+    for at in 0..step_count {
+      is_drop = at == step_count - 1 and rng.below(6) > 0
+      reach = steps[at].reach + if is_drop { farthest } else { Int(rng.below(6) > 0) }
+      steps.push(Step { reach, cost: steps[at].cost + Cost(rng.below(cost_steps)) })
+    }
+
+    Ladder { steps, is_mandatory: rng.below(16) == 0 }
+  })
+
+  items = List.filled_by(Size(rng.below(90)), _ => {
+    Item { distances: ladders.map(_ => rng.below(farthest + 1)) }
+  })
+
+  World { items, ladders }
+}
+
+fn is_within(item: Item, ladder: Size, reach: Int) -> Bool { item.distances[ladder] <= reach }
+
+fn conditions_of(world: World) -> List<Condition<Item>> {
+  List.filled_by(world.ladders.size, at => {
+    ladder = world.ladders[at]
+    var condition = Condition<Item>.new("{at}", "0", is_within(_, at, ladder.steps[0].reach))
+    for rung in 1..ladder.steps.size {
+      step = ladder.steps[rung]
+      condition = condition.or_else("{rung}", is_within(_, at, step.reach), step.cost)
+    }
+
+    if ladder.is_mandatory { condition.mandatory() } else { condition }
+  })
+}
+
+fn found_with(world: World, rungs: [Size]) -> List<Size> {
+  List.filled_by(world.items.size, at => Size(at)).filter(at => {
+    every i, ladder in world.ladders {
+      world.items[at].distances[i] <= ladder.steps[rungs[i]].reach
+    }
+  })
+}
+
+// The first is the search as it was asked for.
+fn combinations(world: World) -> List<List<Size>> {
+  var all: List<List<Size>> = [[]]
+  for ladder in world.ladders {
+    choices = if ladder.is_mandatory { 1 } else { ladder.steps.size }
+    all = all.flat_map(rungs => List.filled_by(choices, rung => rungs + [rung]))
+  }
+
+  all
+}
+
+fn is_tighter(a: [Size], b: [Size]) -> Bool {
+  a != b and every at, rung in a { rung <= b[at] }
+}
+
+fn model_offers(world: World, wanted: Size) -> List<Expected> {
+  enough = combinations(world).filter(rungs => found_with(world, rungs).size >= wanted)
+  enough
+    .filter(rungs => not enough.any(other => is_tighter(other, rungs)))
+    .map(rungs => {
+      var cost = 0
+      for at, rung in rungs { cost += world.ladders[at].steps[rung].cost }
+      Expected { cost, rungs, found: found_with(world, rungs) }
+    })
+    .sorted_by(each => (each.cost, each.rungs.sum(), -each.found.size, each.rungs[..]))
+}
+
+fn compare(world: World, wanted: Size, max_offers: rescue.OfferLimit) {
+  conditions = conditions_of(world)
+  outcome = rescue.suggest(world.items, conditions, wanted, max_offers)
+  exact = found_with(world, combinations(world)[0])
+  if exact.size >= wanted {
+    expect outcome == :enough(exact.size)
+    return
+  }
+
+  expected = model_offers(world, wanted)
+  if expected.is_empty() {
+    most = combinations(world).map(rungs => found_with(world, rungs).size).max()
+    expect outcome is :out_of_reach(count) and count == most
+    return
+  }
+
+  :offers(offers) = outcome else panic("expected offers")
+  expect offers.map(offer => offer.rungs) == expected.first_items(max_offers).map(it => it.rungs)
+  for at, offer in offers {
+    found = expected[at].found
+    expect offer.cost == expected[at].cost
+    expect offer.count == found.size and offer.count == exact.size + offer.near_misses.size
+    expect offer.near_misses == found.filter(position => not exact.has(position))
+    expect rescue.results(world.items, conditions, offer.rungs) == found
+    expect offer.concessions.map(each => (each.condition, each.name, each.offered))
+      == List
+        .filled_by(conditions.size, i => (Size(i), "{i}", "{offer.rungs[i]}"))
+        .filter(((i, _, _)) => offer.rungs[i] > 0)
+  }
+}
+
+test "the offers are the ones that trying every combination finds" (seed: u64) {
+  var rng = random.new(seed)
+  world = random_world(edit rng)
+  for wanted in [1, 2, 3, 5, 8, 13] {
+    compare(world, Size(wanted), rng.choice([1, 2, 3, 1000]) else panic("there are choices"))
+  }
+}
+
+test "a record needs the first rung that reaches it on each ladder" (seed: u64) {
+  var rng = random.new(seed)
+  world = random_world(edit rng)
+  conditions = conditions_of(world)
+  all = combinations(world)
+  for item in world.items {
+    alone = World { ..world, items: [item] }
+    expect rescue.rungs_needed(item, conditions)
+      == all.first_where(rungs => found_with(alone, rungs).size == 1)
+  }
+}
+
+// A search can only rank or prune wrongly where it has a choice.
+test "the generated worlds often have several offers" {
+  var rng = random.new(1)
+  worlds = List.filled_by(40, _ => random_world(edit rng))
+  expect worlds.count(world => model_offers(world, 3).size > 3) >= 15
+}
