@@ -28,7 +28,7 @@ type Search {
   budget: Effort = 0,
   // The least effort that this pass has turned down, or none if the budget has hidden nothing.
   least_refused: Effort? = none,
-  // The best loosenings of this pass, with the worst of them on top.
+  // The best loosenings so far, with the worst of them on top.
   best: Heap<Loosening> = Heap(),
 }
 
@@ -60,9 +60,8 @@ fn is_gentler(a: Loosening, b: Loosening) -> Bool {
 
 fn is_harsher(a: Loosening, b: Loosening) -> Bool { is_gentler(b, a) }
 
-// Finds the best loosenings that are within the budget.
+// Adds the best loosenings that are within the budget, and weren't found by an earlier pass.
 fn Search.run_pass(edit self) {
-  @best = Heap()
   @least_refused = none
   var pending: List<Region> = [
     Region {
@@ -77,6 +76,7 @@ fn Search.run_pass(edit self) {
 // Rules a region out, takes its one tight loosening, or adds smaller regions to `pending`.
 fn Search.explore(edit self, take region: Region, edit pending: List<Region>) {
   @drop_unaffordable(edit region)
+  @drop_superseded(edit region)
   if region.candidates.sum(at => @groups[at].count) < @wanted { return }
 
   demand = @demand(region)
@@ -117,6 +117,18 @@ fn Search.drop_unaffordable(edit self, edit region: Region) {
     if effort > @budget { @least_refused = min(effort, @least_refused else effort) }
     effort <= @budget
   })
+}
+
+// Drops the groups that can only be returned by giving up all that a known loosening does. Any
+// loosening that returns one is that known one, or could be tightened to it.
+fn Search.drop_superseded(self, edit region: Region) {
+  floor = copy region.floor
+  for known in @best.unordered() {
+    region.candidates.retain(at => {
+      needs = @groups[at].needs
+      any ladder, rung in known.rungs { rung > floor[ladder] and rung > needs[ladder] }
+    })
+  }
 }
 
 // The effort of the gentlest loosening that's at least as loose as both `needs` and `floor`.

@@ -1,3 +1,5 @@
+import random
+
 fn group(needs: [Size], count: Size = 1) -> Group { Group { needs, count } }
 
 test "the cheapest loosenings come first, and only as many as were asked for" {
@@ -41,4 +43,23 @@ test "forty ladders don't take a trillion tries" {
   groups = List.filled_by(40, own => group(List.filled_by(40, at => Size(at == own))))
   costs = List.filled_by(40, at => List.filled_by(2, rung => Cost(rung * (at + 1))))
   expect find(groups, costs, wanted: 3, limit: 1) == [List.filled_by(40, at => Size(at < 3))]
+}
+
+// Many records need one of the first two ladders and most of the others, so there are billions of
+// loosenings that have enough. All but two could be tightened, and no third fills the list.
+test "having fewer offers than the limit doesn't mean trying everything" {
+  var rng = random.new(1)
+  var groups = List.filled_by(20_000, at => {
+    group(
+      List.filled_by(
+        40,
+        ladder => Size(if ladder < 2 { at % 2 == ladder } else { rng.below(3) > 0 }),
+      )
+    )
+  })
+
+  offers = List.filled_by(2, own => List.filled_by(40, ladder => Size(ladder == own)))
+  for needs in offers { groups.push(group(needs, count: 5)) }
+  costs = List.filled_by(40, ladder => List.filled_by(2, rung => Cost(rung * (ladder + 1))))
+  expect find(groups, costs, wanted: 5, limit: 3) == offers
 }
