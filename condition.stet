@@ -36,6 +36,8 @@ pub fn Condition.or_else(
   take matches: fn(R) -> Bool,
   cost: Cost,
 ) -> Condition<R> fails CheaperRung {
+  claim if succeeds { result.is_mandatory == old @is_mandatory }
+
   if cost < @rungs[@rungs.size - 1].cost { fail CheaperRung { condition: @name, label } }
   @rungs.push(Rung { label, cost, matches })
   self

@@ -1,4 +1,8 @@
 // This file is only here for its proofs, and the package's users can't import it.
+//
+// The claims are proved again for each program in this folder, with that program's own rungs. That
+// only works if none of their tests can panic, and if the program calls `or_drop`, since a proof
+// can't read a function that only unused code stores.
 
 import ./rescue { Condition }
 

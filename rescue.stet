@@ -112,6 +112,7 @@ pub fn suggest<R>(
 pub fn results<R>(records: [R], conditions: [Condition<R>], rungs: [Size]) -> List<Size> {
   require is_allowed(conditions, rungs)
   claim result.size == count_passing(records, conditions, rungs)
+  claim every at in result { at < records.size }
   claim every at, record in records { result.has(at) == passes(record, conditions, rungs) }
 
   search.positions(records, conditions, rungs)

@@ -15,7 +15,7 @@ data Load {
 }
 
 fn is_within(item: Item, attribute: Size, reach: Size) -> Bool {
-  item.distances[attribute] <= reach
+  item.distances.get(attribute) is some(distance) and distance <= reach
 }
 
 fn time(load: Load) {
@@ -28,7 +28,11 @@ fn time(load: Load) {
     var condition = Condition<Item>.new("{at}", "0", is_within(_, at, 0)), cost: Cost = 0
     for rung in 1..load.rungs {
       cost += Cost(1 + rng.below(load.cost_spread))
-      condition = condition.or_else("{rung}", is_within(_, at, rung), cost)
+      condition = if rung == load.rungs - 1 {
+        condition.or_drop(cost)
+      } else {
+        condition.or_else("{rung}", is_within(_, at, rung), cost)
+      }
     }
 
     condition

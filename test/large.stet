@@ -4,15 +4,17 @@
 // right answer is known: a search returns the product of one more than each of its rungs.
 import rescue { Condition, Cost }
 
-fn has_small_digit(number: Int, place: Int, most: Int) -> Bool { number / place % 10 <= most }
+type Place = Int where it >= 1
 
-fn digit_ladder(place: Int) -> Condition<Int> {
+fn has_small_digit(number: Int, place: Place, most: Int) -> Bool { number / place % 10 <= most }
+
+fn digit_ladder(place: Place) -> Condition<Int> {
   var ladder = Condition<Int>.new("{place}s", "0", has_small_digit(_, place, 0))
-  for most in 1..10 {
+  for most in 1..9 {
     ladder = ladder.or_else("at most {most}", has_small_digit(_, place, most), Cost(most))
   }
 
-  ladder
+  ladder.or_drop(cost: 9)
 }
 
 fn main() {
