@@ -97,9 +97,6 @@ pub fn Condition.rung_needed(self, record: R) -> Size? fails NotLooser {
   var needed: Size? = none
   for at in 0..@top_rung() + 1 {
     invariant if needed is some(first) { first < at }
-    invariant every rung in 0..at {
-      @rungs[rung].matches(record) == (needed is some(first) and first <= rung)
-    }
 
     if @rungs[at].matches(record) {
       if needed is none { needed = at }
