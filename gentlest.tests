@@ -39,6 +39,14 @@ test "the largest costs are added up exactly" {
   expect find(groups, [[0, most - 1], [0, most], [0, most]], wanted: 1, limit: 1) == [[1, 1, 0]]
 }
 
+test "the cheaper loosening wins, however many more rungs it climbs" {
+  top = Size(each(2, 40, 300, 70_000))
+  groups = [group([0, 1]), group([top, 0])]
+  costs: List<List<Cost>> = [List.filled(top + 1, Cost(0)), [0, 1]]
+  expect find(groups, costs, wanted: 1, limit: 1) == [[top, 0]]
+  expect find(groups, costs, wanted: 1, limit: 2) == [[top, 0], [0, 1]]
+}
+
 test "forty ladders don't take a trillion tries" {
   groups = List.filled_by(40, own => group(List.filled_by(40, at => Size(at == own))))
   costs = List.filled_by(40, at => List.filled_by(2, rung => Cost(rung * (at + 1))))

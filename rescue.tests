@@ -48,3 +48,12 @@ test "a ladder that would lose a record is refused, unless the search is left al
 
   expect suggest(shoes(), conditions, wanted: 3) == :enough(3)
 }
+
+fn free_or_any_price(cost: Cost) -> Condition<Shoe> {
+  Condition<Shoe>.new("price", "free", costs_at_most(_, 0)).or_drop(cost)
+}
+
+test "an offer may cost more than any one rung can" {
+  conditions = List.filled(3, free_or_any_price(cost: 4_294_967_295))
+  expect offers_of(suggest(shoes(), conditions)).map(each => each.cost) == [12_884_901_885]
+}
