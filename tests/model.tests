@@ -2,7 +2,7 @@
 // written from the rules, and calls none of the package's code.
 
 import random
-import rescue { Condition, Cost }
+import rescue { Concession, Condition, Cost }
 
 // A record has a distance from the ideal on each ladder, and each rung reaches a certain distance.
 data Item { distances: List<Int> }
@@ -12,26 +12,36 @@ data World { items: List<Item>, ladders: List<Ladder> }
 
 data Expected { cost: Int, rungs: List<Size>, found: List<Size> }
 
-const farthest = 3
+// The most ladders that a world has, looser rungs on each, and records.
+table Shape | ladders: Int | steps: Int | items: Int {
+  small     | 5            | 3          | 90
+  long      | 2            | 40         | 60
+  wide      | 9            | 1          | 120
+  crowded   | 4            | 4          | 600
+}
 
 // There are few distances and costs, so that ties, free rungs and rungs that add nothing are all
 // common. Most ladders reach every record, since otherwise there's seldom more than one offer.
-fn random_world(edit rng: random.Rng) -> World {
-  cost_steps = rng.choice([1, 2, 4, 1_000_000]) else panic("there are choices")
-  ladder_count = if rng.below(6) == 0 { rng.below(4) } else { 4 + rng.below(2) }
+fn random_world(edit rng: random.Rng, shape: Shape) -> World {
+  farthest = shape.steps
+  cost_steps =
+    rng.choice([1, 2, 4, 1_000_000, (1 << 32) / farthest]) else panic("there are choices")
+  ladder_count = shape.ladders - if rng.below(6) == 0 { rng.below(shape.ladders + 1) } else { 0 }
   ladders = List.filled_by(Size(ladder_count), _ => {
     var steps: List<Step> = [Step { reach: 0, cost: 0 }]
-    step_count = if rng.below(6) == 0 { rng.below(2) } else { 2 + rng.below(2) }
+    step_count = shape.steps - if rng.below(6) == 0 { rng.below(shape.steps + 1) } else { 0 }
+    is_free = rng.below(6) == 0
     for at in 0..step_count {
       is_drop = at == step_count - 1 and rng.below(6) > 0
       reach = steps[at].reach + if is_drop { farthest } else { Int(rng.below(6) > 0) }
-      steps.push(Step { reach, cost: steps[at].cost + Cost(rng.below(cost_steps)) })
+      extra = if is_free { 0 } else { rng.below(cost_steps) }
+      steps.push(Step { reach, cost: steps[at].cost + Cost(extra) })
     }
 
     Ladder { steps, is_mandatory: rng.below(16) == 0 }
   })
 
-  items = List.filled_by(Size(rng.below(90)), _ => {
+  items = List.filled_by(Size(rng.below(shape.items)), _ => {
     Item { distances: ladders.map(_ => rng.below(farthest + 1)) }
   })
 
@@ -112,24 +122,42 @@ fn compare(world: World, wanted: Size, max_offers: rescue.OfferLimit) {
     expect offer.count == found.size and offer.count == exact.size + offer.near_misses.size
     expect offer.near_misses == found.filter(position => not exact.has(position))
     expect rescue.results(world.items, conditions, offer.rungs) == found
-    expect offer.concessions.map(each => (each.condition, each.name, each.offered))
-      == List
-        .filled_by(conditions.size, i => (Size(i), "{i}", "{offer.rungs[i]}"))
-        .filter(((i, _, _)) => offer.rungs[i] > 0)
+    expect offer.concessions == model_concessions(world, offer.rungs)
   }
 }
 
-test "the offers are the ones that trying every combination finds" (seed: u64) {
+fn model_concessions(world: World, rungs: [Size]) -> List<Concession> {
+  List
+    .filled_by(rungs.size, at => {
+      cost = world.ladders[at].steps[rungs[at]].cost
+      Concession { condition: at, name: "{at}", asked: "0", offered: "{rungs[at]}", cost }
+    })
+    .filter(each => each.offered != each.asked)
+}
+
+fn compare_random_world(seed: u64, shape: Shape) {
   var rng = random.new(seed)
-  world = random_world(edit rng)
-  for wanted in [1, 2, 3, 5, 8, 13] {
+  world = random_world(edit rng, shape)
+
+  // The last two are on either side of what can be reached.
+  all = combinations(world)
+  most = found_with(world, all[all.size - 1]).size
+  for wanted in [1, 2, 3, 5, 8, 13, rng.below(most + 1), most, most + 1] {
     compare(world, Size(wanted), rng.choice([1, 2, 3, 1000]) else panic("there are choices"))
   }
 }
 
+test "the offers are the ones that trying every combination finds" (seed: u64) {
+  compare_random_world(seed, :small)
+}
+
+test "so are those on long ladders" (seed: u64) { compare_random_world(seed, :long) }
+test "so are those on many ladders" (seed: u64) { compare_random_world(seed, :wide) }
+test "so are those for hundreds of records" (seed: u64) { compare_random_world(seed, :crowded) }
+
 test "a record needs the first rung that reaches it on each ladder" (seed: u64) {
   var rng = random.new(seed)
-  world = random_world(edit rng)
+  world = random_world(edit rng, :small)
   conditions = conditions_of(world)
   all = combinations(world)
   for item in world.items {
@@ -142,6 +170,8 @@ test "a record needs the first rung that reaches it on each ladder" (seed: u64) 
 // A search can only rank or prune wrongly where it has a choice.
 test "the generated worlds often have several offers" {
   var rng = random.new(1)
-  worlds = List.filled_by(40, _ => random_world(edit rng))
-  expect worlds.count(world => model_offers(world, 3).size > 3) >= 15
+  shape = each(Shape.all)
+  worlds = List.filled_by(40, _ => random_world(edit rng, shape))
+  wanted: Size = if shape is :crowded { 30 } else { 3 }
+  expect worlds.count(world => model_offers(world, wanted).size > 3) >= 15
 }
