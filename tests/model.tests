@@ -5,10 +5,10 @@ import random
 import rescue { Concession, Condition, Cost }
 
 // A record has a distance from the ideal on each ladder, and each rung reaches a certain distance.
-data Item { distances: List<Int> }
-data Step { reach: Int, cost: Cost }
-data Ladder { steps: List<Step>, is_mandatory: Bool }
-data World { items: List<Item>, ladders: List<Ladder> }
+pub data Item { distances: List<Int> }
+pub data Step { label: Text, reach: Int, cost: Cost }
+pub data Ladder { steps: List<Step>, is_mandatory: Bool }
+pub data World { items: List<Item>, ladders: List<Ladder> }
 
 data Expected { cost: Int, rungs: List<Size>, found: List<Size> }
 
@@ -28,14 +28,14 @@ fn random_world(edit rng: random.Rng, shape: Shape) -> World {
     rng.choice([1, 2, 4, 1_000_000, (1 << 32) / farthest]) else panic("there are choices")
   ladder_count = shape.ladders - if rng.below(6) == 0 { rng.below(shape.ladders + 1) } else { 0 }
   ladders = List.filled_by(Size(ladder_count), _ => {
-    var steps: List<Step> = [Step { reach: 0, cost: 0 }]
+    var steps: List<Step> = [Step { label: "0", reach: 0, cost: 0 }]
     step_count = shape.steps - if rng.below(6) == 0 { rng.below(shape.steps + 1) } else { 0 }
     is_free = rng.below(6) == 0
     for at in 0..step_count {
       is_drop = at == step_count - 1 and rng.below(6) > 0
       reach = steps[at].reach + if is_drop { farthest } else { Int(rng.below(6) > 0) }
       extra = if is_free { 0 } else { rng.below(cost_steps) }
-      steps.push(Step { reach, cost: steps[at].cost + Cost(extra) })
+      steps.push(Step { label: "{at + 1}", reach, cost: steps[at].cost + Cost(extra) })
     }
 
     Ladder { steps, is_mandatory: rng.below(16) == 0 }
@@ -56,7 +56,7 @@ fn conditions_of(world: World) -> List<Condition<Item>> {
     var condition = Condition<Item>.new("{at}", "0", is_within(_, at, ladder.steps[0].reach))
     for rung in 1..ladder.steps.size {
       step = ladder.steps[rung]
-      condition = condition.or_else("{rung}", is_within(_, at, step.reach), step.cost)
+      condition = condition.or_else(step.label, is_within(_, at, step.reach), step.cost)
     }
 
     if ladder.is_mandatory { condition.mandatory() } else { condition }
@@ -98,9 +98,14 @@ fn model_offers(world: World, wanted: Size) -> List<Expected> {
     .sorted_by(each => (each.cost, each.rungs.sum(), -each.found.size, each.rungs[..]))
 }
 
-fn compare(world: World, wanted: Size, max_offers: rescue.OfferLimit) {
-  conditions = conditions_of(world)
-  outcome = rescue.suggest(world.items, conditions, wanted, max_offers)
+fn compare<R>(
+  world: World,
+  records: [R],
+  conditions: [Condition<R>],
+  wanted: Size,
+  max_offers: rescue.OfferLimit,
+) {
+  outcome = rescue.suggest(records, conditions, wanted, max_offers)
   exact = found_with(world, combinations(world)[0])
   if exact.size >= wanted {
     expect outcome == :enough(exact.size)
@@ -121,7 +126,7 @@ fn compare(world: World, wanted: Size, max_offers: rescue.OfferLimit) {
     expect offer.cost == expected[at].cost
     expect offer.count == found.size and offer.count == exact.size + offer.near_misses.size
     expect offer.near_misses == found.filter(position => not exact.has(position))
-    expect rescue.results(world.items, conditions, offer.rungs) == found
+    expect rescue.results(records, conditions, offer.rungs) == found
     expect offer.concessions == model_concessions(world, offer.rungs)
   }
 }
@@ -129,22 +134,33 @@ fn compare(world: World, wanted: Size, max_offers: rescue.OfferLimit) {
 fn model_concessions(world: World, rungs: [Size]) -> List<Concession> {
   List
     .filled_by(rungs.size, at => {
-      cost = world.ladders[at].steps[rungs[at]].cost
-      Concession { condition: at, name: "{at}", asked: "0", offered: "{rungs[at]}", cost }
+      asked = world.ladders[at].steps[0].label
+      step = world.ladders[at].steps[rungs[at]]
+      Concession { condition: at, name: "{at}", asked, offered: step.label, cost: step.cost }
     })
     .filter(each => each.offered != each.asked)
+}
+
+// Expects a search to get the same outcomes as the world that describes it.
+pub fn compare_requests<R>(
+  edit rng: random.Rng,
+  world: World,
+  records: [R],
+  conditions: [Condition<R>],
+) {
+  // The last two are on either side of what can be reached.
+  all = combinations(world)
+  most = found_with(world, all[all.size - 1]).size
+  for wanted in [1, 2, 3, 5, 8, 13, rng.below(most + 1), most, most + 1] {
+    max_offers = rng.choice([1, 2, 3, 1000]) else panic("there are choices")
+    compare(world, records, conditions, Size(wanted), max_offers)
+  }
 }
 
 fn compare_random_world(seed: u64, shape: Shape) {
   var rng = random.new(seed)
   world = random_world(edit rng, shape)
-
-  // The last two are on either side of what can be reached.
-  all = combinations(world)
-  most = found_with(world, all[all.size - 1]).size
-  for wanted in [1, 2, 3, 5, 8, 13, rng.below(most + 1), most, most + 1] {
-    compare(world, Size(wanted), rng.choice([1, 2, 3, 1000]) else panic("there are choices"))
-  }
+  compare_requests(edit rng, world, world.items, conditions_of(world))
 }
 
 test "the offers are the ones that trying every combination finds" (seed: u64) {
