@@ -13,6 +13,11 @@ pub type Condition<R> {
   pub readonly rungs: List<Rung<R>>,
   pub readonly is_mandatory: Bool = false,
 } where rungs.size > 0
+  // What was asked for is free, and a looser rung is never cheaper.
+  claim @rungs[0].cost == 0
+  claim every looser in 0..@rungs.size {
+    every tighter in 0..looser { @rungs[tighter].cost <= @rungs[looser].cost }
+  }
 
 // A rung costs less than the one before it. On such a ladder, the offer that gives up the least
 // could be the dearest.

@@ -23,6 +23,9 @@ pub fn describe<R>(records: [R], conditions: [Condition<R>], rungs: [Size]) -> O
   claim result.rungs == rungs
   claim result.count == count_passing(records, conditions, rungs)
   claim lists_near_misses(result, records, conditions)
+  claim lists_concessions(result.concessions, conditions, rungs)
+  claim result.cost == cost_of(conditions, rungs)
+  claim result.cost == result.concessions.sum(concession => Int(concession.cost))
 
   found = search.positions(records, conditions, rungs)
   asked = strictest(conditions)
@@ -38,9 +41,26 @@ pub fn describe<R>(records: [R], conditions: [Condition<R>], rungs: [Size]) -> O
 
 fn concessions_of<R>(conditions: [Condition<R>], rungs: [Size]) -> List<Concession> {
   require is_allowed(conditions, rungs)
+  claim lists_concessions(result, conditions, rungs)
+  claim result.sum(concession => Int(concession.cost)) == cost_of(conditions, rungs)
 
   var concessions = List<Concession>()
   for at, condition in conditions {
+    invariant every each in concessions {
+      each.condition < at and is_given_up(each, conditions, rungs)
+    }
+
+    invariant every i in 1..concessions.size {
+      concessions[i - 1].condition < concessions[i].condition
+    }
+
+    invariant every i in 0..at {
+      rungs[i] == 0 or any each in concessions { each.condition == i }
+    }
+
+    invariant concessions.sum(concession => Int(concession.cost))
+      == range_list(0, at).sum(i => cost_at(conditions, rungs, i))
+
     if rungs[at] == 0 { continue }
     offered = condition.rungs[rungs[at]]
     concessions.push(Concession {
@@ -55,12 +75,56 @@ fn concessions_of<R>(conditions: [Condition<R>], rungs: [Size]) -> List<Concessi
   concessions
 }
 
-// The near misses are just the records that the offer returns and the original search doesn't.
-pub spec fn lists_near_misses<R>(offer: Offer, records: [R], conditions: [Condition<R>]) -> Bool {
-  (every at in offer.near_misses { at < records.size }) and every at, record in records {
-    offer.near_misses.has(at)
-      == (passes(record, conditions, offer.rungs) and not search.is_exact(record, conditions))
+// There's one concession for each condition that's loosened, in their order, and no other.
+pub spec fn lists_concessions<R>(
+  concessions: [Concession],
+  conditions: [Condition<R>],
+  rungs: [Size],
+) -> Bool {
+  (every each in concessions { is_given_up(each, conditions, rungs) })
+    and (every i in 1..concessions.size { concessions[i - 1].condition < concessions[i].condition })
+    and every at, rung in rungs {
+      rung == 0 or any each in concessions { each.condition == at }
+    }
+}
+
+// The concession has the name of a loosened condition, the label of its first rung, and the label
+// and cost of the rung that it's loosened to.
+spec fn is_given_up<R>(concession: Concession, conditions: [Condition<R>], rungs: [Size]) -> Bool {
+  conditions.get(concession.condition) is some(condition)
+    and rungs.get(concession.condition) is some(rung)
+    and rung > 0
+    and condition.rungs.get(rung) is some(offered)
+    and concession.name == condition.name
+    and concession.asked == condition.rungs[0].label
+    and concession.offered == offered.label
+    and concession.cost == offered.cost
+}
+
+// What a loosening costs: the exact sum over the rungs that it ends on.
+pub spec fn cost_of<R>(conditions: [Condition<R>], rungs: [Size]) -> Int {
+  range_list(0, conditions.size).sum(at => cost_at(conditions, rungs, at))
+}
+
+pub spec fn cost_at<R>(conditions: [Condition<R>], rungs: [Size], at: Int) -> Int {
+  if conditions.get(at) is some(condition)
+      and rungs.get(at) is some(rung)
+      and condition.rungs.get(rung) is some(version) {
+    version.cost
+  } else {
+    0
   }
+}
+
+// The near misses are just the records that the offer returns and the original search doesn't, each
+// once and in order.
+pub spec fn lists_near_misses<R>(offer: Offer, records: [R], conditions: [Condition<R>]) -> Bool {
+  search.is_rising(offer.near_misses)
+    and (every at in offer.near_misses { at < records.size })
+    and every at, record in records {
+      offer.near_misses.has(at)
+        == (passes(record, conditions, offer.rungs) and not search.is_exact(record, conditions))
+    }
 }
 
 // Whether the search has enough records, and wouldn't if any one condition went back a rung.

@@ -7,7 +7,7 @@ pub module
 import ./condition
 import ./gentlest
 import ./needs
-import ./offer { is_just_enough, lists_near_misses }
+import ./offer { cost_of, is_just_enough, lists_concessions, lists_near_misses }
 import ./search { count_passing, is_allowed, is_exact, is_never_lost, passes }
 
 pub type Condition<R> = condition.Condition<R>
@@ -48,6 +48,15 @@ pub fn suggest<R>(
     every each in offers {
       each.count == count_passing(records, conditions, each.rungs)
         and lists_near_misses(each, records, conditions)
+    }
+  }
+
+  // An offer says just what it gives up, and what that costs.
+  claim if succeeds and result is :offers(offers) {
+    every each in offers {
+      lists_concessions(each.concessions, conditions, each.rungs)
+        and each.cost == cost_of(conditions, each.rungs)
+        and each.cost == each.concessions.sum(concession => Int(concession.cost))
     }
   }
 
@@ -112,6 +121,7 @@ pub fn suggest<R>(
 pub fn results<R>(records: [R], conditions: [Condition<R>], rungs: [Size]) -> List<Size> {
   require is_allowed(conditions, rungs)
   claim result.size == count_passing(records, conditions, rungs)
+  claim search.is_rising(result)
   claim every at in result { at < records.size }
   claim every at, record in records { result.has(at) == passes(record, conditions, rungs) }
 

@@ -31,6 +31,13 @@ pub spec fn count_passing<R>(records: [R], conditions: [Condition<R>], rungs: [S
   records.count(record => passes(record, conditions, rungs))
 }
 
+// Whether the positions are in order, and none is repeated.
+pub spec fn is_rising(found: [Size]) -> Bool {
+  every later in 0..found.size {
+    every earlier in 0..later { found[earlier] < found[later] }
+  }
+}
+
 pub fn accepts<R>(record: R, conditions: [Condition<R>], rungs: [Size]) -> Bool {
   require is_allowed(conditions, rungs)
   claim result == passes(record, conditions, rungs)
@@ -51,7 +58,7 @@ pub fn positions<R>(records: [R], conditions: [Condition<R>], rungs: [Size]) -> 
   claim result.size == count_passing(records, conditions, rungs)
   claim every at in result { at < records.size }
   claim every at, record in records { result.has(at) == passes(record, conditions, rungs) }
-  claim every i in 1..result.size { result[i - 1] < result[i] }
+  claim is_rising(result)
 
   var found = List<Size>()
   for at, record in records {
