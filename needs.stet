@@ -1,20 +1,57 @@
 // Works out the rung that each record needs on each ladder.
 
 import ./condition { Condition, NotLooser }
-import ./search { is_never_lost }
+import ./search { count_passing, is_allowed, is_as_tight, is_never_lost, passes }
 
 // Some records that need the same rungs, so that any search returns all of them or none.
 pub data Group { needs: List<Size>, count: Size }
 
+// How many of the group's records a search on these rungs returns.
+pub spec fn Group.returned_by(self, rungs: [Size]) -> Int {
+  if is_as_tight(@needs, rungs) { @count } else { 0 }
+}
+
+pub spec fn count_returned(all: [Group], rungs: [Size]) -> Int {
+  all.sum(group => group.returned_by(rungs))
+}
+
+// The searches that return the record are just those that are at least as loose as `needs`, which
+// is itself allowed. If there are no needs, then no search returns it.
+pub spec fn are_needed<R>(needs: List<Size>?, record: R, conditions: [Condition<R>]) -> Bool {
+  (if needs is some(least) { is_allowed(conditions, least) }) and every rungs: List<Size> {
+    if is_allowed(conditions, rungs) {
+      passes(record, conditions, rungs) == (needs is some(least) and is_as_tight(least, rungs))
+    }
+  }
+}
+
 // Returns the rung that the record needs on each ladder, or none if no loosening would return it.
 pub fn of_record<R>(record: R, conditions: [Condition<R>]) -> List<Size>? fails NotLooser {
   claim succeeds == is_never_lost(record, conditions)
+  claim if succeeds { are_needed(result, record, conditions) }
 
   // This goes on past a ladder that rules the record out, so that whether a bad ladder is noticed
   // doesn't depend on the order of the conditions.
   var needs = List<Size>()
   needs.reserve(conditions.size)
-  for condition in conditions {
+  for at, condition in conditions {
+    invariant needs.size <= at
+    invariant if needs.size == at {
+      every i in 0..at {
+        needs[i] <= conditions[i].top_rung() and every rung in 0..conditions[i].top_rung() + 1 {
+          conditions[i].rungs[rung].matches(record) == (needs[i] <= rung)
+        }
+      }
+    }
+
+    invariant if needs.size < at {
+      any i in 0..at {
+        every rung in 0..conditions[i].top_rung() + 1 {
+          not conditions[i].rungs[rung].matches(record)
+        }
+      }
+    }
+
     if condition.rung_needed(record) is some(rung) { needs.push(rung) }
   }
 
@@ -24,9 +61,30 @@ pub fn of_record<R>(record: R, conditions: [Condition<R>]) -> List<Size>? fails 
 // Groups the records by their needs, and leaves out those that no loosening would return.
 pub fn groups<R>(records: [R], conditions: [Condition<R>]) -> List<Group> fails NotLooser {
   claim succeeds == every record in records { is_never_lost(record, conditions) }
+  claim if succeeds {
+    every group in result { is_allowed(conditions, group.needs) }
+  }
+
+  // Any search can be counted from the groups alone.
+  claim if succeeds {
+    every rungs: List<Size> {
+      if is_allowed(conditions, rungs) {
+        count_returned(result, rungs) == count_passing(records, conditions, rungs)
+      }
+    }
+  }
 
   var counts = Map<List<Size>, Size>()
-  for record in records {
+  for at, record in records {
+    invariant every needs, _ in counts { is_allowed(conditions, needs) }
+    invariant every rungs: List<Size> {
+      if is_allowed(conditions, rungs) {
+        counts.entry_list()
+            .sum(entry => if is_as_tight(entry.key, rungs) { entry.value } else { 0 })
+          == count_passing(records[..at], conditions, rungs)
+      }
+    }
+
     if of_record(record, conditions) is some(needs) { counts.get_or_insert(needs, 0) += 1 }
   }
 

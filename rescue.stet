@@ -131,5 +131,8 @@ pub fn results<R>(records: [R], conditions: [Condition<R>], rungs: [Size]) -> Li
 // Returns the rung that the record needs on each ladder, which says how a near miss falls short. It
 // returns none if no loosening would return the record.
 pub fn rungs_needed<R>(record: R, conditions: [Condition<R>]) -> List<Size>? fails NotLooser {
+  claim succeeds == is_never_lost(record, conditions)
+  claim if succeeds { needs.are_needed(result, record, conditions) }
+
   needs.of_record(record, conditions)
 }

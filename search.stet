@@ -8,6 +8,11 @@ pub fn is_allowed<R>(conditions: [Condition<R>], rungs: [Size]) -> Bool {
   rungs.size == conditions.size and every at, rung in rungs { rung <= conditions[at].top_rung() }
 }
 
+// Whether no condition is on a later rung in `tighter` than it is in `looser`.
+pub spec fn is_as_tight(tighter: [Size], looser: [Size]) -> Bool {
+  tighter.size == looser.size and every at, rung in tighter { rung <= looser[at] }
+}
+
 // What it means for a search to return a record, in terms of the caller's own tests.
 pub spec fn passes<R>(record: R, conditions: [Condition<R>], rungs: [Size]) -> Bool {
   every at, condition in conditions {
