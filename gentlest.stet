@@ -4,6 +4,8 @@
 // the combinations into regions, and abandons a region once too few records are within its budget.
 // The budget starts at nothing, and grows until enough loosenings have been found.
 
+part proofs/efforts
+
 import ./condition { Cost }
 import ./needs { Group }
 
@@ -32,16 +34,38 @@ type Search {
   best: Heap<Loosening> = Heap(),
 }
 
+// Whether there's a rung for each ladder, and it's on that ladder.
+pub spec fn is_on<T: Exact>(ladders: [List<T>], rungs: [Size]) -> Bool {
+  rungs.size == ladders.size and every at, rung in rungs { rung < ladders[at].size }
+}
+
+pub spec fn total_cost(costs: [List<Cost>], rungs: [Size]) -> Int {
+  range_list(0, costs.size).sum(at => cost_at(costs, rungs, at))
+}
+
+pub spec fn cost_at(costs: [List<Cost>], rungs: [Size], at: Int) -> Int {
+  if costs.get(at) is some(ladder) and rungs.get(at) is some(rung) {
+    ladder.get(rung) else 0
+  } else {
+    0
+  }
+}
+
+// Whether each ladder has a rung, and its costs never fall.
+pub spec fn are_ladders(costs: [List<Cost>]) -> Bool {
+  every ladder in costs {
+    ladder.size > 0 and every looser in 0..ladder.size {
+      every tighter in 0..looser { ladder[tighter] <= ladder[looser] }
+    }
+  }
+}
+
 // Returns the rungs of up to `limit` loosenings that have `wanted` records and can't be tightened,
 // gentlest first. `costs` has the cost of each rung of each ladder, and they mustn't fall.
 pub fn find(groups: [Group], costs: [List<Cost>], wanted: Size, limit: Size) -> List<List<Size>> {
   require wanted > 0, limit > 0
 
-  efforts = costs.map(ladder => {
-    List.filled_by(ladder.size, rung => Effort(ladder[rung]) * effort_per_cost + rung)
-  })
-
-  var search = Search { groups, efforts, wanted, limit }
+  var search = Search { groups, efforts: efforts_of(costs), wanted, limit }
   search.run_pass()
   while search.best.size < limit and search.least_refused is some(refused) {
     // A pass can take exponentially longer as the budget grows, so it only grows a little.
@@ -52,6 +76,24 @@ pub fn find(groups: [Group], costs: [List<Cost>], wanted: Size, limit: Size) -> 
   var best = copy search.best.unordered()
   best.sort_with(is_gentler)
   best.map(loosening => loosening.rungs)
+}
+
+fn efforts_of(costs: [List<Cost>]) -> List<List<Effort>> {
+  require costs.sum(ladder => ladder.size) < 1 << 56  // No memory could hold more rungs.
+  claim are_efforts_of(result, costs)
+  claim orders_by_cost(result, costs)
+  claim if are_ladders(costs) { grows_with_rungs(result) }
+
+  efforts = costs.map(ladder => {
+    List.filled_by(ladder.size, rung => Effort(ladder[rung]) * effort_per_cost + rung)
+  })
+
+  proof cost_outweighs_rungs(efforts, costs)
+  prove if are_ladders(costs) { grows_with_rungs(efforts) } by {
+    looser_takes_more_effort(efforts, costs)
+  }
+
+  efforts
 }
 
 fn is_gentler(a: Loosening, b: Loosening) -> Bool {
@@ -133,8 +175,16 @@ fn Search.drop_superseded(self, edit region: Region) {
 
 // The effort of the gentlest loosening that's at least as loose as both `needs` and `floor`.
 fn Search.effort_to_reach(self, needs: [Size], floor: [Size]) -> Effort {
+  claim result == total_effort(@efforts, looser_of(needs, floor))
+
   var total: Effort = 0
-  for ladder, efforts in @efforts { total += efforts[max(needs[ladder], floor[ladder])] }
+  for ladder, efforts in @efforts {
+    invariant total
+      == range_list(0, ladder).sum(at => effort_at(@efforts, looser_of(needs, floor), at))
+
+    total += efforts[max(needs[ladder], floor[ladder])]
+  }
+
   total
 }
 

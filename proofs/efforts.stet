@@ -1,0 +1,116 @@
+// Why one number, the effort, can stand for a loosening's cost and then its rungs.
+
+part of gentlest
+
+import ../condition { Cost }
+import ../search { is_as_tight }
+
+spec fn total_effort(efforts: [List<Effort>], rungs: [Size]) -> Int {
+  range_list(0, efforts.size).sum(at => effort_at(efforts, rungs, at))
+}
+
+spec fn effort_at(efforts: [List<Effort>], rungs: [Size], at: Int) -> Int {
+  if efforts.get(at) is some(ladder) and rungs.get(at) is some(rung) {
+    ladder.get(rung) else 0
+  } else {
+    0
+  }
+}
+
+// The later of the two rungs on each ladder.
+spec fn looser_of(a: [Size], b: [Size]) -> [Size] {
+  opaque
+
+  claim result.size == min(a.size, b.size)
+  claim every at, rung in result { rung == max(a[at], b[at]) }
+
+  range_list(0, min(a.size, b.size)).map(at => max(a[at], b[at]))
+}
+
+spec fn are_efforts_of(efforts: [List<Effort>], costs: [List<Cost>]) -> Bool {
+  efforts.size == costs.size and every at, ladder in efforts {
+    ladder.size == costs[at].size
+      and every rung, effort in ladder { effort == costs[at][rung] * effort_per_cost + rung }
+  }
+}
+
+// Whether loosening any further always takes more effort.
+spec fn grows_with_rungs(efforts: [List<Effort>]) -> Bool {
+  every tighter: List<Size> {
+    every looser: List<Size> {
+      if is_on(efforts, looser) and is_as_tight(tighter, looser) {
+        tighter == looser or total_effort(efforts, tighter) < total_effort(efforts, looser)
+      }
+    }
+  }
+}
+
+// Whether less effort means a lower cost, or the same cost and fewer rungs.
+spec fn orders_by_cost(efforts: [List<Effort>], costs: [List<Cost>]) -> Bool {
+  every a: List<Size> {
+    every b: List<Size> {
+      if is_on(costs, a) and is_on(costs, b) {
+        (total_effort(efforts, a) < total_effort(efforts, b))
+          == (total_cost(costs, a) < total_cost(costs, b)
+            or (total_cost(costs, a) == total_cost(costs, b) and a.sum() < b.sum()))
+      }
+    }
+  }
+}
+
+proof fn looser_takes_more_effort(efforts: [List<Effort>], costs: [List<Cost>]) {
+  require are_efforts_of(efforts, costs), are_ladders(costs)
+  claim grows_with_rungs(efforts)
+
+  prove every tighter: List<Size> {
+    every looser: List<Size> {
+      if is_on(efforts, looser) and is_as_tight(tighter, looser) {
+        tighter == looser or total_effort(efforts, tighter) < total_effort(efforts, looser)
+      }
+    }
+  } by {
+    more_effort_up_to(efforts, costs, tighter, looser, efforts.size)
+  }
+}
+
+proof fn more_effort_up_to(
+  efforts: [List<Effort>],
+  costs: [List<Cost>],
+  tighter: [Size],
+  looser: [Size],
+  end: Int,
+) {
+  require are_efforts_of(efforts, costs), are_ladders(costs)
+  require is_on(efforts, looser), is_as_tight(tighter, looser), 0 <= end <= efforts.size
+
+  spec extra = range_list(0, end).sum(at => effort_at(efforts, looser, at))
+    - range_list(0, end).sum(at => effort_at(efforts, tighter, at))
+  claim extra >= 0
+  claim extra > 0 or every at in 0..end { tighter[at] == looser[at] }
+
+  if end > 0 { more_effort_up_to(efforts, costs, tighter, looser, end - 1) }
+}
+
+proof fn cost_outweighs_rungs(efforts: [List<Effort>], costs: [List<Cost>]) {
+  require are_efforts_of(efforts, costs), costs.sum(ladder => ladder.size) < effort_per_cost
+  claim orders_by_cost(efforts, costs)
+
+  prove every rungs: List<Size> {
+    if is_on(costs, rungs) {
+      total_effort(efforts, rungs) == total_cost(costs, rungs) * effort_per_cost + rungs.sum()
+        and 0 <= rungs.sum() < effort_per_cost
+    }
+  } by {
+    effort_up_to(efforts, costs, rungs, costs.size)
+  }
+}
+
+proof fn effort_up_to(efforts: [List<Effort>], costs: [List<Cost>], rungs: [Size], end: Int) {
+  require are_efforts_of(efforts, costs), is_on(costs, rungs), 0 <= end <= costs.size
+  claim range_list(0, end).sum(at => effort_at(efforts, rungs, at))
+    == range_list(0, end).sum(at => cost_at(costs, rungs, at)) * effort_per_cost
+      + rungs[..end].sum()
+  claim 0 <= rungs[..end].sum() <= costs[..end].sum(ladder => ladder.size)
+
+  if end > 0 { effort_up_to(efforts, costs, rungs, end - 1) }
+}
