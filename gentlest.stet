@@ -4,10 +4,11 @@
 // the combinations into regions, and abandons a region once too few records are within its budget.
 // The budget starts at nothing, and grows until enough loosenings have been found.
 
-part proofs/efforts
+part proofs/best, proofs/efforts, proofs/regions
 
 import ./condition { Cost }
-import ./needs { Group }
+import ./needs { Group, count_returned }
+import ./search { is_as_tight }
 
 // Orders loosenings by their cost, and then by how many rungs they climb, in one number that can be
 // added up. Counting rungs keeps the budget useful when many of them are free.
@@ -18,8 +19,9 @@ const effort_per_cost: Effort = 1 << 56
 
 type Loosening { rungs: List<Size>, effort: Effort, count: Size }
 
-// The loosenings that are at least as loose as `floor`, and only return groups in `candidates`.
-type Region { floor: List<Size>, candidates: List<Size> }
+// The loosenings from `floor` up to `ceiling`. Those that still matter only return groups in
+// `candidates`. No candidate is above the ceiling, so the code never has to look at it.
+type Region { floor: List<Size>, ceiling: ProofOnly<List<Size>>, candidates: List<Size> }
 
 type Search {
   groups: [Group],
@@ -60,21 +62,76 @@ pub spec fn are_ladders(costs: [List<Cost>]) -> Bool {
   }
 }
 
+// Whether `a` is the tighter on the first ladder where the two differ.
+pub spec fn is_tighter_first(a: [Size], b: [Size]) -> Bool {
+  a.size == b.size and any at in 0..a.size {
+    a[at] < b[at] and every i in 0..at { a[i] == b[i] }
+  }
+}
+
+// The order of loosenings: by cost, then fewest rungs, then most records, then earlier ladders.
+pub spec fn goes_before(groups: [Group], costs: [List<Cost>], a: [Size], b: [Size]) -> Bool {
+  if total_cost(costs, a) != total_cost(costs, b) {
+    return total_cost(costs, a) < total_cost(costs, b)
+  }
+
+  if a.sum() != b.sum() { return a.sum() < b.sum() }
+  wins_tie(groups, a, b)
+}
+
+spec fn wins_tie(groups: [Group], a: [Size], b: [Size]) -> Bool {
+  count_returned(groups, a) > count_returned(groups, b)
+    or (count_returned(groups, a) == count_returned(groups, b) and is_tighter_first(a, b))
+}
+
+// Whether the loosening has enough records, and wouldn't if any one ladder went back a rung.
+pub spec fn is_tight(groups: [Group], rungs: [Size], wanted: Size) -> Bool {
+  count_returned(groups, rungs) >= wanted and every at, rung in rungs {
+    rung == 0 or count_returned(groups, rungs.with_item_at(at, rung - 1)) < wanted
+  }
+}
+
 // Returns the rungs of up to `limit` loosenings that have `wanted` records and can't be tightened,
 // gentlest first. `costs` has the cost of each rung of each ladder, and they mustn't fall.
 pub fn find(groups: [Group], costs: [List<Cost>], wanted: Size, limit: Size) -> List<List<Size>> {
   require wanted > 0, limit > 0
-
-  var search = Search { groups, efforts: efforts_of(costs), wanted, limit }
-  search.run_pass()
-  while search.best.size < limit and search.least_refused is some(refused) {
-    // A pass can take exponentially longer as the budget grows, so it only grows a little.
-    search.budget = max(refused, search.budget + search.budget / 4)
-    search.run_pass()
+  proved require are_ladders(costs), every group in groups { is_on(costs, group.needs) }
+  claim result.size <= limit
+  claim every rungs in result { is_on(costs, rungs) and is_tight(groups, rungs, wanted) }
+  claim every later in 0..result.size {
+    every earlier in 0..later { goes_before(groups, costs, result[earlier], result[later]) }
   }
 
-  var best = copy search.best.unordered()
+  // One is only left out if the list is full of gentler ones.
+  claim every other: List<Size> {
+    if is_on(costs, other) and is_tight(groups, other, wanted) and not result.has(other) {
+      result.size == limit and every rungs in result { goes_before(groups, costs, rungs, other) }
+    }
+  }
+
+  var state = Search { groups, efforts: efforts_of(costs), wanted, limit }
+  spec start = state
+  state.run_pass()
+  while state.best.size < limit and state.least_refused is some(refused) {
+    invariant state.has_task_of(start) and state.is_sound() and state.is_covered_by([])
+
+    // A pass can take exponentially longer as the budget grows, so it only grows a little.
+    state.budget = max(refused, state.budget + state.budget / 4)
+    state.run_pass()
+  }
+
+  proof nothing_is_missed(state)
+  var best = copy state.best.unordered()
+  proof is_an_order(best)
   best.sort_with(is_gentler)
+  proof permutation_distinct(best, state.best.items(), each => each.rungs)
+  prove every each in best { state.best.items().has(each) }
+  prove every each in state.best.items() { best.has(each) }
+  prove every each in best { state.is_measured(each) }
+  prove every later in 0..best.size {
+    every earlier in 0..later { is_gentler(best[earlier], best[later]) }
+  }
+
   best.map(loosening => loosening.rungs)
 }
 
@@ -97,43 +154,124 @@ fn efforts_of(costs: [List<Cost>]) -> List<List<Effort>> {
 }
 
 fn is_gentler(a: Loosening, b: Loosening) -> Bool {
+  claim if a.rungs.size == b.rungs.size {
+    result
+      == if a.effort != b.effort {
+        a.effort < b.effort
+      } else if a.count != b.count {
+        a.count > b.count
+      } else {
+        is_tighter_first(a.rungs, b.rungs)
+      }
+  }
+
   (a.effort, -a.count, a.rungs[..]) < (b.effort, -b.count, b.rungs[..])
 }
 
 fn is_harsher(a: Loosening, b: Loosening) -> Bool { is_gentler(b, a) }
 
+// Adds a new loosening, and then drops the worst if there are too many.
+fn keep_best(edit best: Heap<Loosening>, take added: Loosening, limit: Size) {
+  proved require is_shortlist(best.items(), limit),
+    every known in best.items() { known.rungs != added.rungs }
+  claim is_shortlist(best.items(), limit)
+  claim are_best_of(best.items(), (old best).items(), added, limit)
+
+  spec all = best.items() + [added]
+  proof is_an_order(all)
+  proof is_an_order(best.items())
+  best.push(added, is_harsher)
+  spec pushed = best.items()
+  proof is_an_order(pushed)
+  proof permutation_distinct(pushed, all, each => each.rungs)
+  if best.size > limit {
+    _ = best.pop(is_harsher)
+    proof permutation_distinct(best.items() + [pushed[0]], pushed, each => each.rungs)
+    prove every kept in best.items() { kept.rungs != pushed[0].rungs }
+    prove every kept in best.items() { is_gentler(kept, pushed[0]) }
+    prove every each in all { each == pushed[0] or best.items().has(each) }
+    prove all.has(pushed[0])
+  }
+}
+
 // Adds the best loosenings that are within the budget, and weren't found by an earlier pass.
 fn Search.run_pass(edit self) {
+  proved require @is_sound()
+  claim @has_task_of(old self) and @is_sound() and @is_covered_by([])
+
   @least_refused = none
   var pending: List<Region> = [
     Region {
       floor: List.filled(@efforts.size, 0),
+      ceiling: proof_only(@efforts.map(ladder => Size(max(ladder.size - 1, 0)))),
       candidates: List.filled_by(@groups.size, at => at),
     },
   ]
 
-  while pending.pop() is some(region) { @explore(region, edit pending) }
+  prove every rungs: List<Size> {
+    if is_on(@efforts, rungs) { pending[0].has(rungs) }
+  }
+
+  prove every at in 0..@groups.size {
+    pending[0].candidates[at] == at and pending[0].candidates.has(at)
+  }
+
+  while pending.pop() is some(region) {
+    invariant @has_task_of(old self) and @is_sound() and @is_covered_by(pending)
+
+    @explore(region, edit pending)
+  }
 }
 
 // Rules a region out, takes its one tight loosening, or adds smaller regions to `pending`.
 fn Search.explore(edit self, take region: Region, edit pending: List<Region>) {
+  proved require @is_sound(), @is_covered_by(pending + [region])
+  claim @has_task_of(old self) and @is_sound() and @is_covered_by(pending)
+
+  spec before = self
+  spec whole = region
+  prove (pending + [region])[pending.size] == region
+  prove @is_stocked(region)
   @drop_unaffordable(edit region)
   @drop_superseded(edit region)
-  if region.candidates.sum(at => @groups[at].count) < @wanted { return }
+  proof narrowing_keeps_cover(before, self, pending, whole, [region])
+  spec narrowed = region
+  if region.candidates.sum(at => @groups[at].count) < @wanted {
+    proof too_few_for_any(self, region)
+    proof narrowing_keeps_cover(self, self, pending, narrowed, [])
+    return
+  }
 
   demand = @demand(region)
   if @raise_floor(edit region, demand) {
+    proof narrowing_keeps_cover(self, self, pending, narrowed, [region])
     pending.push(region)
     return
   }
 
   // If the floor has enough records, then everything else in the region could be tightened.
   if @count_within(region, region.floor) >= @wanted {
+    spec unconsidered = self
     @consider_floor(region)
+    proof narrowing_keeps_cover(unconsidered, self, pending, narrowed, [])
     return
   }
 
-  // Split on the ladder that keeps the most records out: it either stays where it is, or climbs.
+  stays = @split(edit region, demand)
+  proof narrowing_keeps_cover(self, self, pending, narrowed, [region, stays])
+  pending.push(region)
+  pending.push(stays)
+}
+
+// Splits on the ladder that keeps the most records out. The region climbs it, and the part that
+// stays where it is is returned.
+fn Search.split(self, edit region: Region, demand: [List<Size>]) -> Region {
+  proved require @is_sound(), @is_stocked(region), @is_demand_of(demand, region.candidates)
+  claim @is_stocked(region) and @is_stocked(result)
+  claim every rungs: List<Size> {
+    if (old region).has(rungs) and @is_missing(rungs) { region.has(rungs) or result.has(rungs) }
+  }
+
   ladder = List
       .filled_by(demand.size, at => demand[at][region.floor[at] + 1..].sum())
       .find_max_by(kept_out => kept_out)
@@ -141,36 +279,92 @@ fn Search.explore(edit self, take region: Region, edit pending: List<Region>) {
   rung = region.floor[ladder]
   stays = Region {
     floor: region.floor,
+    ceiling: proof_only(region.ceiling.with_item_at(ladder, rung)),
     candidates: region.candidates.filter(at => @groups[at].needs[ladder] <= rung),
   }
 
   // A rung that no candidate needs could always be tightened, so those are passed over.
-  region.floor[ladder] += 1
-  while demand[ladder][region.floor[ladder]] == 0 { region.floor[ladder] += 1 }
-  pending.push(region)
-  pending.push(stays)
+  var next = rung + 1
+  while demand[ladder][next] == 0 {
+    invariant rung < next and every passed in rung + 1..next {
+      needing(@groups, region.candidates, ladder, passed) == 0
+    }
+
+    next += 1
+  }
+
+  spec whole = region
+  prove every rungs: List<Size> {
+    if whole.has(rungs) and rung < rungs[ladder] < next { not @is_missing(rungs) }
+  } by {
+    unneeded_rung_is_loose(self, whole, rungs, ladder)
+  }
+
+  proof none_above_ceiling(self, whole, ladder, next)
+  region.floor[ladder] = next
+  prove every rungs: List<Size> {
+    if region.has(rungs) or stays.has(rungs) { whole.has(rungs) }
+  }
+
+  stays
 }
 
 // Drops the groups that no loosening in the region can return within the budget.
 fn Search.drop_unaffordable(edit self, edit region: Region) {
+  proved require @is_sound(), @is_stocked(region)
+  claim @follows(old self) and @is_sound() and @is_stocked(region)
+  claim region.floor == old region.floor and region.ceiling == old region.ceiling
+  claim region.candidates.size == 0 or total_effort(@efforts, region.floor) <= @budget
+
   floor = copy region.floor
+  spec before = self
+  spec whole = region
+  spec var seen = 0
   region.candidates.retain(at => {
+    invariant identical(self, Search { ..before, least_refused: @least_refused })
+    invariant 0 <= seen <= whole.candidates.size
+    invariant before.least_refused is none or @least_refused is not none
+    invariant @least_refused is not none
+      or every i in 0..seen { before.can_afford(whole.candidates[i], floor) }
+
+    prove whole.candidates.get(seen) == at
+    spec seen += 1
     effort = @effort_to_reach(@groups[at].needs, floor)
     if effort > @budget { @least_refused = min(effort, @least_refused else effort) }
     effort <= @budget
   })
+
+  proof unaffordable_is_settled(before, self, whole, region)
 }
 
 // Drops the groups that can only be returned by giving up all that a known loosening does. Any
 // loosening that returns one is that known one, or could be tightened to it.
 fn Search.drop_superseded(self, edit region: Region) {
+  proved require @is_sound(), @is_stocked(region)
+  claim @is_stocked(region) and region.candidates.size <= old region.candidates.size
+  claim region.floor == old region.floor and region.ceiling == old region.ceiling
+  claim region.candidates.size == 0 or not @is_superseded(region.floor)
+
   floor = copy region.floor
-  for known in @best.unordered() {
-    region.candidates.retain(at => {
-      needs = @groups[at].needs
-      any ladder, rung in known.rungs { rung > floor[ladder] and rung > needs[ladder] }
-    })
+  for done, known in @best.unordered() {
+    invariant @is_stocked(region) and region.candidates.size <= old region.candidates.size
+    invariant region.floor == floor and region.ceiling == old region.ceiling
+    invariant region.candidates.size == 0
+      or every i in 0..done { not is_as_tight(@best.items()[i].rungs, floor) }
+
+    spec whole = region
+    region.candidates.retain(at => gives_up_more(known.rungs, @groups[at].needs, floor))
+    proof superseded_is_settled(self, known, whole, region)
   }
+}
+
+// Whether `rungs` goes past both `needs` and `floor` on some ladder.
+fn gives_up_more(rungs: [Size], needs: [Size], floor: [Size]) -> Bool {
+  claim if rungs.size == needs.size and rungs.size == floor.size {
+    result == not is_as_tight(rungs, looser_of(needs, floor))
+  }
+
+  any ladder, rung in rungs { rung > floor[ladder] and rung > needs[ladder] }
 }
 
 // The effort of the gentlest loosening that's at least as loose as both `needs` and `floor`.
@@ -190,10 +384,25 @@ fn Search.effort_to_reach(self, needs: [Size], floor: [Size]) -> Effort {
 
 // Counts the candidate records that need each rung of each ladder.
 fn Search.demand(self, region: Region) -> List<List<Size>> {
+  proved require every group in @groups { is_on(@efforts, group.needs) }
+  claim @is_demand_of(result, region.candidates)
+
   var demand = @efforts.map(ladder => List.filled(ladder.size, Size(0)))
-  for at in region.candidates {
+  for done, at in region.candidates {
+    invariant @is_demand_of(demand, region.candidates[..done])
+
     group = @groups[at]
-    for ladder, rung in group.needs { demand[ladder][rung] += group.count }
+    spec before = demand
+    for ladder, rung in group.needs {
+      invariant demand.size == before.size and every i, counts in demand {
+        counts.size == before[i].size and every each, count in counts {
+          count
+            == before[i][each] + if i < ladder and group.needs[i] == each { group.count } else { 0 }
+        }
+      }
+
+      demand[ladder][rung] += group.count
+    }
   }
 
   demand
@@ -202,21 +411,59 @@ fn Search.demand(self, region: Region) -> List<List<Size>> {
 // Climbs past the rungs that would leave too few records whatever the other ladders did. Returns
 // whether there were any.
 fn Search.raise_floor(self, edit region: Region, demand: [List<Size>]) -> Bool {
+  proved require @is_sound(), @is_stocked(region), @is_demand_of(demand, region.candidates)
+  proved require records_in(@groups, region.candidates) >= @wanted
+  claim @is_stocked(region) and (result or identical(region, old region))
+  claim every rungs: List<Size> {
+    if (old region).has(rungs) and @is_missing(rungs) { region.has(rungs) }
+  }
+
+  spec whole = region
   var has_risen = false
   for ladder, counts in demand {
-    edit rung = region.floor[ladder]
-    var admitted = counts[..rung + 1].sum()
-    while admitted < @wanted {
-      rung += 1
-      admitted += counts[rung]
+    invariant identical(region, Region { ..whole, floor: region.floor })
+      and (has_risen or region.floor == whole.floor)
+    invariant whole.has(region.floor)
+    invariant every rungs: List<Size> {
+      if whole.has(rungs) and @is_missing(rungs) { region.has(rungs) }
+    }
+
+    rung = first_with_enough(counts, region.floor[ladder], @wanted)
+    if rung > region.floor[ladder] {
+      proof too_few_up_to(self, whole, counts, ladder, rung - 1)
+      region.floor[ladder] = rung
       has_risen = true
     }
+  }
+
+  prove every rungs: List<Size> {
+    if region.has(rungs) { whole.has(rungs) }
   }
 
   has_risen
 }
 
+// Returns the first rung from `start` on that admits enough records, given how many need each.
+fn first_with_enough(counts: [Size], start: Size, wanted: Size) -> Size {
+  claim start <= result < counts.size
+  claim result == start or counts[..result].sum() < wanted
+
+  var rung = start, admitted = counts[..start + 1].sum()
+  while admitted < wanted {
+    invariant start <= rung < counts.size and admitted == counts[..rung + 1].sum()
+    invariant rung == start or counts[..rung].sum() < wanted
+
+    rung += 1
+    admitted += counts[rung]
+  }
+
+  rung
+}
+
 fn Search.count_within(self, region: Region, rungs: [Size]) -> Size {
+  proved require every group in @groups { group.needs.size == rungs.size }
+  claim result == returned_from(@groups, region.candidates, rungs)
+
   region.candidates.sum(at => {
     group = @groups[at]
     if every ladder, need in group.needs { need <= rungs[ladder] } { group.count } else { 0 }
@@ -225,22 +472,55 @@ fn Search.count_within(self, region: Region, rungs: [Size]) -> Size {
 
 // Keeps the region's floor if it can't be tightened, and is among the best so far.
 fn Search.consider_floor(edit self, region: Region) {
+  proved require @is_sound(), @is_stocked(region), not @is_superseded(region.floor)
+  proved require returned_from(@groups, region.candidates, region.floor) >= @wanted
+  proved require total_effort(@efforts, region.floor) <= @budget
+  claim @follows(old self) and @is_sound()
+  claim every rungs: List<Size> {
+    if region.has(rungs) { not @is_missing(rungs) }
+  }
+
+  proof candidates_suffice(self, region, region.floor, region.floor)
+  prove every rungs: List<Size> {
+    if region.has(rungs) and is_tight(@groups, rungs, @wanted) { rungs == region.floor }
+  } by {
+    nothing_tighter_has_enough(@groups, region.floor, rungs, @wanted)
+  }
+
   for ladder, rung in region.floor {
+    invariant @is_settled(region.floor) or every at in 0..ladder {
+      region.floor[at] == 0
+        or count_returned(@groups, region.floor.with_item_at(at, region.floor[at] - 1)) < @wanted
+    }
+
     if rung == 0 { continue }
     var tighter = copy region.floor
     tighter[ladder] = rung - 1
+    proof candidates_suffice(self, region, region.floor, tighter)
     if @count_within(region, tighter) >= @wanted { return }
   }
 
-  loosening = Loosening {
+  prove looser_of(region.floor, region.floor) == region.floor
+  @add(Loosening {
     rungs: region.floor,
     effort: @effort_to_reach(region.floor, region.floor),
     count: @count_within(region, region.floor),
-  }
+  })
+}
 
-  @best.push(loosening, is_harsher)
-  if @best.size > @limit { _ = @best.pop(is_harsher) }
+// Adds a loosening to the best so far, if it's good enough. One that's already beaten may have been
+// counted too low, which does no harm, since it's dropped at once.
+fn Search.add(edit self, take loosening: Loosening) {
+  proved require @is_sound(), @may_add(loosening)
+  claim @follows(old self) and @is_sound() and @is_settled((old loosening).rungs)
+
+  spec before = self
+  spec added = loosening
+  keep_best(edit @best, loosening, @limit)
+  proof is_an_order(@best.items())
+  proof top_is_worst(@best.items())
 
   // Once the list is full, nothing that takes more effort than its worst can get on it.
   if @best.size == @limit and @best.peek() is some(worst) { @budget = worst.effort }
+  proof adding_settles(before, self, added)
 }

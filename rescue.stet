@@ -102,7 +102,7 @@ pub fn suggest<R>(
   most = search.count(records, conditions, search.loosest(conditions))
   if most < wanted { return :out_of_reach(most) }
 
-  costs = conditions.map(each => each.rungs.map(rung => rung.cost))
+  costs = conditions.map(each => each.rungs[..each.top_rung() + 1].map(rung => rung.cost))
   var offers = List<Offer>()
   for rungs in gentlest.find(groups, costs, wanted, max_offers) {
     if not offer.check_just_enough(records, conditions, rungs, wanted) {

@@ -1,0 +1,179 @@
+// What's known of the heap of the best loosenings so far.
+
+part of gentlest
+
+import ../needs { count_returned }
+import ../search { is_as_tight }
+
+spec fn is_shortlist(best: [Loosening], limit: Size) -> Bool {
+  best.size <= limit and is_heap(best, is_harsher) and best.all_distinct(each => each.rungs)
+}
+
+// Whether `best` is what's left of `before` and one more, once any surplus is dropped.
+spec fn are_best_of(best: [Loosening], before: [Loosening], added: Loosening, limit: Size) -> Bool {
+  best.size == min(before.size + 1, limit)
+    and (every kept in best { kept == added or before.has(kept) })
+    and is_kept_or_beaten(added, best, limit)
+    and (every known in before { is_kept_or_beaten(known, best, limit) })
+    and if before.size == limit and best.has(added) {
+      any known in before { is_gentler(added, known) }
+    }
+}
+
+spec fn is_kept_or_beaten(loosening: Loosening, best: [Loosening], limit: Size) -> Bool {
+  best.has(loosening) or (best.size == limit and every kept in best { is_gentler(kept, loosening) })
+}
+
+proof fn is_an_order(loosenings: [Loosening]) {
+  claim is_strict_weak_order(loosenings, is_gentler)
+  claim is_strict_weak_order(loosenings, is_harsher)
+}
+
+proof fn tighter_first_is_transitive(a: [Size], b: [Size], c: [Size]) {
+  claim if is_tighter_first(a, b) and is_tighter_first(b, c) { is_tighter_first(a, c) }
+}
+
+proof fn top_is_worst(best: [Loosening]) {
+  require is_heap(best, is_harsher)
+  claim every at in 0..best.size { best[at].effort <= best[0].effort } by {
+    top_is_worse_than(best, at)
+  }
+}
+
+proof fn top_is_worse_than(best: [Loosening], at: Int) {
+  require is_heap(best, is_harsher), 0 <= at < best.size
+  claim best[at].effort <= best[0].effort
+
+  if at > 0 { top_is_worse_than(best, (at - 1) / 2) }
+}
+
+// What holds between any two steps of a search.
+spec fn Search.is_sound(self) -> Bool {
+  @wanted > 0
+    and @limit > 0
+    and @budget >= 0
+    and (every ladder in @efforts {
+      ladder.size > 0 and every effort in ladder { effort >= 0 }
+    })
+    and grows_with_rungs(@efforts)
+    and (every group in @groups { is_on(@efforts, group.needs) })
+    and is_shortlist(@best.items(), @limit)
+    and every known in @best.items() { @is_measured(known) and known.effort <= @budget }
+}
+
+// Whether the loosening is tight, and has its true effort and count.
+spec fn Search.is_measured(self, loosening: Loosening) -> Bool {
+  is_on(@efforts, loosening.rungs)
+    and is_tight(@groups, loosening.rungs, @wanted)
+    and loosening.effort == total_effort(@efforts, loosening.rungs)
+    and loosening.count == count_returned(@groups, loosening.rungs)
+}
+
+spec fn Search.has_task_of(self, other: Search) -> Bool {
+  identical(@groups, other.groups)
+    and identical(@efforts, other.efforts)
+    and @wanted == other.wanted
+    and @limit == other.limit
+}
+
+// Whether this is a later state of the same pass.
+spec fn Search.follows(self, before: Search) -> Bool {
+  @has_task_of(before) and every rungs: List<Size> {
+    if is_on(@efforts, rungs) and before.is_settled(rungs) { @is_settled(rungs) }
+  }
+}
+
+// Whether this pass has no more need to look at the loosening.
+spec fn Search.is_settled(self, rungs: [Size]) -> Bool {
+  opaque
+  @is_superseded(rungs)
+    or @is_beaten(rungs)
+    or (total_effort(@efforts, rungs) > @budget and @least_refused is not none)
+}
+
+spec fn Search.is_superseded(self, rungs: [Size]) -> Bool {
+  any known in @best.items() { is_as_tight(known.rungs, rungs) }
+}
+
+spec fn Search.is_beaten(self, rungs: [Size]) -> Bool {
+  @best.size == @limit and every known in @best.items() { @prefers(known.rungs, rungs) }
+}
+
+spec fn Search.prefers(self, a: [Size], b: [Size]) -> Bool {
+  total_effort(@efforts, a) < total_effort(@efforts, b)
+    or (total_effort(@efforts, a) == total_effort(@efforts, b) and wins_tie(@groups, a, b))
+}
+
+// Whether this pass has yet to find the loosening.
+spec fn Search.is_missing(self, rungs: [Size]) -> Bool {
+  is_on(@efforts, rungs) and is_tight(@groups, rungs, @wanted) and not @is_settled(rungs)
+}
+
+spec fn Search.may_add(self, added: Loosening) -> Bool {
+  is_on(@efforts, added.rungs)
+    and not @is_superseded(added.rungs)
+    and added.effort == total_effort(@efforts, added.rungs)
+    and added.effort <= @budget
+    and added.count <= count_returned(@groups, added.rungs)
+    and (@is_measured(added) or @is_beaten(added.rungs))
+}
+
+proof fn adding_settles(before: Search, after: Search, added: Loosening) {
+  require before.is_sound(), before.may_add(added), after.has_task_of(before)
+  require are_best_of(after.best.items(), before.best.items(), added, before.limit)
+  require after.budget <= before.budget, after.least_refused == before.least_refused
+  claim every kept in after.best.items() { after.is_measured(kept) }
+  claim after.follows(before) and after.is_settled(added.rungs)
+
+  prove if before.is_beaten(added.rungs) {
+    every known in before.best.items() { is_gentler(known, added) }
+  }
+
+  prove if before.is_beaten(added.rungs) { not after.best.items().has(added) }
+  prove every kept in after.best.items() { after.is_measured(kept) }
+  prove every rungs: List<Size> {
+    every known in before.best.items() {
+      if before.prefers(added.rungs, known.rungs) and before.prefers(known.rungs, rungs) {
+        before.prefers(added.rungs, rungs)
+      }
+    }
+  } by {
+    tighter_first_is_transitive(added.rungs, known.rungs, rungs)
+  }
+
+  prove if before.best.size == before.limit and after.best.items().has(added) {
+    any known in before.best.items() { before.prefers(added.rungs, known.rungs) }
+  }
+
+  prove every rungs: List<Size> {
+    if before.is_beaten(rungs) { after.is_beaten(rungs) }
+  }
+
+  prove every rungs: List<Size> {
+    every known in before.best.items() {
+      if is_on(before.efforts, rungs) and is_as_tight(known.rungs, rungs) {
+        after.is_superseded(rungs) or after.is_beaten(rungs)
+      }
+    }
+  }
+
+  prove after.is_superseded(added.rungs) or after.is_beaten(added.rungs)
+}
+
+// Once the passes end, each tight loosening is either among the best, or beaten by them all.
+proof fn nothing_is_missed(state: Search) {
+  require state.is_sound(), state.is_covered_by([])
+  require state.best.size == state.limit or state.least_refused is none
+  claim every rungs: List<Size> {
+    if is_on(state.efforts, rungs) and is_tight(state.groups, rungs, state.wanted) {
+      state.is_beaten(rungs) or any known in state.best.items() { known.rungs == rungs }
+    }
+  } by {
+    prove state.is_settled(rungs)
+    prove every known in state.best.items() {
+      if is_as_tight(known.rungs, rungs) { known.rungs == rungs }
+    } by {
+      nothing_tighter_has_enough(state.groups, known.rungs, rungs, state.wanted)
+    }
+  }
+}

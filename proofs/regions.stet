@@ -1,0 +1,306 @@
+// Why narrowing and splitting regions never loses a loosening that the search still has to find.
+
+part of gentlest
+
+import ../needs { Group, count_returned }
+import ../search { is_as_tight, is_rising }
+
+spec fn Region.has(self, rungs: [Size]) -> Bool {
+  is_as_tight(@floor, rungs) and is_as_tight(rungs, @ceiling)
+}
+
+// Whether each loosening that this pass has yet to find is in one of the regions.
+spec fn Search.is_covered_by(self, regions: [Region]) -> Bool {
+  (every region in regions { @is_stocked(region) }) and every rungs: List<Size> {
+    if @is_missing(rungs) {
+      any region in regions { region.has(rungs) }
+    }
+  }
+}
+
+// Whether the region's candidates include every group that one of its unsettled loosenings returns.
+spec fn Search.is_stocked(self, region: Region) -> Bool {
+  @is_well_formed(region) and every rungs: List<Size> {
+    if region.has(rungs) {
+      @is_settled(rungs) or has_all_returned(@groups, region.candidates, rungs)
+    }
+  }
+}
+
+spec fn Search.is_well_formed(self, region: Region) -> Bool {
+  is_on(@efforts, region.ceiling)
+    and is_as_tight(region.floor, region.ceiling)
+    and is_rising(region.candidates)
+    and every at in region.candidates {
+      at < @groups.size and is_as_tight(@groups[at].needs, region.ceiling)
+    }
+}
+
+spec fn has_all_returned(groups: [Group], candidates: [Size], rungs: [Size]) -> Bool {
+  every at, group in groups {
+    if is_as_tight(group.needs, rungs) {
+      any each in candidates { each == at }
+    }
+  }
+}
+
+// How many records the candidates have.
+spec fn records_in(groups: [Group], candidates: [Size]) -> Int {
+  candidates.sum(at => if at < groups.size { groups[at].count } else { 0 })
+}
+
+// How many of them a loosening returns.
+spec fn returned_from(groups: [Group], candidates: [Size], rungs: [Size]) -> Int {
+  candidates.sum(at => if at < groups.size { groups[at].returned_by(rungs) } else { 0 })
+}
+
+// How many of them need just this rung of a ladder.
+spec fn needing(groups: [Group], candidates: [Size], ladder: Int, rung: Int) -> Int {
+  candidates.sum(
+    at => if at < groups.size and groups[at].needs.get(ladder) is some(need) and need == rung {
+      groups[at].count
+    } else {
+      0
+    }
+  )
+}
+
+// How many of them need this rung of a ladder, or an earlier one.
+spec fn admitted_by(groups: [Group], candidates: [Size], ladder: Int, rung: Int) -> Int {
+  candidates.sum(
+    at => if at < groups.size and groups[at].needs.get(ladder) is some(need) and need <= rung {
+      groups[at].count
+    } else {
+      0
+    }
+  )
+}
+
+spec fn Search.is_demand_of(self, demand: [List<Size>], candidates: [Size]) -> Bool {
+  demand.size == @efforts.size and every ladder, counts in demand {
+    counts.size == @efforts[ladder].size
+      and every rung, count in counts { count == needing(@groups, candidates, ladder, rung) }
+  }
+}
+
+spec fn Search.can_afford(self, at: Size, floor: [Size]) -> Bool {
+  at < @groups.size and total_effort(@efforts, looser_of(@groups[at].needs, floor)) <= @budget
+}
+
+// Whether the region is `whole` with some candidates dropped.
+spec fn Region.is_thinned_from(self, whole: Region) -> Bool {
+  @floor == whole.floor
+    and @ceiling == whole.ceiling
+    and is_rising(@candidates)
+    and every at in @candidates { whole.candidates.has(at) }
+}
+
+// A region can be replaced by any parts that have all of its missing loosenings.
+proof fn narrowing_keeps_cover(
+  before: Search,
+  after: Search,
+  others: [Region],
+  whole: Region,
+  parts: [Region],
+) {
+  require before.is_covered_by(others + [whole]), after.follows(before)
+  require every each in parts { after.is_stocked(each) }
+  require every rungs: List<Size> {
+    if whole.has(rungs) and after.is_missing(rungs) {
+      any each in parts { each.has(rungs) }
+    }
+  }
+
+  claim after.is_covered_by(others + parts)
+
+  prove every at, other in others {
+    identical((others + [whole])[at], other) and identical((others + parts)[at], other)
+  }
+
+  prove every at, each in parts { identical((others + parts)[others.size + at], each) }
+  prove every other in others { before.is_stocked(other) }
+  prove every other in others { after.is_stocked(other) }
+}
+
+proof fn unaffordable_is_settled(before: Search, after: Search, whole: Region, region: Region) {
+  require before.is_sound(), before.is_stocked(whole), region.is_thinned_from(whole)
+  require identical(after, Search { ..before, least_refused: after.least_refused })
+  require before.least_refused is none or after.least_refused is not none
+  require every at in whole.candidates {
+    region.candidates.has(at) == before.can_afford(at, whole.floor)
+  }
+
+  require after.least_refused is not none
+    or every at in whole.candidates { before.can_afford(at, whole.floor) }
+  claim after.follows(before) and after.is_stocked(region)
+  claim region.candidates.size == 0 or total_effort(after.efforts, region.floor) <= after.budget
+
+  prove after.follows(before)
+  prove every rungs: List<Size> {
+    every at in whole.candidates {
+      if whole.has(rungs) and is_as_tight(before.groups[at].needs, rungs) {
+        after.is_settled(rungs) or region.candidates.has(at)
+      }
+    }
+  } by {
+    prove is_as_tight(looser_of(before.groups[at].needs, whole.floor), rungs)
+    prove is_on(before.efforts, rungs)
+  }
+
+  if region.candidates.first() is some(at) {
+    spec reach = looser_of(before.groups[at].needs, whole.floor)
+    prove is_on(before.efforts, reach) and is_as_tight(whole.floor, reach)
+  }
+}
+
+proof fn superseded_is_settled(state: Search, known: Loosening, whole: Region, region: Region) {
+  require state.is_stocked(whole), region.is_thinned_from(whole), state.best.items().has(known)
+  require every at in whole.candidates {
+    region.candidates.has(at)
+      or is_as_tight(known.rungs, looser_of(state.groups[at].needs, whole.floor))
+  }
+
+  claim state.is_stocked(region)
+
+  prove every rungs: List<Size> {
+    every at in whole.candidates {
+      if whole.has(rungs) and is_as_tight(state.groups[at].needs, rungs) {
+        is_as_tight(known.rungs, rungs) or region.candidates.has(at)
+      }
+    }
+  }
+
+  prove every rungs: List<Size> {
+    if is_as_tight(known.rungs, rungs) { state.is_settled(rungs) }
+  }
+}
+
+// Counting just the candidates never gives too many. It's exact for an unsettled loosening in the
+// region, and for anything tighter.
+proof fn candidates_suffice(state: Search, region: Region, rungs: [Size], tighter: [Size]) {
+  require state.is_stocked(region), region.has(rungs), is_as_tight(tighter, rungs)
+
+  spec counted = returned_from(state.groups, region.candidates, tighter)
+  claim counted <= count_returned(state.groups, tighter)
+  claim state.is_settled(rungs) or counted == count_returned(state.groups, tighter)
+
+  prove if has_all_returned(state.groups, region.candidates, rungs) {
+    has_all_returned(state.groups, region.candidates, tighter)
+  }
+
+  candidates_count_once(state.groups, region.candidates, tighter)
+}
+
+proof fn candidates_count_once(groups: [Group], candidates: [Size], rungs: [Size]) {
+  require is_rising(candidates), every at in candidates { at < groups.size }
+  claim returned_from(groups, candidates, rungs) <= count_returned(groups, rungs)
+  claim if has_all_returned(groups, candidates, rungs) {
+    returned_from(groups, candidates, rungs) == count_returned(groups, rungs)
+  }
+
+  if groups.size > 0 {
+    spec last = groups.size - 1
+    spec rest = if candidates.last() is some(at) and at == last {
+      candidates[..candidates.size - 1]
+    } else {
+      candidates
+    }
+
+    candidates_count_once(groups[..last], rest, rungs)
+    prove returned_from(groups[..last], rest, rungs) == returned_from(groups, rest, rungs)
+    prove if has_all_returned(groups, candidates, rungs) {
+      has_all_returned(groups[..last], rest, rungs)
+    }
+  }
+}
+
+proof fn too_few_for_any(state: Search, region: Region) {
+  require state.is_stocked(region), records_in(state.groups, region.candidates) < state.wanted
+  claim every rungs: List<Size> {
+    if region.has(rungs) { not state.is_missing(rungs) }
+  } by {
+    candidates_suffice(state, region, rungs, rungs)
+    prove returned_from(state.groups, region.candidates, rungs)
+      <= records_in(state.groups, region.candidates)
+  }
+}
+
+// If a rung admits too few candidates, then every missing loosening in the region is above it.
+proof fn too_few_up_to(state: Search, region: Region, counts: [Size], ladder: Int, rung: Int) {
+  require state.is_stocked(region), 0 <= ladder < region.floor.size, 0 <= rung < counts.size
+  require every each, count in counts {
+    count == needing(state.groups, region.candidates, ladder, each)
+  }
+
+  require counts[..rung + 1].sum() < state.wanted <= records_in(state.groups, region.candidates)
+  claim rung < region.ceiling[ladder]
+  claim every rungs: List<Size> {
+    if region.has(rungs) and state.is_missing(rungs) { rung < rungs[ladder] }
+  }
+
+  demand_adds_up(state.groups, region.candidates, counts, ladder, rung + 1)
+  none_above_ceiling(state, region, ladder, rung)
+  prove every rungs: List<Size> {
+    if region.has(rungs) and rungs[ladder] <= rung { not state.is_missing(rungs) }
+  } by {
+    candidates_suffice(state, region, rungs, rungs)
+    prove returned_from(state.groups, region.candidates, rungs)
+      <= admitted_by(state.groups, region.candidates, ladder, rung)
+  }
+}
+
+proof fn demand_adds_up(
+  groups: [Group],
+  candidates: [Size],
+  counts: [Size],
+  ladder: Int,
+  end: Int,
+) {
+  require every rung, count in counts { count == needing(groups, candidates, ladder, rung) }
+  require 0 <= end <= counts.size
+  claim counts[..end].sum() == admitted_by(groups, candidates, ladder, end - 1)
+
+  if end > 0 {
+    demand_adds_up(groups, candidates, counts, ladder, end - 1)
+    prove admitted_by(groups, candidates, ladder, end - 1)
+      == admitted_by(groups, candidates, ladder, end - 2)
+        + needing(groups, candidates, ladder, end - 1)
+  }
+}
+
+proof fn none_above_ceiling(state: Search, region: Region, ladder: Int, rung: Int) {
+  require state.is_well_formed(region), 0 <= ladder < region.floor.size
+  claim if rung > region.ceiling[ladder] {
+    needing(state.groups, region.candidates, ladder, rung) == 0
+  }
+
+  claim if rung >= region.ceiling[ladder] {
+    admitted_by(state.groups, region.candidates, ladder, rung)
+      == records_in(state.groups, region.candidates)
+  }
+}
+
+proof fn unneeded_rung_is_loose(state: Search, region: Region, rungs: [Size], ladder: Int) {
+  require state.is_stocked(region), region.has(rungs), 0 <= ladder < rungs.size, rungs[ladder] > 0
+  require needing(state.groups, region.candidates, ladder, rungs[ladder]) == 0
+  claim not state.is_missing(rungs)
+
+  spec tighter = rungs.with_item_at(ladder, rungs[ladder] - 1)
+  candidates_suffice(state, region, rungs, rungs)
+  candidates_suffice(state, region, rungs, tighter)
+  prove returned_from(state.groups, region.candidates, rungs)
+    <= returned_from(state.groups, region.candidates, tighter)
+      + needing(state.groups, region.candidates, ladder, rungs[ladder])
+}
+
+proof fn nothing_tighter_has_enough(groups: [Group], tighter: [Size], rungs: [Size], wanted: Size) {
+  require is_tight(groups, rungs, wanted), is_as_tight(tighter, rungs)
+  claim tighter == rungs or count_returned(groups, tighter) < wanted
+
+  prove every at, rung in rungs {
+    if tighter[at] < rung { count_returned(groups, tighter) < wanted }
+  } by {
+    prove count_returned(groups, tighter)
+      <= count_returned(groups, rungs.with_item_at(at, rung - 1))
+  }
+}
