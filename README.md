@@ -73,14 +73,22 @@ These times are from bench/main.stet, on random records, which are a hard case.
 | 10,000 | 20 | 4 | 10 | 10 s |
 
 ## What's proved
-The proofs are in terms of the rungs' own tests. They're checked for Int records with tests that accept any set of them (proved.stet), and for the programs in this folder.
-- An offer returns exactly the number of records that it promises, and `results` finds just those.
-- Its near misses are just the records that it adds, and it loses none that the search already had.
+- An offer returns exactly the number of records that it promises, and `results` finds just those, in order.
+- It has the requested count, and wouldn't if it were tightened by one rung.
+- Its near misses are just the records that it adds, each once and in order, and it loses none that the search already had.
+- It has one concession for each condition that it loosens, in order, with that condition's name, the label that was asked for, and the label and cost of the rung offered. Its cost is their exact sum.
 - It never loosens a mandatory condition.
+- `:offers` has from one to `max_offers` offers, all different, cheapest first and with ties in the order given above. A loosening that has enough and can't be tightened is only left out if the list is full of offers that go before it.
 - A search is left alone just when it already has enough results.
 - `:out_of_reach` means that no loosening has enough, and gives the most that one has.
-- `suggest` fails only if the search has too few results and a ladder would lose one of the records.
+- `suggest` fails just when the search has too few results and a ladder would lose one of the records.
+- A loosening returns a record just when it's at least as loose as `rungs_needed` says, and none does if that returns none.
+- A ladder's costs start at 0 and never fall.
 
-**Checked on every call:** each offer has the requested count, and wouldn't if it were tightened by one rung. The check is proved to be right, and `suggest` would panic rather than return an offer that fails it.
+**Where the proofs stop:**
+- They're in terms of the rungs' own tests, labels and costs. They're checked for Int records with tests that accept any set of them (proved.stet), and for the programs in this folder. The search that combines the needs never sees a record, so its proof doesn't depend on that.
+- They're about calls that return. That a call ends and doesn't panic is only tested, and its speed is only measured.
 
-**Only tested,** against a model that tries every combination of rungs: that there's an offer whenever one is possible, that the offers are the cheapest and in order, their costs and concessions, and the rungs that `rungs_needed` returns. The ladders that `ranges` and `categories` build are only tested too.
+**Checked on every call:** `results` panics on rungs that are off their ladders or loosen a mandatory condition.
+
+**Only tested:** that `Condition.new`, `or_else`, `or_drop`, `ranges` and `categories` build the rungs that you describe, the taxonomy, and which condition and rung a refusal names. Whole searches, including ones made by those builders, are compared with a model that tries every combination of rungs.

@@ -138,24 +138,3 @@ pub spec fn is_just_enough<R>(
     rung == 0 or count_passing(records, conditions, rungs.with_item_at(at, rung - 1)) < wanted
   }
 }
-
-// Confirms `is_just_enough` by the caller's own tests, so that nothing rests on how the rungs were
-// found.
-pub fn check_just_enough<R>(
-  records: [R],
-  conditions: [Condition<R>],
-  rungs: [Size],
-  wanted: Size,
-) -> Bool {
-  require is_allowed(conditions, rungs)
-  claim result == is_just_enough(records, conditions, rungs, wanted)
-
-  for at, rung in rungs {
-    if rung == 0 { continue }
-    var tighter = copy rungs
-    tighter[at] = rung - 1
-    if search.count(records, conditions, tighter) >= wanted { return false }
-  }
-
-  search.count(records, conditions, rungs) >= wanted
-}

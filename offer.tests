@@ -17,13 +17,6 @@ test "an offer only pays for the rung that it ends on" {
   expect describe(shoes(), wishes(), [2, 0, 0]).cost == 6
 }
 
-test "the check refuses rungs that have too few records, or could be tightened" {
-  expect check_just_enough(shoes(), wishes(), [1, 0, 0], wanted: 3)
-  expect not check_just_enough(shoes(), wishes(), [1, 0, 0], wanted: 4)
-  expect not check_just_enough(shoes(), wishes(), [2, 0, 0], wanted: 3)
-  expect not check_just_enough(shoes(), wishes(), [1, 1, 0], wanted: 3)
-}
-
 test "a concession starts from what was asked for, however many rungs it climbs" {
   expect describe(shoes(), wishes(), [2, 0, 0]).concessions == [
     Concession { condition: 0, name: "price", asked: "up to 80", offered: "up to 150", cost: 6 },

@@ -4,6 +4,8 @@
 
 pub module
 
+part proofs/rescue
+
 import ./condition
 import ./gentlest
 import ./needs
@@ -27,6 +29,19 @@ pub type Outcome =
   | offers(List<Offer>)
   // No loosening returns enough records. This is the most that any does.
   | out_of_reach(Size)
+
+// The order of offers: by cost, then fewest rungs, then most records, then earlier conditions.
+spec fn goes_before<R>(records: [R], conditions: [Condition<R>], a: [Size], b: [Size]) -> Bool {
+  opaque
+
+  claim if result { a != b and cost_of(conditions, a) <= cost_of(conditions, b) }
+
+  saving = cost_of(conditions, b) - cost_of(conditions, a)
+  if saving != 0 { return saving > 0 }
+  if a.sum() != b.sum() { return a.sum() < b.sum() }
+  gain = count_passing(records, conditions, a) - count_passing(records, conditions, b)
+  if gain != 0 { gain > 0 } else { gentlest.is_tighter_first(a, b) }
+}
 
 // Finds the cheapest ways to loosen the conditions so that at least `wanted` records meet them all.
 // Offers of equal cost go by fewest rungs climbed, then by most records, and then by keeping the
@@ -68,9 +83,30 @@ pub fn suggest<R>(
   }
 
   // An offer has enough records, and wouldn't if it were tightened by one rung.
-  // - This holds because it's checked on every call.
   claim if succeeds and result is :offers(offers) {
     every each in offers { is_just_enough(records, conditions, each.rungs, wanted) }
+  }
+
+  // There's at least one offer and no more than were asked for. They're in order, and none repeats.
+  claim if succeeds and result is :offers(offers) {
+    1 <= offers.size <= max_offers and every later in 0..offers.size {
+      every earlier in 0..later {
+        offers[earlier].cost <= offers[later].cost
+          and offers[earlier].rungs != offers[later].rungs
+          and goes_before(records, conditions, offers[earlier].rungs, offers[later].rungs)
+      }
+    }
+  }
+
+  // A loosening that's just enough is only left out if the list is full of gentler offers.
+  claim if succeeds and result is :offers(offers) {
+    every other: List<Size> {
+      if is_allowed(conditions, other) and is_just_enough(records, conditions, other, wanted) {
+        (any each in offers { each.rungs == other })
+          or (offers.size == max_offers
+            and every each in offers { goes_before(records, conditions, each.rungs, other) })
+      }
+    }
   }
 
   // Taking an offer loses no result that the search already had.
@@ -102,17 +138,50 @@ pub fn suggest<R>(
   most = search.count(records, conditions, search.loosest(conditions))
   if most < wanted { return :out_of_reach(most) }
 
-  costs = conditions.map(each => each.rungs[..each.top_rung() + 1].map(rung => rung.cost))
+  chosen = choose(records, conditions, groups, wanted, max_offers)
+  proof one_is_just_enough(records, conditions, search.loosest(conditions), wanted)
+  prove chosen.size > 0
   var offers = List<Offer>()
-  for rungs in gentlest.find(groups, costs, wanted, max_offers) {
-    if not offer.check_just_enough(records, conditions, rungs, wanted) {
-      panic("an offer has too few records, or could be tightened")
-    }
+  for at, rungs in chosen {
+    invariant offers.size == at and every i in 0..at { offers[i].rungs == chosen[i] }
 
     offers.push(offer.describe(records, conditions, rungs))
   }
 
   :offers(offers)
+}
+
+// Returns the rungs to offer. Its claims restate those of `gentlest.find` in terms of the records.
+fn choose<R>(
+  _records: [R],
+  conditions: [Condition<R>],
+  groups: [needs.Group],
+  wanted: Size,
+  limit: OfferLimit,
+) -> List<List<Size>> {
+  proved require stand_for(groups, _records, conditions)
+  claim result.size <= limit
+  claim every rungs in result {
+    is_allowed(conditions, rungs) and is_just_enough(_records, conditions, rungs, wanted)
+  }
+
+  claim every later in 0..result.size {
+    every earlier in 0..later {
+      goes_before(_records, conditions, result[earlier], result[later])
+    }
+  }
+
+  claim every other: List<Size> {
+    if is_allowed(conditions, other) and is_just_enough(_records, conditions, other, wanted) {
+      result.has(other)
+        or (result.size == limit
+          and every rungs in result { goes_before(_records, conditions, rungs, other) })
+    }
+  }
+
+  costs = conditions.map(each => each.rungs[..each.top_rung() + 1].map(rung => rung.cost))
+  proof groups_agree(groups, _records, conditions, costs, wanted)
+  gentlest.find(groups, costs, wanted, limit)
 }
 
 // Runs the search with each condition on the given rung, such as those of an offer that was taken,
