@@ -110,10 +110,10 @@ pub fn find(groups: [Group], costs: [List<Cost>], wanted: Size, limit: Size) -> 
   }
 
   var state = Search { groups, efforts: efforts_of(costs), wanted, limit }
-  spec start = state
   state.run_pass()
   while state.best.size < limit and state.least_refused is some(refused) {
-    invariant state.has_task_of(start) and state.is_sound() and state.is_covered_by([])
+    // After a pass, every tight loosening is among the best, beaten by them, or over the budget.
+    invariant state.is_sound() and state.is_covered_by([])
 
     // A pass can take exponentially longer as the budget grows, so it only grows a little.
     state.budget = max(refused, state.budget + state.budget / 4)
@@ -126,7 +126,6 @@ pub fn find(groups: [Group], costs: [List<Cost>], wanted: Size, limit: Size) -> 
   best.sort_with(is_gentler)
   proof permutation_distinct(best, state.best.items(), each => each.rungs)
   prove every each in best { state.best.items().has(each) }
-  prove every each in state.best.items() { best.has(each) }
   prove every each in best { state.is_measured(each) }
   prove every later in 0..best.size {
     every earlier in 0..later { is_gentler(best[earlier], best[later]) }
@@ -212,10 +211,6 @@ fn Search.run_pass(edit self) {
     if is_on(@efforts, rungs) { pending[0].has(rungs) }
   }
 
-  prove every at in 0..@groups.size {
-    pending[0].candidates[at] == at and pending[0].candidates.has(at)
-  }
-
   while pending.pop() is some(region) {
     invariant @has_task_of(old self) and @is_sound() and @is_covered_by(pending)
 
@@ -230,35 +225,27 @@ fn Search.explore(edit self, take region: Region, edit pending: List<Region>) {
 
   spec before = self
   spec whole = region
-  prove (pending + [region])[pending.size] == region
-  prove @is_stocked(region)
   @drop_unaffordable(edit region)
   @drop_superseded(edit region)
   proof narrowing_keeps_cover(before, self, pending, whole, [region])
-  spec narrowed = region
   if region.candidates.sum(at => @groups[at].count) < @wanted {
     proof too_few_for_any(self, region)
-    proof narrowing_keeps_cover(self, self, pending, narrowed, [])
     return
   }
 
   demand = @demand(region)
   if @raise_floor(edit region, demand) {
-    proof narrowing_keeps_cover(self, self, pending, narrowed, [region])
     pending.push(region)
     return
   }
 
   // If the floor has enough records, then everything else in the region could be tightened.
   if @count_within(region, region.floor) >= @wanted {
-    spec unconsidered = self
     @consider_floor(region)
-    proof narrowing_keeps_cover(unconsidered, self, pending, narrowed, [])
     return
   }
 
   stays = @split(edit region, demand)
-  proof narrowing_keeps_cover(self, self, pending, narrowed, [region, stays])
   pending.push(region)
   pending.push(stays)
 }
@@ -319,16 +306,7 @@ fn Search.drop_unaffordable(edit self, edit region: Region) {
   floor = copy region.floor
   spec before = self
   spec whole = region
-  spec var seen = 0
   region.candidates.retain(at => {
-    invariant identical(self, Search { ..before, least_refused: @least_refused })
-    invariant 0 <= seen <= whole.candidates.size
-    invariant before.least_refused is none or @least_refused is not none
-    invariant @least_refused is not none
-      or every i in 0..seen { before.can_afford(whole.candidates[i], floor) }
-
-    prove whole.candidates.get(seen) == at
-    spec seen += 1
     effort = @effort_to_reach(@groups[at].needs, floor)
     if effort > @budget { @least_refused = min(effort, @least_refused else effort) }
     effort <= @budget
@@ -347,8 +325,6 @@ fn Search.drop_superseded(self, edit region: Region) {
 
   floor = copy region.floor
   for done, known in @best.unordered() {
-    invariant @is_stocked(region) and region.candidates.size <= old region.candidates.size
-    invariant region.floor == floor and region.ceiling == old region.ceiling
     invariant region.candidates.size == 0
       or every i in 0..done { not is_as_tight(@best.items()[i].rungs, floor) }
 
@@ -388,21 +364,9 @@ fn Search.demand(self, region: Region) -> List<List<Size>> {
   claim @is_demand_of(result, region.candidates)
 
   var demand = @efforts.map(ladder => List.filled(ladder.size, Size(0)))
-  for done, at in region.candidates {
-    invariant @is_demand_of(demand, region.candidates[..done])
-
+  for at in region.candidates {
     group = @groups[at]
-    spec before = demand
-    for ladder, rung in group.needs {
-      invariant demand.size == before.size and every i, counts in demand {
-        counts.size == before[i].size and every each, count in counts {
-          count
-            == before[i][each] + if i < ladder and group.needs[i] == each { group.count } else { 0 }
-        }
-      }
-
-      demand[ladder][rung] += group.count
-    }
+    for ladder, rung in group.needs { demand[ladder][rung] += group.count }
   }
 
   demand
@@ -421,23 +385,12 @@ fn Search.raise_floor(self, edit region: Region, demand: [List<Size>]) -> Bool {
   spec whole = region
   var has_risen = false
   for ladder, counts in demand {
-    invariant identical(region, Region { ..whole, floor: region.floor })
-      and (has_risen or region.floor == whole.floor)
-    invariant whole.has(region.floor)
-    invariant every rungs: List<Size> {
-      if whole.has(rungs) and @is_missing(rungs) { region.has(rungs) }
-    }
-
     rung = first_with_enough(counts, region.floor[ladder], @wanted)
     if rung > region.floor[ladder] {
       proof too_few_up_to(self, whole, counts, ladder, rung - 1)
       region.floor[ladder] = rung
       has_risen = true
     }
-  }
-
-  prove every rungs: List<Size> {
-    if region.has(rungs) { whole.has(rungs) }
   }
 
   has_risen
@@ -451,7 +404,6 @@ fn first_with_enough(counts: [Size], start: Size, wanted: Size) -> Size {
   var rung = start, admitted = counts[..start + 1].sum()
   while admitted < wanted {
     invariant start <= rung < counts.size and admitted == counts[..rung + 1].sum()
-    invariant rung == start or counts[..rung].sum() < wanted
 
     rung += 1
     admitted += counts[rung]
@@ -500,7 +452,6 @@ fn Search.consider_floor(edit self, region: Region) {
     if @count_within(region, tighter) >= @wanted { return }
   }
 
-  prove looser_of(region.floor, region.floor) == region.floor
   @add(Loosening {
     rungs: region.floor,
     effort: @effort_to_reach(region.floor, region.floor),

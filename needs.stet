@@ -35,19 +35,10 @@ pub fn of_record<R>(record: R, conditions: [Condition<R>]) -> List<Size>? fails 
   var needs = List<Size>()
   needs.reserve(conditions.size)
   for at, condition in conditions {
-    invariant needs.size <= at
     invariant if needs.size == at {
       every i in 0..at {
         needs[i] <= conditions[i].top_rung() and every rung in 0..conditions[i].top_rung() + 1 {
           conditions[i].rungs[rung].matches(record) == (needs[i] <= rung)
-        }
-      }
-    }
-
-    invariant if needs.size < at {
-      any i in 0..at {
-        every rung in 0..conditions[i].top_rung() + 1 {
-          not conditions[i].rungs[rung].matches(record)
         }
       }
     }

@@ -46,21 +46,6 @@ fn concessions_of<R>(conditions: [Condition<R>], rungs: [Size]) -> List<Concessi
 
   var concessions = List<Concession>()
   for at, condition in conditions {
-    invariant every each in concessions {
-      each.condition < at and is_given_up(each, conditions, rungs)
-    }
-
-    invariant every i in 1..concessions.size {
-      concessions[i - 1].condition < concessions[i].condition
-    }
-
-    invariant every i in 0..at {
-      rungs[i] == 0 or any each in concessions { each.condition == i }
-    }
-
-    invariant concessions.sum(concession => Int(concession.cost))
-      == range_list(0, at).sum(i => cost_at(conditions, rungs, i))
-
     if rungs[at] == 0 { continue }
     offered = condition.rungs[rungs[at]]
     concessions.push(Concession {

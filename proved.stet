@@ -2,7 +2,8 @@
 //
 // The claims are proved again for each program in this folder, with that program's own rungs. That
 // only works if none of their tests can panic, and if the program calls `or_drop`, since a proof
-// can't read a function that only unused code stores.
+// can't read a function that only unused code stores. Where `stet prove` notes that a program
+// doesn't build a claim's code, `stet prove proved.stet` shows that the claim is proved here.
 
 import ./rescue { Condition }
 

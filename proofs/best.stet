@@ -35,16 +35,7 @@ proof fn tighter_first_is_transitive(a: [Size], b: [Size], c: [Size]) {
 
 proof fn top_is_worst(best: [Loosening]) {
   require is_heap(best, is_harsher)
-  claim every at in 0..best.size { best[at].effort <= best[0].effort } by {
-    top_is_worse_than(best, at)
-  }
-}
-
-proof fn top_is_worse_than(best: [Loosening], at: Int) {
-  require is_heap(best, is_harsher), 0 <= at < best.size
-  claim best[at].effort <= best[0].effort
-
-  if at > 0 { top_is_worse_than(best, (at - 1) / 2) }
+  claim every at in 0..best.size { best[at].effort <= best[0].effort }
 }
 
 // What holds between any two steps of a search.
@@ -125,11 +116,6 @@ proof fn adding_settles(before: Search, after: Search, added: Loosening) {
   claim every kept in after.best.items() { after.is_measured(kept) }
   claim after.follows(before) and after.is_settled(added.rungs)
 
-  prove if before.is_beaten(added.rungs) {
-    every known in before.best.items() { is_gentler(known, added) }
-  }
-
-  prove if before.is_beaten(added.rungs) { not after.best.items().has(added) }
   prove every kept in after.best.items() { after.is_measured(kept) }
   prove every rungs: List<Size> {
     every known in before.best.items() {
@@ -139,10 +125,6 @@ proof fn adding_settles(before: Search, after: Search, added: Loosening) {
     }
   } by {
     tighter_first_is_transitive(added.rungs, known.rungs, rungs)
-  }
-
-  prove if before.best.size == before.limit and after.best.items().has(added) {
-    any known in before.best.items() { before.prefers(added.rungs, known.rungs) }
   }
 
   prove every rungs: List<Size> {
@@ -156,8 +138,6 @@ proof fn adding_settles(before: Search, after: Search, added: Loosening) {
       }
     }
   }
-
-  prove after.is_superseded(added.rungs) or after.is_beaten(added.rungs)
 }
 
 // Once the passes end, each tight loosening is either among the best, or beaten by them all.
@@ -169,7 +149,6 @@ proof fn nothing_is_missed(state: Search) {
       state.is_beaten(rungs) or any known in state.best.items() { known.rungs == rungs }
     }
   } by {
-    prove state.is_settled(rungs)
     prove every known in state.best.items() {
       if is_as_tight(known.rungs, rungs) { known.rungs == rungs }
     } by {

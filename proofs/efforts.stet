@@ -61,34 +61,6 @@ spec fn orders_by_cost(efforts: [List<Effort>], costs: [List<Cost>]) -> Bool {
 proof fn looser_takes_more_effort(efforts: [List<Effort>], costs: [List<Cost>]) {
   require are_efforts_of(efforts, costs), are_ladders(costs)
   claim grows_with_rungs(efforts)
-
-  prove every tighter: List<Size> {
-    every looser: List<Size> {
-      if is_on(efforts, looser) and is_as_tight(tighter, looser) {
-        tighter == looser or total_effort(efforts, tighter) < total_effort(efforts, looser)
-      }
-    }
-  } by {
-    more_effort_up_to(efforts, costs, tighter, looser, efforts.size)
-  }
-}
-
-proof fn more_effort_up_to(
-  efforts: [List<Effort>],
-  costs: [List<Cost>],
-  tighter: [Size],
-  looser: [Size],
-  end: Int,
-) {
-  require are_efforts_of(efforts, costs), are_ladders(costs)
-  require is_on(efforts, looser), is_as_tight(tighter, looser), 0 <= end <= efforts.size
-
-  spec extra = range_list(0, end).sum(at => effort_at(efforts, looser, at))
-    - range_list(0, end).sum(at => effort_at(efforts, tighter, at))
-  claim extra >= 0
-  claim extra > 0 or every at in 0..end { tighter[at] == looser[at] }
-
-  if end > 0 { more_effort_up_to(efforts, costs, tighter, looser, end - 1) }
 }
 
 proof fn cost_outweighs_rungs(efforts: [List<Effort>], costs: [List<Cost>]) {

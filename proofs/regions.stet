@@ -112,14 +112,6 @@ proof fn narrowing_keeps_cover(
   }
 
   claim after.is_covered_by(others + parts)
-
-  prove every at, other in others {
-    identical((others + [whole])[at], other) and identical((others + parts)[at], other)
-  }
-
-  prove every at, each in parts { identical((others + parts)[others.size + at], each) }
-  prove every other in others { before.is_stocked(other) }
-  prove every other in others { after.is_stocked(other) }
 }
 
 proof fn unaffordable_is_settled(before: Search, after: Search, whole: Region, region: Region) {
@@ -144,7 +136,6 @@ proof fn unaffordable_is_settled(before: Search, after: Search, whole: Region, r
     }
   } by {
     prove is_as_tight(looser_of(before.groups[at].needs, whole.floor), rungs)
-    prove is_on(before.efforts, rungs)
   }
 
   if region.candidates.first() is some(at) {
@@ -169,10 +160,6 @@ proof fn superseded_is_settled(state: Search, known: Loosening, whole: Region, r
       }
     }
   }
-
-  prove every rungs: List<Size> {
-    if is_as_tight(known.rungs, rungs) { state.is_settled(rungs) }
-  }
 }
 
 // Counting just the candidates never gives too many. It's exact for an unsettled loosening in the
@@ -183,10 +170,6 @@ proof fn candidates_suffice(state: Search, region: Region, rungs: [Size], tighte
   spec counted = returned_from(state.groups, region.candidates, tighter)
   claim counted <= count_returned(state.groups, tighter)
   claim state.is_settled(rungs) or counted == count_returned(state.groups, tighter)
-
-  prove if has_all_returned(state.groups, region.candidates, rungs) {
-    has_all_returned(state.groups, region.candidates, tighter)
-  }
 
   candidates_count_once(state.groups, region.candidates, tighter)
 }
@@ -207,10 +190,6 @@ proof fn candidates_count_once(groups: [Group], candidates: [Size], rungs: [Size
     }
 
     candidates_count_once(groups[..last], rest, rungs)
-    prove returned_from(groups[..last], rest, rungs) == returned_from(groups, rest, rungs)
-    prove if has_all_returned(groups, candidates, rungs) {
-      has_all_returned(groups[..last], rest, rungs)
-    }
   }
 }
 
@@ -220,8 +199,6 @@ proof fn too_few_for_any(state: Search, region: Region) {
     if region.has(rungs) { not state.is_missing(rungs) }
   } by {
     candidates_suffice(state, region, rungs, rungs)
-    prove returned_from(state.groups, region.candidates, rungs)
-      <= records_in(state.groups, region.candidates)
   }
 }
 
@@ -239,13 +216,10 @@ proof fn too_few_up_to(state: Search, region: Region, counts: [Size], ladder: In
   }
 
   demand_adds_up(state.groups, region.candidates, counts, ladder, rung + 1)
-  none_above_ceiling(state, region, ladder, rung)
   prove every rungs: List<Size> {
     if region.has(rungs) and rungs[ladder] <= rung { not state.is_missing(rungs) }
   } by {
     candidates_suffice(state, region, rungs, rungs)
-    prove returned_from(state.groups, region.candidates, rungs)
-      <= admitted_by(state.groups, region.candidates, ladder, rung)
   }
 }
 
@@ -260,12 +234,7 @@ proof fn demand_adds_up(
   require 0 <= end <= counts.size
   claim counts[..end].sum() == admitted_by(groups, candidates, ladder, end - 1)
 
-  if end > 0 {
-    demand_adds_up(groups, candidates, counts, ladder, end - 1)
-    prove admitted_by(groups, candidates, ladder, end - 1)
-      == admitted_by(groups, candidates, ladder, end - 2)
-        + needing(groups, candidates, ladder, end - 1)
-  }
+  if end > 0 { demand_adds_up(groups, candidates, counts, ladder, end - 1) }
 }
 
 proof fn none_above_ceiling(state: Search, region: Region, ladder: Int, rung: Int) {
@@ -286,7 +255,6 @@ proof fn unneeded_rung_is_loose(state: Search, region: Region, rungs: [Size], la
   claim not state.is_missing(rungs)
 
   spec tighter = rungs.with_item_at(ladder, rungs[ladder] - 1)
-  candidates_suffice(state, region, rungs, rungs)
   candidates_suffice(state, region, rungs, tighter)
   prove returned_from(state.groups, region.candidates, rungs)
     <= returned_from(state.groups, region.candidates, tighter)
@@ -296,11 +264,4 @@ proof fn unneeded_rung_is_loose(state: Search, region: Region, rungs: [Size], la
 proof fn nothing_tighter_has_enough(groups: [Group], tighter: [Size], rungs: [Size], wanted: Size) {
   require is_tight(groups, rungs, wanted), is_as_tight(tighter, rungs)
   claim tighter == rungs or count_returned(groups, tighter) < wanted
-
-  prove every at, rung in rungs {
-    if tighter[at] < rung { count_returned(groups, tighter) < wanted }
-  } by {
-    prove count_returned(groups, tighter)
-      <= count_returned(groups, rungs.with_item_at(at, rung - 1))
-  }
 }

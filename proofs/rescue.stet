@@ -37,15 +37,6 @@ proof fn groups_agree<R>(
     if is_allowed(conditions, rungs) {
       gentlest.is_tight(groups, rungs, wanted) == is_just_enough(records, conditions, rungs, wanted)
     }
-  } by {
-    prove every at, rung in rungs {
-      if rung > 0 {
-        needs.count_returned(groups, rungs.with_item_at(at, rung - 1))
-          == count_passing(records, conditions, rungs.with_item_at(at, rung - 1))
-      }
-    } by {
-      prove is_allowed(conditions, rungs.with_item_at(at, rung - 1))
-    }
   }
 
   claim every a: List<Size> {
@@ -82,7 +73,5 @@ proof fn one_is_just_enough<R>(
       and count_passing(records, conditions, rungs.with_item_at(i, rungs[i] - 1)) >= wanted
   ) is some(at) {
     one_is_just_enough(records, conditions, rungs.with_item_at(at, rungs[at] - 1), wanted)
-  } else {
-    prove is_just_enough(records, conditions, rungs, wanted)
   }
 }
