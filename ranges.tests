@@ -32,6 +32,11 @@ test "a range whose ends are the wrong way round has nothing, and can still be w
   expect backward.rung_needed(Flat { rent: 850 }) == 1
 }
 
+test "a range with a NaN end has nothing, and can still be widened" {
+  unknown = within("area", area, :at_most(0.0 / 0.0), [(:at_most(50.0), 1)])
+  expect unknown.rung_needed(Flat { rent: none, area: 40.0 }) == 1
+}
+
 fn itself(number: Int) -> Int? { number }
 
 fn small_range(kind: Int, a: Int, b: Int) -> Range<Int> {
