@@ -37,20 +37,47 @@ test "a range with a NaN end has nothing, and can still be widened" {
   expect unknown.rung_needed(Flat { rent: none, area: 40.0 }) == 1
 }
 
-fn itself(number: Int) -> Int? { number }
+fn itself<V: Plain>(value: V) -> V? { value }
 
-fn small_range(kind: Int, a: Int, b: Int) -> Range<Int> {
-  if kind == 0 { :between(a, b) } else if kind == 1 { :at_least(a) } else { :at_most(a) }
+fn all_ranges<V: Plain>(ends: [V]) -> List<Range<V>> {
+  var all = List<Range<V>>()
+  for end in ends {
+    all.extend([:at_least(end), :at_most(end)])
+    for other in ends { all.push(:between(end, other)) }
+  }
+
+  all
+}
+
+// Tries every pair of ranges with these ends. The values have to go past the ends on both sides.
+fn expect_only_losses_refused<V: Plain + Ordered + Shown>(ends: [V], values: [V]) {
+  for narrow in all_ranges(ends) {
+    for wide in all_ranges(ends) {
+      if values.any(value => has(narrow, value) and not has(wide, value)) {
+        expect within<V, V>("n", itself, narrow, [(wide, 1)]) fails NotLooser { condition: "n", .. }
+      } else {
+        expect within<V, V>("n", itself, narrow, [(wide, 1)]) succeeds
+      }
+    }
+  }
 }
 
 test "a range is refused just when it would lose a value" {
-  narrow = small_range(each(0..3), each(0..3), each(0..3))
-  wide = small_range(each(0..3), each(0..3), each(0..3))
-  if any value in -1..4 { has(narrow, value) and not has(wide, value) } {
-    expect within("n", itself, narrow, [(wide, 1)]) fails NotLooser { condition: "n", .. }
-  } else {
-    expect within("n", itself, narrow, [(wide, 1)]) succeeds
-  }
+  expect_only_losses_refused(ends: [0, 1, 2], values: [-1, 0, 1, 2, 3])
+}
+
+test "so is a range of floats, whose ends may have no order" {
+  nan = 0.0 / 0.0
+  expect_only_losses_refused(ends: [nan, -0.0, 0.0, 1.0, 2.0], values: [
+    nan,
+    -1.0,
+    0.0,
+    0.5,
+    1.0,
+    1.5,
+    2.0,
+    3.0,
+  ])
 }
 
 test "each range is compared with the one just before it" {
