@@ -19,7 +19,7 @@
 - A search that has enough isn't refused for a bad ladder, since its looser rungs are never tried. Nor are a mandatory condition's.
 - Records are named by their positions, and keep the caller's order. Equal records count separately.
 - A cost is a whole number that fits in a u32, and a rung may be free.
-- A range includes its ends, and one whose ends are the wrong way round is empty. A range that doesn't contain the one before it is refused as the ladder is built, whatever the records are.
+- A range includes its ends, and one whose ends are the wrong way round, or that has a NaN end, is empty. Any range may follow an empty one. A range that doesn't contain the one before it is refused as the ladder is built, whatever the records are.
 - A record with no value, a NaN or no category is only returned once that condition is dropped.
 - A category has at most one parent, and can't be inside itself. Names are compared exactly, and one that the taxonomy doesn't know has no broader rungs.
 - A category's ladder stops at the top of the taxonomy, and any costs that are left over aren't used.

@@ -38,9 +38,17 @@ fn has<V: Ordered + Owned>(range: Range<V>, value: V) -> Bool {
   }
 }
 
+// A range that doesn't have its own end has nothing: it's backward, or an end is a NaN.
+fn is_empty<V: Ordered + Owned>(range: Range<V>) -> Bool {
+  match range {
+    :between(end, _) | :at_least(end) | :at_most(end) => not has(range, end)
+  }
+}
+
 fn covers<V: Ordered + Owned>(wide: Range<V>, narrow: Range<V>) -> Bool {
+  if is_empty(narrow) { return true }
   match narrow {
-    :between(low, high) => high < low or (has(wide, low) and has(wide, high))
+    :between(low, high) => has(wide, low) and has(wide, high)
     :at_least(low) => wide is :at_least(_) and has(wide, low)
     :at_most(high) => wide is :at_most(_) and has(wide, high)
   }
