@@ -71,3 +71,15 @@ test "having fewer offers than the limit doesn't mean trying everything" {
   costs = List.filled_by(40, ladder => List.filled_by(2, rung => Cost(rung * (ladder + 1))))
   expect find(groups, costs, wanted: 5, limit: 3) == offers
 }
+
+// Each record needs any rung of each ladder, so that hardly any two have the same needs.
+fn scattered(edit rng: random.Rng, records: Size, ladders: Size, rungs: Size) -> List<Group> {
+  List.filled_by(records, _ => group(List.filled_by(ladders, _ => Size(rng.below(rungs)))))
+}
+
+test "five ladders of a thousand rungs aren't climbed a rung at a time" {
+  var rng = random.new(1)
+  groups = scattered(edit rng, records: 10_000, ladders: 5, rungs: 1000)
+  costs = List.filled(5, List.filled_by(1000, rung => Cost(rung)))
+  expect find(groups, costs, wanted: 100, limit: 1) == [[359, 452, 273, 427, 365]]
+}
