@@ -83,3 +83,34 @@ test "five ladders of a thousand rungs aren't climbed a rung at a time" {
   costs = List.filled(5, List.filled_by(1000, rung => Cost(rung)))
   expect find(groups, costs, wanted: 100, limit: 1) == [[359, 452, 273, 427, 365]]
 }
+
+fn records_within(groups: [Group], rungs: [Size]) -> Int {
+  groups.count(each => every at, need in each.needs { need <= rungs[at] })
+}
+
+// These are too large for the model. A search that's too slow runs into stet's limit on steps.
+test "a few ladders are searched in time, however long they are and whatever they cost" (
+  seed: u64,
+) {
+  var rng = random.new(seed)
+  ladders = Size(rng.between(3, 5))
+  rungs = Size(100 << rng.below(6))
+  groups = scattered(edit rng, records: 4000, ladders, rungs)
+  costs = List.filled_by(ladders, _ => {
+    steepness = 1 << rng.below(5)
+    List.filled_by(rungs, rung => Cost(rng.below(rung * steepness + 1))).sorted()
+  })
+
+  wanted = Size(rng.between(20, 80))
+  found = find(groups, costs, wanted, limit: 3)
+  expect found.size == 3
+  for offer in found {
+    expect records_within(groups, offer) >= wanted
+    for at, rung in offer {
+      if rung == 0 { continue }
+      var tighter = copy offer
+      tighter[at] = rung - 1
+      expect records_within(groups, tighter) < wanted
+    }
+  }
+}
