@@ -60,17 +60,21 @@ demo/main.stet is a longer program, with five conditions and a taxonomy.
 - Offers of equal cost go by fewest rungs climbed, then by most records, and then by keeping earlier conditions tighter.
 
 ## Speed
-A search that needs rescuing runs every rung's test on every record, and some again for each offer, so keep the tests cheap. The cheapest offers are then found exactly, which takes exponential time at worst. That starts to show at about 15 conditions that nearly every record misses, so if strangers choose the conditions, limit how many there are, or give the call a CPU limit.
+A search that needs rescuing runs every rung's test on every record, and some again for each offer, so keep the tests cheap. The cheapest offers are then found exactly, which takes exponential time at worst. With short ladders, that starts to show at about 15 conditions that nearly every record misses. It shows sooner with long ladders, many records wanted or hundreds of offers. So if strangers choose any of those, give the call a CPU limit with `tasks.isolated`.
 
 These times are from bench/main.stet, on random records, which are a hard case.
 
-| Records | Conditions | Rungs each | Wanted | Time |
-|-:|-:|-:|-:|-:|
-| 10,000 | 5 | 5 | 20 | 3 ms |
-| 1,000,000 | 5 | 5 | 1,000 | 0.3 s |
-| 1,000,000 | 10 | 4 | 20 | 1.2 s |
-| 100,000 | 15 | 4 | 20 | 3 s |
-| 10,000 | 20 | 4 | 10 | 10 s |
+| Records | Conditions | Rungs each | Wanted | Offers | Time |
+|-:|-:|-:|-:|-:|-:|
+| 10,000 | 5 | 5 | 20 | 3 | 2 ms |
+| 1,000,000 | 5 | 5 | 1,000 | 3 | 0.2 s |
+| 10,000 | 5 | 1,000 | 100 | 3 | 0.3 s |
+| 10,000 | 5 | 100 | 1,000 | 3 | 1.7 s |
+| 10,000 | 8 | 30 | 100 | 3 | 5 s |
+| 1,000,000 | 10 | 4 | 20 | 3 | 0.5 s |
+| 10,000 | 10 | 4 | 20 | 1,000 | 3 s |
+| 100,000 | 15 | 4 | 20 | 3 | 1.2 s |
+| 10,000 | 20 | 4 | 10 | 3 | 7 s |
 
 ## What's proved
 - An offer returns exactly the number of records that it promises, and `results` finds just those, in order.

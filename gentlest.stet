@@ -251,7 +251,7 @@ fn Search.explore(edit self, take region: Region, edit pending: List<Region>) {
 }
 
 // Splits on the ladder that keeps the most records out. The region climbs it, and the part that
-// stays where it is is returned.
+// stays below is returned.
 fn Search.split(self, edit region: Region, demand: [List<Size>]) -> Region {
   proved require @is_sound(), @is_stocked(region), @is_demand_of(demand, region.candidates)
   claim @is_stocked(region) and @is_stocked(result)
@@ -263,7 +263,10 @@ fn Search.split(self, edit region: Region, demand: [List<Size>]) -> Region {
       .filled_by(demand.size, at => demand[at][region.floor[at] + 1..].sum())
       .find_max_by(kept_out => kept_out)
     else panic("only a ladder can keep a record out")
-  rung = region.floor[ladder]
+  highest = demand[ladder].find_last_where(count => count > 0) else panic("there are candidates")
+
+  // Splitting halfway lets a long stretch of the ladder be ruled out at once.
+  rung = region.floor[ladder] + Size(highest - region.floor[ladder]) / 2
   stays = Region {
     floor: region.floor,
     ceiling: proof_only(region.ceiling.with_item_at(ladder, rung)),

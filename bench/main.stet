@@ -3,7 +3,7 @@
 import random
 import rescue { Condition, Cost }
 
-data Item { distances: List<u8> }
+data Item { distances: List<u16> }
 
 data Load {
   records: Size,
@@ -21,7 +21,7 @@ fn is_within(item: Item, attribute: Size, reach: Size) -> Bool {
 fn time(load: Load) {
   var rng = random.new(1)
   items = List.filled_by(load.records, _ => {
-    Item { distances: List.filled_by(load.conditions, _ => u8(rng.below(load.rungs))) }
+    Item { distances: List.filled_by(load.conditions, _ => u16(rng.below(load.rungs))) }
   })
 
   conditions = List.filled_by(load.conditions, at => {
@@ -55,6 +55,9 @@ fn main() {
   time(Load { records: 100_000, conditions: 10, rungs: 4, wanted: 1000 })
   time(Load { records: 100_000, conditions: 3, rungs: 200, wanted: 100 })
   time(Load { records: 100_000, conditions: 5, rungs: 30, wanted: 20 })
+  time(Load { records: 10_000, conditions: 5, rungs: 1000, wanted: 100 })
+  time(Load { records: 10_000, conditions: 5, rungs: 100, wanted: 1000 })
+  time(Load { records: 10_000, conditions: 8, rungs: 30, wanted: 100 })
   time(Load { records: 100_000, conditions: 20, rungs: 2, wanted: 20, cost_spread: 1 })
   time(Load { records: 100_000, conditions: 15, rungs: 4, wanted: 20 })
   time(Load { records: 100_000, conditions: 30, rungs: 4, wanted: 1 })
