@@ -87,7 +87,8 @@ These times are from bench/main.stet, on random records, which are a hard case.
 - `:out_of_reach` means that no loosening has enough, and gives the most that one has.
 - `suggest` fails just when the search has too few results and a ladder would lose one of the records.
 - A loosening returns a record just when it's at least as loose as `rungs_needed` says, and none does if that returns none.
-- A ladder's costs start at 0 and never fall.
+- `Condition.new` and `or_else` make just the rung that you describe, and `or_drop` one that accepts every record. Adding a rung changes nothing else, so a mandatory condition stays so. A new condition isn't mandatory, and `mandatory` makes it so without changing its name or rungs.
+- A ladder's costs start at 0 and never fall. `or_else` and `or_drop` only fail for a rung that's cheaper than an earlier one.
 
 **Where the proofs stop:**
 - They're in terms of the rungs' own tests, labels and costs. They're checked for Int records with tests that accept any set of them (proved.stet), and for the programs in this folder. The search that combines the needs never sees a record, so its proof doesn't depend on that.
@@ -95,4 +96,4 @@ These times are from bench/main.stet, on random records, which are a hard case.
 
 **Checked on every call:** `results` panics on rungs that are off their ladders or loosen a mandatory condition.
 
-**Only tested:** that `Condition.new`, `or_else`, `or_drop`, `ranges` and `categories` build the rungs that you describe, the taxonomy, and which condition and rung a refusal names. Whole searches, including ones made by those builders, are compared with a model that tries every combination of rungs.
+**Only tested:** that `ranges` and `categories` build the rungs that you describe, the taxonomy, and which condition and rung a refusal names. Whole searches, including ones made by those builders, are compared with a model that tries every combination of rungs.

@@ -31,7 +31,18 @@ CheaperRung is Shown {
 
 // Makes a condition that has no looser versions yet.
 pub fn Condition.new(name: Str, label: Str, take matches: fn(R) -> Bool) -> Condition<R> {
+  claim result.name == name and not result.is_mandatory
+  claim identical(result.rungs, [Rung { label, cost: 0, matches: old matches }])
+
   Condition { name, rungs: [Rung { label, cost: 0, matches }] }
+}
+
+// Whether this is `shorter` with one more rung. What was asked for is the same, and so is whether
+// it's mandatory.
+spec fn Condition.extends(self, shorter: Condition<R>) -> Bool {
+  @name == shorter.name
+    and @is_mandatory == shorter.is_mandatory
+    and identical(@rungs[..@rungs.size - 1], shorter.rungs)
 }
 
 // Adds a rung, which has to accept every record that the one before it does.
@@ -41,7 +52,11 @@ pub fn Condition.or_else(
   take matches: fn(R) -> Bool,
   cost: Cost,
 ) -> Condition<R> fails CheaperRung {
-  claim if succeeds { result.is_mandatory == old @is_mandatory }
+  claim fails == any rung in (old self).rungs { cost < rung.cost }
+  claim if succeeds {
+    result.extends(old self)
+      and identical(result.rungs[result.rungs.size - 1], Rung { label, cost, matches: old matches })
+  }
 
   if cost < @rungs[@rungs.size - 1].cost { fail CheaperRung { condition: @name, label } }
   @rungs.push(Rung { label, cost, matches })
@@ -50,6 +65,15 @@ pub fn Condition.or_else(
 
 // Adds a rung that drops the condition. Its label is "any".
 pub fn Condition.or_drop(take self, cost: Cost) -> Condition<R> fails CheaperRung {
+  claim fails == any rung in (old self).rungs { cost < rung.cost }
+  claim if succeeds {
+    result.extends(old self)
+      and result.rungs.last() is some(added)
+      and added.label == "any"
+      and added.cost == cost
+      and every record: R { added.matches(record) }
+  }
+
   @or_else("any", accepts_all, cost)
 }
 
@@ -58,6 +82,7 @@ fn accepts_all<R>(_record: R) -> Bool { true }
 // Marks the condition as one that's never loosened, whatever its ladder has or is given later.
 pub fn Condition.mandatory(take self) -> Condition<R> {
   claim result.is_mandatory
+  claim result.name == old @name and identical(result.rungs, old @rungs)
 
   @is_mandatory = true
   self

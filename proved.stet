@@ -1,11 +1,14 @@
 // This file is only here for its proofs, and the package's users can't import it.
 //
+// A proof can't read a function that only unused code stores, so this file uses each module that
+// builds a ladder. If one is missing, `stet prove` notes that it doesn't build some claims' code.
+//
 // The claims are proved again for each program in this folder, with that program's own rungs. That
-// only works if none of their tests can panic, and if the program calls `or_drop`, since a proof
-// can't read a function that only unused code stores. Where `stet prove` notes that a program
-// doesn't build a claim's code, `stet prove proved.stet` shows that the claim is proved here.
+// only works if none of their tests can panic, and if the program calls `or_drop`.
 
-import ./rescue { Condition }
+import ./categories { Taxonomy }
+import ./ranges { Range }
+import ./rescue { Condition, Cost }
 
 // The claims about a rung's test are only proved for the functions that the package stores. This
 // one can accept any set of records, so it stands for whatever test a caller may write.
@@ -13,4 +16,17 @@ pub fn any_condition(accepted: [Int]) -> Condition<Int> {
   Condition<Int>.new("any condition", "some records", is_among(_, accepted))
 }
 
+pub fn any_range(asked: Range<Int>, wider: [(Range<Int>, Cost)]) -> Condition<Int> {
+  ranges.within("any range", itself, asked, wider)
+}
+
+pub fn any_category(taxonomy: Taxonomy, asked: Str, costs: [Cost]) -> Condition<Int> {
+  categories.under("any category", sign_name, taxonomy, asked, costs)
+}
+
 fn is_among(record: Int, accepted: [Int]) -> Bool { accepted.has(record) }
+fn itself(record: Int) -> Int? { record }
+
+fn sign_name(record: Int) -> Str? {
+  if record < 0 { "negative" } else { "natural" }
+}
