@@ -4,6 +4,8 @@
 - **Is a rung's cost its whole cost, or what it adds to the rung before?** SPEC.md only says "a cost for every rung". It's taken as the whole cost, and a rung that's cheaper than the one before it is refused.
 - **What if no loosening reaches the requested count?** There's no offer, since every offer has to meet the count. The caller is told the most that can be reached, and can ask again for that many.
 - **Which offers are "worthwhile"?** The cheapest few of those that can't be tightened. Nothing else is done to vary them, so two may loosen the same conditions by different amounts.
+- **May `:at_most(80)` widen to `:between(0, 100)`?** It's refused with `NotLooser`, since it would lose a value below 0. That's so even if the type has no such value, as with a u32, or with floats when the end is an infinity, because `ranges` doesn't know a type's limits. `:at_most(100)` works. The alternative is to accept such a ladder, and only refuse it in `suggest` if it loses a real record.
+- **Should a very hard search settle for less?** It always finds the cheapest offers, however long that takes (see Speed in README.md). The alternative is a limit on the work, after which it returns tight offers that may not be the cheapest, which would give up rule 7.
 
 ## Rules that must always hold
 1. If I take an offer, I get exactly as many records as it promised, and that's at least as many as I asked for.

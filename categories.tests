@@ -1,3 +1,5 @@
+import random
+
 data Product { kind: Text? }
 
 fn kind(product: Product) -> Str? { product.kind }
@@ -49,6 +51,18 @@ test "a category can't have two parents, or be inside itself" {
   expect taxonomy == kinds()
 }
 
+test "a new taxonomy refuses the same pairs" {
+  expect Taxonomy([("a", "b"), ("a", "c")]) fails :two_parents("a")
+  expect Taxonomy([("a", "b"), ("b", "a")]) fails :inside_itself("b")
+}
+
+test "names are compared exactly" {
+  ladder = under("kind", kind, Taxonomy([("boots", "Boots")]), "boots", [1])
+  expect ["boots", "Boots", "BOOTS", "boots ", ""].map(name => ladder.rung_needed(Product {
+    kind: name,
+  })) == [0, 1, none, none, none]
+}
+
 test "a refusal names the category" {
   expect "{TaxonomyError.two_parents("trail")}" == `"trail" has two parents`
   expect "{TaxonomyError.inside_itself("trail")}" == `"trail" is inside itself`
@@ -69,5 +83,29 @@ test "whatever pairs were accepted, a category's members are those that lead up 
       expect taxonomy.members(top.name).has(name.name)
         == taxonomy.lineage(name.name).any(above => above == top.name)
     }
+  }
+}
+
+// Each category is named by its path, as in "/1/4/", so it's inside those that its name starts
+// with.
+test "a ladder has each broader category and its own cost, at any depth" (seed: u64) {
+  var rng = random.new(seed), paths: List<Text> = ["/", "other/"], taxonomy = Taxonomy([])
+  for id in 0..30 {
+    parent = copy paths[paths.size - 1 - rng.below(min(paths.size, 4))]
+    path = "{parent}{id}/"
+    taxonomy.add(path, parent)
+    paths.push(path)
+  }
+
+  asked = paths[rng.below(paths.size)]
+  costs = List.filled_by(rng.below(16), _ => Cost(rng.below(100))).sorted()
+  ladder = under("kind", kind, taxonomy, asked, costs)
+  above = paths.filter(path => asked.starts_with(path)).sorted_by(path => -path.size)
+  labels = above.first_items(costs.size + 1)
+  expect ladder.rungs.map(rung => rung.label) == labels
+  expect ladder.rungs[1..].map(rung => rung.cost) == costs[..labels.size - 1]
+  for path in paths {
+    expect ladder.rung_needed(Product { kind: path })
+      == labels.find_where(label => path.starts_with(label))
   }
 }

@@ -91,3 +91,21 @@ test "each range is compared with the one just before it" {
     label: "at most 9",
   }
 }
+
+test "a range that narrows is refused wherever it is on a long ladder" {
+  narrowed = each(0..6)
+  wider = List.filled_by(
+    6,
+    at => (Range<Int>.at_most(10 * at + if at == narrowed { -1 } else { 10 }), Cost(at)),
+  )
+  expect within("rent", rent, :at_most(0), wider) fails NotLooser { condition: "rent", .. }
+}
+
+// See the open question in NOTES.md.
+test "an open end has to stay open, even if the next range goes as far as its type does" {
+  endless = Range<F64>.between(3.0, F64.infinity())
+  expect within("area", area, :at_least(4.0), [(endless, 1)]) fails NotLooser { .. }
+
+  from_zero = Range<u32>.between(0, 100)
+  expect within<u32, u32>("price", itself, :at_most(80), [(from_zero, 1)]) fails NotLooser { .. }
+}
