@@ -56,7 +56,7 @@ demo/main.stet is a longer program, with five conditions and a taxonomy.
 | See how far off a near miss is | `rescue.rungs_needed(record, conditions)` |
 
 - Rung 0 is what was asked for. A rung's cost is its whole cost, and an offer's is the sum over the rungs that it ends on. Adding a rung that's cheaper than the one before it fails with `CheaperRung`.
-- Each rung has to accept all that the one before it does. If one loses any of your records, `suggest` fails with `NotLooser`.
+- Each rung has to accept all that the one before it does. If one loses any of your records, `suggest` fails with `NotLooser` when it has to loosen the search. `ranges.within` fails at once if a range narrows, or closes an end that was open.
 - Offers of equal cost go by fewest rungs climbed, then by most records, and then by keeping earlier conditions tighter.
 
 ## Speed
@@ -85,7 +85,7 @@ These times are from bench/main.stet, on random records, which are a hard case.
 - `:offers` has from one to `max_offers` offers, all different, cheapest first and with ties in the order given above. A loosening that has enough and can't be tightened is only left out if the list is full of offers that go before it.
 - A search is left alone just when it already has enough results.
 - `:out_of_reach` means that no loosening has enough, and gives the most that one has.
-- `suggest` fails just when the search has too few results and a ladder would lose one of the records.
+- `suggest` fails just when the search has too few results, and a ladder that isn't mandatory would lose one of the records.
 - A loosening returns a record just when it's at least as loose as `rungs_needed` says, and none does if that returns none.
 - `Condition.new` and `or_else` make just the rung that you describe, and `or_drop` one that accepts every record. Adding a rung changes nothing else, so a mandatory condition stays so. A new condition isn't mandatory, and `mandatory` makes it so without changing its name or rungs.
 - A ladder's costs start at 0 and never fall. `or_else` and `or_drop` only fail for a rung that's cheaper than an earlier one.

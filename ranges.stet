@@ -9,7 +9,7 @@ pub type Range<V> = between(V, V) | at_least(V) | at_most(V)
 
 // Makes a condition that a record's value is in the range `asked`, with a rung for each of the
 // wider ranges and its cost. A record with no value, or a NaN, is in no range. It fails if a range
-// doesn't contain the one before it.
+// doesn't contain the one before it, or closes an end that was open.
 pub fn within<R, V: Ordered + Owned + Copy + Shown>(
   name: Str,
   take value_of: fn(R) -> V?,
