@@ -7,8 +7,10 @@
 part proofs/best, proofs/efforts, proofs/regions
 
 import ./condition { Cost }
+import ./ladders { are_ladders, is_on, is_tighter_first, looser_of, total_cost }
 import ./needs { Group, count_returned }
 import ./search { is_as_tight }
+import ./tally { demand_of, first_with_enough, is_demand_of, needing, records_in, returned_from }
 
 // Orders loosenings by their cost, and then by how many rungs they climb, in one number that can be
 // added up. Counting rungs keeps the budget useful when many of them are free.
@@ -34,39 +36,6 @@ type Search {
   least_refused: Effort? = none,
   // The best loosenings so far, with the worst of them on top.
   best: Heap<Loosening> = Heap(),
-}
-
-// Whether there's a rung for each ladder, and it's on that ladder.
-pub spec fn is_on<T: Exact>(ladders: [List<T>], rungs: [Size]) -> Bool {
-  rungs.size == ladders.size and every at, rung in rungs { rung < ladders[at].size }
-}
-
-pub spec fn total_cost(costs: [List<Cost>], rungs: [Size]) -> Int {
-  range_list(0, costs.size).sum(at => cost_at(costs, rungs, at))
-}
-
-pub spec fn cost_at(costs: [List<Cost>], rungs: [Size], at: Int) -> Int {
-  if costs.get(at) is some(ladder) and rungs.get(at) is some(rung) {
-    ladder.get(rung) else 0
-  } else {
-    0
-  }
-}
-
-// Whether each ladder has a rung, and its costs never fall.
-pub spec fn are_ladders(costs: [List<Cost>]) -> Bool {
-  every ladder in costs {
-    ladder.size > 0 and every looser in 0..ladder.size {
-      every tighter in 0..looser { ladder[tighter] <= ladder[looser] }
-    }
-  }
-}
-
-// Whether `a` is the tighter on the first ladder where the two differ.
-pub spec fn is_tighter_first(a: [Size], b: [Size]) -> Bool {
-  a.size == b.size and any at in 0..a.size {
-    a[at] < b[at] and every i in 0..at { a[i] == b[i] }
-  }
 }
 
 // The order of loosenings: by cost, then fewest rungs, then most records, then earlier ladders.
@@ -233,7 +202,7 @@ fn Search.explore(edit self, take region: Region, edit pending: List<Region>) {
     return
   }
 
-  demand = @demand(region)
+  demand = demand_of(@groups, @efforts, region.candidates)
   if @raise_floor(edit region, demand) {
     pending.push(region)
     return
@@ -253,7 +222,9 @@ fn Search.explore(edit self, take region: Region, edit pending: List<Region>) {
 // Splits on the ladder that keeps the most records out. The region climbs it, and the part that
 // stays below is returned.
 fn Search.split(self, edit region: Region, demand: [List<Size>]) -> Region {
-  proved require @is_sound(), @is_stocked(region), @is_demand_of(demand, region.candidates)
+  proved require @is_sound(),
+    @is_stocked(region),
+    is_demand_of(demand, @groups, @efforts, region.candidates)
   claim @is_stocked(region) and @is_stocked(result)
   claim every rungs: List<Size> {
     if (old region).has(rungs) and @is_missing(rungs) { region.has(rungs) or result.has(rungs) }
@@ -361,24 +332,12 @@ fn Search.effort_to_reach(self, needs: [Size], floor: [Size]) -> Effort {
   total
 }
 
-// Counts the candidate records that need each rung of each ladder.
-fn Search.demand(self, region: Region) -> List<List<Size>> {
-  proved require every group in @groups { is_on(@efforts, group.needs) }
-  claim @is_demand_of(result, region.candidates)
-
-  var demand = @efforts.map(ladder => List.filled(ladder.size, Size(0)))
-  for at in region.candidates {
-    group = @groups[at]
-    for ladder, rung in group.needs { demand[ladder][rung] += group.count }
-  }
-
-  demand
-}
-
 // Climbs past the rungs that would leave too few records whatever the other ladders did. Returns
 // whether there were any.
 fn Search.raise_floor(self, edit region: Region, demand: [List<Size>]) -> Bool {
-  proved require @is_sound(), @is_stocked(region), @is_demand_of(demand, region.candidates)
+  proved require @is_sound(),
+    @is_stocked(region),
+    is_demand_of(demand, @groups, @efforts, region.candidates)
   proved require records_in(@groups, region.candidates) >= @wanted
   claim @is_stocked(region) and (result or identical(region, old region))
   claim every rungs: List<Size> {
@@ -397,22 +356,6 @@ fn Search.raise_floor(self, edit region: Region, demand: [List<Size>]) -> Bool {
   }
 
   has_risen
-}
-
-// Returns the first rung from `start` on that admits enough records, given how many need each.
-fn first_with_enough(counts: [Size], start: Size, wanted: Size) -> Size {
-  claim start <= result < counts.size
-  claim result == start or counts[..result].sum() < wanted
-
-  var rung = start, admitted = counts[..start + 1].sum()
-  while admitted < wanted {
-    invariant start <= rung < counts.size and admitted == counts[..rung + 1].sum()
-
-    rung += 1
-    admitted += counts[rung]
-  }
-
-  rung
 }
 
 fn Search.count_within(self, region: Region, rungs: [Size]) -> Size {

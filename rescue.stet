@@ -8,6 +8,7 @@ part proofs/rescue
 
 import ./condition
 import ./gentlest
+import ./ladders
 import ./needs
 import ./offer { cost_of, is_just_enough, lists_concessions, lists_near_misses }
 import ./search { count_passing, is_allowed, is_exact, is_never_lost, passes }
@@ -40,7 +41,7 @@ spec fn goes_before<R>(records: [R], conditions: [Condition<R>], a: [Size], b: [
   if saving != 0 { return saving > 0 }
   if a.sum() != b.sum() { return a.sum() < b.sum() }
   gain = count_passing(records, conditions, a) - count_passing(records, conditions, b)
-  if gain != 0 { gain > 0 } else { gentlest.is_tighter_first(a, b) }
+  if gain != 0 { gain > 0 } else { ladders.is_tighter_first(a, b) }
 }
 
 // Finds the cheapest ways to loosen the conditions so that at least `wanted` records meet them all.

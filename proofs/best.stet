@@ -2,6 +2,7 @@
 
 part of gentlest
 
+import ../ladders { is_on, tighter_first_is_transitive }
 import ../needs { count_returned }
 import ../search { is_as_tight }
 
@@ -27,10 +28,6 @@ spec fn is_kept_or_beaten(loosening: Loosening, best: [Loosening], limit: Size) 
 proof fn is_an_order(loosenings: [Loosening]) {
   claim is_strict_weak_order(loosenings, is_gentler)
   claim is_strict_weak_order(loosenings, is_harsher)
-}
-
-proof fn tighter_first_is_transitive(a: [Size], b: [Size], c: [Size]) {
-  claim if is_tighter_first(a, b) and is_tighter_first(b, c) { is_tighter_first(a, c) }
 }
 
 proof fn top_is_worst(best: [Loosening]) {

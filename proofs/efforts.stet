@@ -3,6 +3,7 @@
 part of gentlest
 
 import ../condition { Cost }
+import ../ladders { are_ladders, cost_at, is_on, total_cost }
 import ../search { is_as_tight }
 
 spec fn total_effort(efforts: [List<Effort>], rungs: [Size]) -> Int {
@@ -15,16 +16,6 @@ spec fn effort_at(efforts: [List<Effort>], rungs: [Size], at: Int) -> Int {
   } else {
     0
   }
-}
-
-// The later of the two rungs on each ladder.
-spec fn looser_of(a: [Size], b: [Size]) -> [Size] {
-  opaque
-
-  claim result.size == min(a.size, b.size)
-  claim every at, rung in result { rung == max(a[at], b[at]) }
-
-  range_list(0, min(a.size, b.size)).map(at => max(a[at], b[at]))
 }
 
 spec fn are_efforts_of(efforts: [List<Effort>], costs: [List<Cost>]) -> Bool {

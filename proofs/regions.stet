@@ -2,8 +2,13 @@
 
 part of gentlest
 
+import ../ladders { is_on, looser_of }
 import ../needs { Group, count_returned }
 import ../search { is_as_tight, is_rising }
+import ../tally {
+  admitted_by, candidates_count_once, demand_adds_up, has_all_returned, needing, records_in,
+  returned_from,
+}
 
 spec fn Region.has(self, rungs: [Size]) -> Bool {
   is_as_tight(@floor, rungs) and is_as_tight(rungs, @ceiling)
@@ -34,53 +39,6 @@ spec fn Search.is_well_formed(self, region: Region) -> Bool {
     and every at in region.candidates {
       at < @groups.size and is_as_tight(@groups[at].needs, region.ceiling)
     }
-}
-
-spec fn has_all_returned(groups: [Group], candidates: [Size], rungs: [Size]) -> Bool {
-  every at, group in groups {
-    if is_as_tight(group.needs, rungs) {
-      any each in candidates { each == at }
-    }
-  }
-}
-
-// How many records the candidates have.
-spec fn records_in(groups: [Group], candidates: [Size]) -> Int {
-  candidates.sum(at => if at < groups.size { groups[at].count } else { 0 })
-}
-
-// How many of them a loosening returns.
-spec fn returned_from(groups: [Group], candidates: [Size], rungs: [Size]) -> Int {
-  candidates.sum(at => if at < groups.size { groups[at].returned_by(rungs) } else { 0 })
-}
-
-// How many of them need just this rung of a ladder.
-spec fn needing(groups: [Group], candidates: [Size], ladder: Int, rung: Int) -> Int {
-  candidates.sum(
-    at => if at < groups.size and groups[at].needs.get(ladder) is some(need) and need == rung {
-      groups[at].count
-    } else {
-      0
-    }
-  )
-}
-
-// How many of them need this rung of a ladder, or an earlier one.
-spec fn admitted_by(groups: [Group], candidates: [Size], ladder: Int, rung: Int) -> Int {
-  candidates.sum(
-    at => if at < groups.size and groups[at].needs.get(ladder) is some(need) and need <= rung {
-      groups[at].count
-    } else {
-      0
-    }
-  )
-}
-
-spec fn Search.is_demand_of(self, demand: [List<Size>], candidates: [Size]) -> Bool {
-  demand.size == @efforts.size and every ladder, counts in demand {
-    counts.size == @efforts[ladder].size
-      and every rung, count in counts { count == needing(@groups, candidates, ladder, rung) }
-  }
 }
 
 spec fn Search.can_afford(self, at: Size, floor: [Size]) -> Bool {
@@ -174,25 +132,6 @@ proof fn candidates_suffice(state: Search, region: Region, rungs: [Size], tighte
   candidates_count_once(state.groups, region.candidates, tighter)
 }
 
-proof fn candidates_count_once(groups: [Group], candidates: [Size], rungs: [Size]) {
-  require is_rising(candidates), every at in candidates { at < groups.size }
-  claim returned_from(groups, candidates, rungs) <= count_returned(groups, rungs)
-  claim if has_all_returned(groups, candidates, rungs) {
-    returned_from(groups, candidates, rungs) == count_returned(groups, rungs)
-  }
-
-  if groups.size > 0 {
-    spec last = groups.size - 1
-    spec rest = if candidates.last() is some(at) and at == last {
-      candidates[..candidates.size - 1]
-    } else {
-      candidates
-    }
-
-    candidates_count_once(groups[..last], rest, rungs)
-  }
-}
-
 proof fn too_few_for_any(state: Search, region: Region) {
   require state.is_stocked(region), records_in(state.groups, region.candidates) < state.wanted
   claim every rungs: List<Size> {
@@ -221,20 +160,6 @@ proof fn too_few_up_to(state: Search, region: Region, counts: [Size], ladder: In
   } by {
     candidates_suffice(state, region, rungs, rungs)
   }
-}
-
-proof fn demand_adds_up(
-  groups: [Group],
-  candidates: [Size],
-  counts: [Size],
-  ladder: Int,
-  end: Int,
-) {
-  require every rung, count in counts { count == needing(groups, candidates, ladder, rung) }
-  require 0 <= end <= counts.size
-  claim counts[..end].sum() == admitted_by(groups, candidates, ladder, end - 1)
-
-  if end > 0 { demand_adds_up(groups, candidates, counts, ladder, end - 1) }
 }
 
 proof fn none_above_ceiling(state: Search, region: Region, ladder: Int, rung: Int) {

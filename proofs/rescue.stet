@@ -3,6 +3,7 @@
 part of rescue
 
 import ../gentlest
+import ../ladders
 import ../needs
 import ../offer { cost_of, is_just_enough }
 import ../search { count_passing, is_allowed }
@@ -28,10 +29,8 @@ proof fn groups_agree<R>(
       and every rung, cost in ladder { cost == conditions[at].rungs[rung].cost }
   }
 
-  claim gentlest.are_ladders(costs)
-  claim every rungs: List<Size> {
-    gentlest.is_on(costs, rungs) == is_allowed(conditions, rungs)
-  }
+  claim ladders.are_ladders(costs)
+  claim every rungs: List<Size> { ladders.is_on(costs, rungs) == is_allowed(conditions, rungs) }
 
   claim every rungs: List<Size> {
     if is_allowed(conditions, rungs) {
@@ -49,7 +48,7 @@ proof fn groups_agree<R>(
 
   prove every rungs: List<Size> {
     if is_allowed(conditions, rungs) {
-      gentlest.total_cost(costs, rungs) == cost_of(conditions, rungs)
+      ladders.total_cost(costs, rungs) == cost_of(conditions, rungs)
     }
   }
 }
