@@ -8,6 +8,7 @@ part proofs/best, proofs/efforts, proofs/regions
 
 import ./condition { Cost }
 import ./ladders { are_ladders, is_on, is_tighter_first, looser_of, total_cost }
+import ./limits { Limits, can_reach }
 import ./needs { Group, count_returned }
 import ./search { is_as_tight }
 import ./tally { demand_of, first_with_enough, is_demand_of, needing, records_in, returned_from }
@@ -27,6 +28,9 @@ type Region { floor: List<Size>, ceiling: ProofOnly<List<Size>>, candidates: Lis
 
 type Search {
   groups: [Group],
+  costs: [List<Cost>],
+  // What the shopper allows. Unlike the budget, it never grows.
+  allowance: Limits,
   // The effort of each rung of each ladder.
   efforts: List<List<Effort>>,
   wanted: Size,
@@ -60,9 +64,16 @@ pub spec fn is_tight(groups: [Group], rungs: [Size], wanted: Size) -> Bool {
   }
 }
 
-// Returns the rungs of up to `limit` loosenings that have `wanted` records and can't be tightened,
-// gentlest first. `costs` has the cost of each rung of each ladder, and they mustn't fall.
-pub fn find(groups: [Group], costs: [List<Cost>], wanted: Size, limit: Size) -> List<List<Size>> {
+// Returns the rungs of up to `limit` loosenings that are within the allowance, have `wanted`
+// records and can't be tightened, gentlest first. `costs` has the cost of each rung of each ladder,
+// and they mustn't fall.
+pub fn find(
+  groups: [Group],
+  costs: [List<Cost>],
+  wanted: Size,
+  limit: Size,
+  allowance: Limits = Limits {},
+) -> List<List<Size>> {
   require wanted > 0, limit > 0
   proved require are_ladders(costs), every group in groups { is_on(costs, group.needs) }
   claim result.size <= limit
@@ -78,7 +89,7 @@ pub fn find(groups: [Group], costs: [List<Cost>], wanted: Size, limit: Size) -> 
     }
   }
 
-  var state = Search { groups, efforts: efforts_of(costs), wanted, limit }
+  var state = Search { groups, costs, allowance, efforts: efforts_of(costs), wanted, limit }
   state.run_pass()
   while state.best.size < limit and state.least_refused is some(refused) {
     // After a pass, every tight loosening is among the best, beaten by them, or over the budget.
@@ -194,6 +205,7 @@ fn Search.explore(edit self, take region: Region, edit pending: List<Region>) {
 
   spec before = self
   spec whole = region
+  @drop_disallowed(edit region)
   @drop_unaffordable(edit region)
   @drop_superseded(edit region)
   proof narrowing_keeps_cover(before, self, pending, whole, [region])
@@ -268,6 +280,14 @@ fn Search.split(self, edit region: Region, demand: [List<Size>]) -> Region {
   }
 
   stays
+}
+
+// Drops the groups that no loosening in the region can return within the allowance. This comes
+// before the budget is applied, so that they're never a reason to raise it.
+fn Search.drop_disallowed(self, edit region: Region) {
+  if @allowance == Limits {} { return }
+  floor = copy region.floor
+  region.candidates.retain(at => can_reach(@allowance, @costs, @groups[at].needs, floor))
 }
 
 // Drops the groups that no loosening in the region can return within the budget.

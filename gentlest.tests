@@ -33,6 +33,22 @@ test "a tie goes to fewer rungs, then to more records, then to keeping earlier c
     == [[0, 1, 0, 0], [0, 0, 0, 1], [0, 0, 1, 0], [2, 0, 0, 0]]
 }
 
+test "a loosening that's over a limit is left out, and doesn't use up a place" {
+  groups = [group([1, 1, 0]), group([2, 0, 0]), group([0, 0, 1])]
+  costs: List<List<Cost>> = [[0, 1, 5], [0, 1], [0, 7]]
+  expect find(groups, costs, wanted: 1, limit: 2) == [[1, 1, 0], [2, 0, 0]]
+  expect find(groups, costs, 1, 2, Limits { max_loosened: 1 }) == [[2, 0, 0], [0, 0, 1]]
+  expect find(groups, costs, 1, 2, Limits { max_cost: 5, max_loosened: 1 }) == [[2, 0, 0]]
+  expect find(groups, costs, 1, 2, Limits { max_cost: 4, max_loosened: 1 }).is_empty()
+}
+
+test "records that are each within the limits may not be together" {
+  groups = [group([1, 0]), group([0, 1])]
+  expect find(groups, [[0, 2], [0, 3]], 2, 3, Limits { max_cost: 5 }) == [[1, 1]]
+  expect find(groups, [[0, 2], [0, 3]], 2, 3, Limits { max_cost: 4 }).is_empty()
+  expect find(groups, [[0, 2], [0, 3]], 2, 3, Limits { max_loosened: 1 }).is_empty()
+}
+
 test "the largest costs are added up exactly" {
   most = u32.max_value()
   groups = [group([1, 1, 0]), group([0, 1, 1])]
