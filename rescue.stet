@@ -1,14 +1,17 @@
 // Finds the gentlest ways to loosen a search that returned too little.
 //
 // Give each Condition a ladder of looser versions, and pass them to `suggest` with the records.
+// `suggest_within` also takes limits on how much may be given up.
 
 pub module
 
 part proofs/rescue
 
 import ./condition
+import ./fullest
 import ./gentlest
 import ./ladders
+import ./limits as limiting
 import ./needs
 import ./offer { cost_of, is_just_enough, lists_concessions, lists_near_misses }
 import ./search { count_passing, is_allowed, is_exact, is_never_lost, passes }
@@ -20,6 +23,8 @@ pub type CheaperRung = condition.CheaperRung
 pub type NotLooser = condition.NotLooser
 pub type Offer = offer.Offer
 pub type Concession = offer.Concession
+pub type Limit = limiting.Limit
+pub type Limits = limiting.Limits
 
 pub type OfferLimit = Size where it >= 1
 
@@ -31,7 +36,21 @@ pub type Outcome =
   // No loosening returns enough records. This is the most that any does.
   | out_of_reach(Size)
 
-// The order of offers: by cost, then fewest rungs, then most records, then earlier conditions.
+pub type LimitedOutcome =
+  // The search already returns this many records, which is enough.
+  | enough(Size)
+  // There's at least one offer that has enough records, and the gentlest is first.
+  | full_offers(List<Offer>)
+  // No loosening within the limits has enough. There's at least one offer that adds a record, and
+  // the one with the most is first.
+  | partial_offers(List<Offer>, Shortfall)
+  // No loosening within the limits adds a record.
+  | nothing_to_offer(Shortfall)
+
+// How many records the search has now, and the most that any loosening returns with no limits.
+pub data Shortfall { count: Size, most: Size }
+
+// The order of full offers: by cost, then fewest rungs, then most records, then earlier conditions.
 spec fn goes_before<R>(records: [R], conditions: [Condition<R>], a: [Size], b: [Size]) -> Bool {
   opaque
 
@@ -139,9 +158,40 @@ pub fn suggest<R>(
   most = search.count(records, conditions, search.loosest(conditions))
   if most < wanted { return :out_of_reach(most) }
 
-  chosen = choose(records, conditions, groups, wanted, max_offers)
+  chosen = choose(records, conditions, groups, wanted, max_offers, Limits {})
   proof one_is_just_enough(records, conditions, search.loosest(conditions), wanted)
   prove chosen.size > 0
+  :offers(describe_all(records, conditions, chosen))
+}
+
+// Finds the best ways to loosen the conditions within the limits. If any has `wanted` records, the
+// offers are chosen as `suggest` chooses them. Otherwise they go by most records, then lowest cost,
+// then fewest rungs climbed, and then by keeping the earlier conditions tighter, and each has a
+// near miss that none before it has.
+pub fn suggest_within<R>(
+  records: [R],
+  conditions: [Condition<R>],
+  limits: Limits,
+  wanted: Size = 1,
+  max_offers: OfferLimit = 3,
+) -> LimitedOutcome fails NotLooser {
+  found = search.count(records, conditions, search.strictest(conditions))
+  if found >= wanted { return :enough(found) }
+
+  groups = needs.groups(records, conditions)
+  most = search.count(records, conditions, search.loosest(conditions))
+  if most >= wanted {
+    full = choose(records, conditions, groups, wanted, max_offers, limits)
+    if full.size > 0 { return :full_offers(describe_all(records, conditions, full)) }
+  }
+
+  partial = fullest.find(groups, costs_of(conditions), max_offers, limits)
+  shortfall = Shortfall { count: found, most }
+  if partial.is_empty() { return :nothing_to_offer(shortfall) }
+  :partial_offers(describe_all(records, conditions, partial), shortfall)
+}
+
+fn describe_all<R>(records: [R], conditions: [Condition<R>], chosen: [List<Size>]) -> List<Offer> {
   var offers = List<Offer>()
   for at, rungs in chosen {
     invariant offers.size == at and every i in 0..at { offers[i].rungs == chosen[i] }
@@ -149,7 +199,12 @@ pub fn suggest<R>(
     offers.push(offer.describe(records, conditions, rungs))
   }
 
-  :offers(offers)
+  offers
+}
+
+// The cost of each rung that an offer may use, on each ladder.
+fn costs_of<R>(conditions: [Condition<R>]) -> List<List<Cost>> {
+  conditions.map(each => each.rungs[..each.top_rung() + 1].map(rung => rung.cost))
 }
 
 // Returns the rungs to offer. Its claims restate those of `gentlest.find` in terms of the records.
@@ -159,6 +214,7 @@ fn choose<R>(
   groups: [needs.Group],
   wanted: Size,
   limit: OfferLimit,
+  allowance: Limits,
 ) -> List<List<Size>> {
   proved require stand_for(groups, _records, conditions)
   claim result.size <= limit
@@ -180,9 +236,9 @@ fn choose<R>(
     }
   }
 
-  costs = conditions.map(each => each.rungs[..each.top_rung() + 1].map(rung => rung.cost))
+  costs = costs_of(conditions)
   proof groups_agree(groups, _records, conditions, costs, wanted)
-  gentlest.find(groups, costs, wanted, limit)
+  gentlest.find(groups, costs, wanted, limit, allowance)
 }
 
 // Runs the search with each condition on the given rung, such as those of an offer that was taken,

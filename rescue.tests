@@ -57,3 +57,19 @@ test "an offer may cost more than any one rung can" {
   conditions = List.filled(3, free_or_any_price(cost: 4_294_967_295))
   expect offers_of(suggest(shoes(), conditions)).map(each => each.cost) == [12_884_901_885]
 }
+
+test "a limit on cost may be more than any one rung can cost" {
+  conditions = List.filled(3, free_or_any_price(cost: 4_294_967_295))
+  most = each(12_884_901_885, Int.max_value())
+  expect suggest_within(shoes(), conditions, Limits { max_cost: most, max_loosened: most })
+    == :full_offers(offers_of(suggest(shoes(), conditions)))
+  expect suggest_within(shoes(), conditions, Limits { max_cost: 12_884_901_884 })
+    == :nothing_to_offer(Shortfall { count: 0, most: 8 })
+}
+
+test "there's nothing to offer without records, or without conditions" {
+  expect suggest_within(List<Shoe>(), wishes(), Limits {})
+    == :nothing_to_offer(Shortfall { count: 0, most: 0 })
+  expect suggest_within(shoes(), [], Limits {}, wanted: 9)
+    == :nothing_to_offer(Shortfall { count: 8, most: 8 })
+}
