@@ -2,7 +2,7 @@
 // written from the rules, and calls none of the package's code.
 
 import random
-import rescue { Concession, Condition, Cost }
+import rescue { Concession, Condition, Cost, Limits, Offer, Shortfall }
 
 // A record has a distance from the ideal on each ladder, and each rung reaches a certain distance.
 pub data Item { distances: List<Int> }
@@ -86,16 +86,41 @@ fn is_tighter(a: [Size], b: [Size]) -> Bool {
   a != b and every at, rung in a { rung <= b[at] }
 }
 
+fn measured(world: World, rungs: [Size]) -> Expected {
+  var cost = 0
+  for at, rung in rungs { cost += world.ladders[at].steps[rung].cost }
+  Expected { cost, rungs, found: found_with(world, rungs) }
+}
+
 fn model_offers(world: World, wanted: Size) -> List<Expected> {
   enough = combinations(world).filter(rungs => found_with(world, rungs).size >= wanted)
   enough
     .filter(rungs => not enough.any(other => is_tighter(other, rungs)))
-    .map(rungs => {
-      var cost = 0
-      for at, rung in rungs { cost += world.ladders[at].steps[rung].cost }
-      Expected { cost, rungs, found: found_with(world, rungs) }
-    })
+    .map(rungs => measured(world, rungs))
     .sorted_by(each => (each.cost, each.rungs.sum(), -each.found.size, each.rungs[..]))
+}
+
+fn Expected.loosened(self) -> Int { @rungs.count(rung => rung > 0) }
+
+fn Expected.respects(self, limits: Limits) -> Bool {
+  if limits.max_cost is some(most) and @cost > most { return false }
+  if limits.max_loosened is some(most) and @loosened() > most { return false }
+  true
+}
+
+// `all` has every combination, and the first is the search as it was asked for.
+fn model_partial_offers(all: [Expected], limits: Limits) -> List<Expected> {
+  in_order = all
+    .filter(each => each.respects(limits))
+    .sorted_by(each => (-each.found.size, each.cost, each.rungs.sum(), each.rungs[..]))
+  var kept = List<Expected>(), seen = Set.of(all[0].found)
+  for each in in_order {
+    if each.found.all(at => seen.has(at)) { continue }
+    seen.extend(each.found)
+    kept.push(each)
+  }
+
+  kept
 }
 
 fn compare<R>(
@@ -120,7 +145,59 @@ fn compare<R>(
   }
 
   :offers(offers) = outcome else panic("expected offers")
-  expect offers.map(offer => offer.rungs) == expected.first_items(max_offers).map(it => it.rungs)
+  compare_offers(world, records, conditions, offers, expected.first_items(max_offers))
+}
+
+// Asks with limits on either side of what some loosening gives up, and for counts on either side of
+// what those allow.
+fn compare_with_limits<R>(
+  edit rng: random.Rng,
+  world: World,
+  records: [R],
+  conditions: [Condition<R>],
+  all: [Expected],
+) {
+  limits = random_limits(edit rng, all)
+  allowed = all.filter(each => each.respects(limits)).map(each => each.found.size).max()
+    else panic("what was asked for is within any limits")
+  shortfall = Shortfall { count: all[0].found.size, most: all[all.size - 1].found.size }
+  partial = model_partial_offers(all, limits)
+  for wanted in [Size(rng.below(allowed + 1)), allowed, allowed + 1, shortfall.most + 1] {
+    max_offers = rng.choice([1, 2, 3, 1000]) else panic("there are choices")
+    outcome = rescue.suggest_within(records, conditions, limits, wanted, max_offers)
+    if shortfall.count >= wanted {
+      expect outcome == :enough(shortfall.count)
+    } else if allowed >= wanted {
+      :full_offers(offers) = outcome else panic("expected full offers")
+      full = model_offers(world, wanted).filter(each => each.respects(limits))
+      compare_offers(world, records, conditions, offers, full.first_items(max_offers))
+    } else if allowed > shortfall.count {
+      :partial_offers(offers, reported) = outcome else panic("expected partial offers")
+      expect reported == shortfall
+      compare_offers(world, records, conditions, offers, partial.first_items(max_offers))
+    } else {
+      expect outcome == :nothing_to_offer(shortfall)
+    }
+  }
+}
+
+fn random_limits(edit rng: random.Rng, all: [Expected]) -> Limits {
+  near = all[rng.below(all.size)]
+  Limits {
+    max_cost: if rng.below(4) > 0 { max(near.cost - rng.below(2), 0) } else { none },
+    max_loosened: if rng.below(2) > 0 { max(near.loosened() - rng.below(2), 0) } else { none },
+  }
+}
+
+fn compare_offers<R>(
+  world: World,
+  records: [R],
+  conditions: [Condition<R>],
+  offers: [Offer],
+  expected: [Expected],
+) {
+  exact = found_with(world, List.filled(world.ladders.size, Size(0)))
+  expect offers.map(offer => offer.rungs) == expected.map(it => it.rungs)
   for at, offer in offers {
     found = expected[at].found
     expect offer.cost == expected[at].cost
@@ -154,6 +231,11 @@ pub fn compare_requests<R>(
   for wanted in [1, 2, 3, 5, 8, 13, rng.below(most + 1), most, most + 1] {
     max_offers = rng.choice([1, 2, 3, 1000]) else panic("there are choices")
     compare(world, records, conditions, Size(wanted), max_offers)
+  }
+
+  loosenings = all.map(rungs => measured(world, rungs))
+  for _ in 0..3 {
+    compare_with_limits(edit rng, world, records, conditions, loosenings)
   }
 }
 
@@ -190,4 +272,16 @@ test "the generated worlds often have several offers" {
   worlds = List.filled_by(40, _ => random_world(edit rng, shape))
   wanted: Size = if shape is :crowded { 30 } else { 3 }
   expect worlds.count(world => model_offers(world, wanted).size > 3) >= 15
+}
+
+test "the generated limits often leave more than one partial offer" {
+  var rng = random.new(1)
+  shape = each(Shape.all)
+  offer_counts = List.filled_by(100, _ => {
+    world = random_world(edit rng, shape)
+    all = combinations(world).map(rungs => measured(world, rungs))
+    model_partial_offers(all, random_limits(edit rng, all)).size
+  })
+
+  expect offer_counts.count(count => count > 1) >= 15
 }
