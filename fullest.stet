@@ -5,8 +5,12 @@
 // down that order keeps just the leaders of near misses, so one branch and bound finds many offers.
 // A pass only looks for leaders that are within some slack of the fullest. The slack starts at
 // nothing, and grows until enough have been found.
+//
+// That's slow when each loosening returns a large share of many groups. So if there are few enough
+// loosenings, they're all counted on a grid instead.
 
 import ./condition { Cost }
+import ./grid { Grid }
 import ./limits { Limits, can_reach }
 import ./needs { Group }
 import ./tally { demand_of, first_with_enough }
@@ -31,19 +35,90 @@ type Search {
 
 // Goes down the loosenings within the allowance, by most records, then lowest cost, then fewest
 // rungs, then earlier ladders. Returns the rungs of the first `limit` that have a near miss which
-// none of those already kept has.
+// none of those already kept has. `max_cells` only affects the time and memory that this takes.
 pub fn find(
   groups: [Group],
   costs: [List<Cost>],
   limit: Size,
   allowance: Limits,
+  max_cells: Size,
 ) -> List<List<Size>> {
-  is_new = groups.map(group => group.needs.any(need => need > 0))
-  var state = Search { groups, costs, allowance, is_new }, kept = List<List<Size>>()
+  match Grid.of(costs, max_cells) {
+    some(grid) => find_on_grid(groups, costs, limit, allowance, grid)
+    none => find_by_passes(groups, costs, limit, allowance)
+  }
+}
+
+fn is_fuller(a: Loosening, b: Loosening) -> Bool {
+  (-a.count, a.cost, a.rungs.sum(), a.rungs[..]) < (-b.count, b.cost, b.rungs.sum(), b.rungs[..])
+}
+
+fn cost_of(costs: [List<Cost>], rungs: [Size]) -> Int {
+  var total = 0
+  for at, ladder in costs { total += ladder[rungs[at]] }
+  total
+}
+
+fn near_misses(groups: [Group]) -> List<Bool> {
+  groups.map(group => group.needs.any(need => need > 0))
+}
+
+fn mark_shown(edit is_new: List<Bool>, groups: [Group], rungs: [Size]) {
+  for at, group in groups {
+    if every ladder, need in group.needs { need <= rungs[ladder] } { is_new[at] = false }
+  }
+}
+
+fn find_on_grid(
+  groups: [Group],
+  costs: [List<Cost>],
+  limit: Size,
+  allowance: Limits,
+  grid: Grid,
+) -> List<List<Size>> {
+  all = List.filled_by(groups.size, at => Size(at))
+  counts = grid.count_all(groups, all)
+  allowed = List.filled_by(grid.cell_count(), cell => Size(cell)).filter(cell => {
+    rungs = grid.rungs_at(cell)
+    can_reach(allowance, costs, rungs, rungs)
+  })
+
+  var is_new = near_misses(groups), kept = List<List<Size>>()
+  while kept.size < limit {
+    new_counts = grid.count_all(groups, all.filter(at => is_new[at]))
+    best = fullest_of(allowed.filter(cell => new_counts[cell] > 0), grid, counts, costs) else break
+    mark_shown(edit is_new, groups, best.rungs)
+    kept.push(best.rungs)
+  }
+
+  kept
+}
+
+fn fullest_of(cells: [Size], grid: Grid, counts: [Size], costs: [List<Cost>]) -> Loosening? {
+  var best: Loosening? = none
+  for cell in reverse cells {
+    if best is some(known) and counts[cell] < known.count { continue }
+    rungs = grid.rungs_at(cell)
+    each = Loosening { rungs, cost: cost_of(costs, rungs), count: counts[cell] }
+    if best is some(known) and not is_fuller(each, known) { continue }
+    best = each
+  }
+
+  best
+}
+
+fn find_by_passes(
+  groups: [Group],
+  costs: [List<Cost>],
+  limit: Size,
+  allowance: Limits,
+) -> List<List<Size>> {
+  var state = Search { groups, costs, allowance, is_new: near_misses(groups) }
+  var kept = List<List<Size>>()
   state.run_pass()
   while kept.size < limit {
     if state.best_leader() is some(best) {
-      state.mark_shown(best.rungs)
+      mark_shown(edit state.is_new, groups, best.rungs)
       kept.push(best.rungs)
     } else if state.cutoff > 0 {
       state.slack = state.slack * 2 + 1
@@ -54,10 +129,6 @@ pub fn find(
   }
 
   kept
-}
-
-fn is_fuller(a: Loosening, b: Loosening) -> Bool {
-  (-a.count, a.cost, a.rungs.sum(), a.rungs[..]) < (-b.count, b.cost, b.rungs.sum(), b.rungs[..])
 }
 
 // Returns the best leader of a new group, unless it's below the cutoff, where a better one may have
@@ -72,12 +143,6 @@ fn Search.best_leader(self) -> Frozen<Loosening>? {
   }
 
   best
-}
-
-fn Search.mark_shown(edit self, rungs: [Size]) {
-  for at, group in @groups {
-    if every ladder, need in group.needs { need <= rungs[ladder] } { @is_new[at] = false }
-  }
 }
 
 // Finds each new group's leader, if that has as many records as the cutoff that this pass ends on.
@@ -113,7 +178,7 @@ fn Search.explore(edit self, take region: Region, edit pending: List<Region>) {
   // If the candidates can all be returned at once, then nothing else in the region is as good.
   top = @top_of(region)
   if can_reach(@allowance, @costs, top, floor) {
-    @nominate(region, Loosening { rungs: top, cost: @cost_of(top), count: most })
+    @nominate(region, Loosening { rungs: top, cost: cost_of(@costs, top), count: most })
     return
   }
 
@@ -150,12 +215,6 @@ fn Search.top_of(self, region: Region) -> List<Size> {
   }
 
   top
-}
-
-fn Search.cost_of(self, rungs: [Size]) -> Int {
-  var total = 0
-  for at, ladder in @costs { total += ladder[rungs[at]] }
-  total
 }
 
 // Makes the loosening, which returns all of the region's candidates, the leader of each that has no

@@ -3,42 +3,65 @@ import ./gentlest
 
 fn group(needs: [Size], count: Size = 1) -> Group { Group { needs, count } }
 
+// Finds them by passes and on a grid, which have to agree.
+fn found(groups: [Group], costs: [List<Cost>], limit: Size, allowance: Limits) -> List<List<Size>> {
+  by_passes = find(groups, costs, limit, allowance, max_cells: 0)
+  expect find(groups, costs, limit, allowance, max_cells: 100_000) == by_passes
+  by_passes
+}
+
 test "the fullest loosenings come first, and only as many as were asked for" {
   groups = [group([1, 0, 0], count: 2), group([0, 1, 0]), group([0, 0, 1], count: 3)]
   costs: List<List<Cost>> = [[0, 5], [0, 1], [0, 900]]
-  expect find(groups, costs, 9, Limits { max_loosened: 1 }) == [[0, 0, 1], [1, 0, 0], [0, 1, 0]]
-  expect find(groups, costs, 2, Limits { max_loosened: 1 }) == [[0, 0, 1], [1, 0, 0]]
+  expect found(groups, costs, 9, Limits { max_loosened: 1 }) == [[0, 0, 1], [1, 0, 0], [0, 1, 0]]
+  expect found(groups, costs, 2, Limits { max_loosened: 1 }) == [[0, 0, 1], [1, 0, 0]]
 }
 
 test "a loosening is left out if those before it show all of its records between them" {
   groups = [group([1, 0, 0], count: 2), group([0, 1, 0]), group([0, 0, 1], count: 3)]
   costs: List<List<Cost>> = [[0, 1], [0, 1], [0, 1]]
-  expect find(groups, costs, 9, Limits { max_cost: 2 }) == [[1, 0, 1], [0, 1, 1]]
-  expect find(groups, costs, 9, Limits {}) == [[1, 1, 1]]
+  expect found(groups, costs, 9, Limits { max_cost: 2 }) == [[1, 0, 1], [0, 1, 1]]
+  expect found(groups, costs, 9, Limits {}) == [[1, 1, 1]]
 }
 
 test "a tie goes to the lower cost, then to fewer rungs, then to keeping earlier conditions" {
   groups = [group([2, 0, 0, 0]), group([0, 1, 0, 0]), group([0, 0, 1, 0]), group([0, 0, 0, 3])]
   costs: List<List<Cost>> = [[0, 1, 4], [0, 4], [0, 4], [0, 0, 0, 3]]
-  expect find(groups, costs, 9, Limits { max_loosened: 1 })
+  expect found(groups, costs, 9, Limits { max_loosened: 1 })
     == [[0, 0, 0, 3], [0, 0, 1, 0], [0, 1, 0, 0], [2, 0, 0, 0]]
 }
 
 test "a rung that adds no record isn't climbed, even if it's free" {
-  expect find([group([1, 0])], [[0, 0, 0], [0, 0]], 9, Limits {}) == [[1, 0]]
+  expect found([group([1, 0])], [[0, 0, 0], [0, 0]], 9, Limits {}) == [[1, 0]]
 }
 
 test "the records that were already found aren't something new" {
   groups = [group([0, 0], count: 7), group([1, 1])]
-  expect find(groups, [[0, 1], [0, 1]], 9, Limits { max_cost: 1 }).is_empty()
-  expect find(groups, [[0, 1], [0, 1]], 9, Limits { max_cost: 2 }) == [[1, 1]]
-  expect find([], [[0, 1]], 9, Limits {}).is_empty()
-  expect find([group([])], [], 9, Limits {}).is_empty()
+  expect found(groups, [[0, 1], [0, 1]], 9, Limits { max_cost: 1 }).is_empty()
+  expect found(groups, [[0, 1], [0, 1]], 9, Limits { max_cost: 2 }) == [[1, 1]]
+  expect found([], [[0, 1]], 9, Limits {}).is_empty()
+  expect found([group([])], [], 9, Limits {}).is_empty()
 }
 
 test "a loosening is found however far it is behind the one before" {
   groups = [group([1, 0], count: 1_000_000_000), group([0, 1])]
-  expect find(groups, [[0, 1], [0, 1]], 9, Limits { max_cost: 1 }) == [[1, 0], [0, 1]]
+  expect found(groups, [[0, 1], [0, 1]], 9, Limits { max_cost: 1 }) == [[1, 0], [0, 1]]
+}
+
+test "the passes find what the grid does, however many are asked for" (seed: u64) {
+  var rng = random.new(seed)
+  costs = List.filled_by(rng.between(2, 4), _ => {
+    List.filled_by(rng.between(1, 9), rung => Cost(rng.below(rung * 2 + 1))).sorted()
+  })
+
+  groups = List.filled_by(rng.below(200), _ => {
+    group(costs.map(ladder => Size(rng.below(ladder.size))), count: 1 << rng.below(4))
+  })
+
+  _ = found(groups, costs, 1000, Limits {
+    max_cost: rng.below(16),
+    max_loosened: rng.between(1, 4),
+  })
 }
 
 fn returned(groups: [Group], rungs: [Size]) -> List<Group> {
@@ -57,8 +80,8 @@ test "on long ladders, the first is the gentlest that has as many records as any
   costs =
     List.filled_by(5, _ => List.filled_by(rungs, rung => Cost(rng.below(rung * 4 + 1))).sorted())
   allowance = Limits { max_cost: rng.between(rungs / 2, rungs), max_loosened: rng.between(3, 5) }
-  found = find(groups, costs, 3, allowance)
-  most = returned(groups, found[0]).size
-  expect gentlest.find(groups, costs, most, 1, allowance) == [found[0]]
+  first = find(groups, costs, 3, allowance, max_cells: 0)[0]
+  most = returned(groups, first).size
+  expect gentlest.find(groups, costs, most, 1, allowance) == [first]
   expect gentlest.find(groups, costs, most + 1, 1, allowance).is_empty()
 }

@@ -185,7 +185,9 @@ pub fn suggest_within<R>(
     if full.size > 0 { return :full_offers(describe_all(records, conditions, full)) }
   }
 
-  partial = fullest.find(groups, costs_of(conditions), max_offers, limits)
+  // A grid with a few cells for each record takes less time to fill than the records did to group.
+  partial =
+    fullest.find(groups, costs_of(conditions), max_offers, limits, max_cells: 4 * records.size)
   shortfall = Shortfall { count: found, most }
   if partial.is_empty() { return :nothing_to_offer(shortfall) }
   :partial_offers(describe_all(records, conditions, partial), shortfall)

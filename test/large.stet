@@ -2,7 +2,7 @@
 //
 // A record is a six-digit number, and rung n of each ladder lets one digit be at most n. So the
 // right answer is known: a search returns the product of one more than each of its rungs.
-import rescue { Condition, Cost }
+import rescue { Condition, Cost, Limits }
 
 type Place = Int where it >= 1
 
@@ -17,6 +17,22 @@ fn digit_ladder(place: Place) -> Condition<Int> {
   ladder.or_drop(cost: 9)
 }
 
+fn expect_partial(
+  numbers: [Int],
+  conditions: [Condition<Int>],
+  limits: Limits,
+  wanted: Size,
+  count: Size,
+  rungs: [List<Size>],
+) {
+  is_right = rescue.suggest_within(numbers, conditions, limits, wanted)
+      is :partial_offers(offers, shortfall)
+    and shortfall == rescue.Shortfall { count: 1, most: 1_000_000 }
+    and offers.map(offer => offer.rungs) == rungs
+    and offers.all(offer => offer.count == count and offer.near_misses.size == count - 1)
+  if not is_right { panic("wrong partial offers within {limits}") }
+}
+
 fn main() {
   numbers = List.filled_by(1_000_000, number => number)
   conditions = List.filled_by(6, digit => digit_ladder(10.pow(digit)))
@@ -27,4 +43,30 @@ fn main() {
       == [[2, 2, 2, 2, 3, 3], [2, 2, 2, 3, 2, 3], [2, 2, 2, 3, 3, 2]]
     and offers.all(offer => offer.count == 1296 and offer.near_misses.size == 1295)
   if not is_right { panic("wrong offers") }
+
+  if rescue.suggest_within(numbers, conditions, Limits { max_cost: 14 }, wanted: 1000)
+      != :full_offers(offers) {
+    panic("wrong full offers")
+  }
+
+  expect_partial(numbers, conditions, Limits { max_cost: 13 }, wanted: 1000, count: 972, rungs: [
+    [2, 2, 2, 2, 2, 3],
+    [2, 2, 2, 2, 3, 2],
+    [2, 2, 2, 3, 2, 2],
+  ])
+  expect_partial(numbers, conditions, Limits { max_loosened: 2 }, wanted: 1000, count: 100, rungs: [
+    [0, 0, 0, 0, 9, 9],
+    [0, 0, 0, 9, 0, 9],
+    [0, 0, 0, 9, 9, 0],
+  ])
+
+  // Many loosenings come close to these, and each returns a large share of the records.
+  expect_partial(
+    numbers,
+    conditions,
+    Limits { max_cost: 37 },
+    wanted: 2_000_000,
+    count: 134_456,
+    rungs: [[6, 6, 6, 6, 6, 7], [6, 6, 6, 6, 7, 6], [6, 6, 6, 7, 6, 6]],
+  )
 }
