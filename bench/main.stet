@@ -1,7 +1,8 @@
-// Times `suggest` on made-up catalogs. Every attribute is independent and evenly spread, which is
-// the hard case, since few records share their needs and no condition stands out.
+// Times `suggest` and `suggest_within` on made-up catalogs. Every attribute is independent and
+// evenly spread, which is a hard case, since few records share their needs and no condition stands
+// out.
 import random
-import rescue { Condition, Cost }
+import rescue { Condition, Cost, Limits }
 
 data Item { distances: List<u16> }
 
@@ -18,7 +19,8 @@ fn is_within(item: Item, attribute: Size, reach: Size) -> Bool {
   item.distances.get(attribute) is some(distance) and distance <= reach
 }
 
-fn time(load: Load) {
+// Times the load with `suggest`, and then within each of the limits.
+fn time(load: Load, limited: [Limits] = []) {
   var rng = random.new(1)
   items = List.filled_by(load.records, _ => {
     Item { distances: List.filled_by(load.conditions, _ => u16(rng.below(load.rungs))) }
@@ -43,7 +45,22 @@ fn time(load: Load) {
   elapsed = Clock.monotonic() - start
   :offers(offers) = outcome else panic("every load needs loosening, and can be rescued")
   Console.print("{load}: {offers.size} offers from cost {offers[0].cost} in {elapsed.ms()} ms")
+  for limits in limited { time_within(load, items, conditions, limits) }
   _ = Stdout.flush()
+}
+
+fn time_within(load: Load, items: [Item], conditions: [Condition<Item>], limits: Limits) {
+  start = Clock.monotonic()
+  outcome = rescue.suggest_within(items, conditions, limits, load.wanted, load.max_offers)
+  elapsed = Clock.monotonic() - start
+  answer = match outcome {
+    :enough(_) => panic("every load needs loosening")
+    :full_offers(offers) => "{offers.size} full offers from cost {offers[0].cost}"
+    :partial_offers(offers, _) => "{offers.size} partial offers from count {offers[0].count}"
+    :nothing_to_offer(_) => "nothing to offer"
+  }
+
+  Console.print("  {limits}: {answer} in {elapsed.ms()} ms")
 }
 
 fn main() {
@@ -55,11 +72,28 @@ fn main() {
   time(Load { records: 100_000, conditions: 10, rungs: 4, wanted: 1000 })
   time(Load { records: 100_000, conditions: 3, rungs: 200, wanted: 100 })
   time(Load { records: 100_000, conditions: 5, rungs: 30, wanted: 20 })
-  time(Load { records: 10_000, conditions: 5, rungs: 1000, wanted: 100 })
   time(Load { records: 10_000, conditions: 5, rungs: 100, wanted: 1000 })
   time(Load { records: 10_000, conditions: 8, rungs: 30, wanted: 100 })
   time(Load { records: 100_000, conditions: 20, rungs: 2, wanted: 20, cost_spread: 1 })
   time(Load { records: 100_000, conditions: 15, rungs: 4, wanted: 20 })
   time(Load { records: 100_000, conditions: 30, rungs: 4, wanted: 1 })
   time(Load { records: 10_000, conditions: 20, rungs: 4, wanted: 10 })
+
+  // The first limit on cost is just too low for a full offer, which is the hardest.
+  time(Load { records: 1_000_000, conditions: 6, rungs: 5, wanted: 1000 }, [
+    Limits { max_cost: 12 },
+    Limits { max_loosened: 2 },
+  ])
+  time(Load { records: 1_000_000, conditions: 6, rungs: 10, wanted: 1000 }, [
+    Limits { max_cost: 59 },
+    Limits { max_loosened: 3 },
+  ])
+  time(Load { records: 10_000, conditions: 5, rungs: 1000, wanted: 100 }, [
+    Limits { max_cost: 9322 },
+    Limits { max_cost: 9400 },
+    Limits { max_loosened: 4 },
+  ])
+  time(Load { records: 10_000, conditions: 5, rungs: 1000, wanted: 100, max_offers: 100 }, [
+    Limits { max_cost: 9322 },
+  ])
 }
