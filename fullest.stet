@@ -9,11 +9,17 @@
 // That's slow when each loosening returns a large share of many groups. So if there are few enough
 // loosenings, they're all counted on a grid instead.
 
+part proofs/fullest, proofs/leaders
+
 import ./condition { Cost }
-import ./grid { Grid }
-import ./limits { Limits, can_reach }
-import ./needs { Group }
-import ./tally { demand_of, first_with_enough }
+import ./grid { Grid, cells_are_distinct }
+import ./ladders { are_ladders, cost_at, is_on, is_tighter_first, looser_of, total_cost }
+import ./limits { Limits, can_reach, is_within, returned_can_be_reached }
+import ./needs { Group, count_returned }
+import ./search { is_as_tight }
+import ./tally {
+  candidates_count_once, demand_of, first_with_enough, is_demand_of, records_in, returned_from,
+}
 
 type Loosening { rungs: List<Size>, cost: Int, count: Size }
 
@@ -33,6 +39,67 @@ type Search {
   cutoff: Size = 0,
 }
 
+pub spec fn is_task(groups: [Group], costs: [List<Cost>]) -> Bool {
+  are_ladders(costs) and every group in groups { is_on(costs, group.needs) and group.count > 0 }
+}
+
+// Whether `a` is `b`, or goes before it: by most records, then lowest cost, then fewest rungs, then
+// earlier ladders.
+pub spec fn goes_first(groups: [Group], costs: [List<Cost>], a: [Size], b: [Size]) -> Bool {
+  gain = count_returned(groups, a) - count_returned(groups, b)
+  if gain != 0 { return gain > 0 }
+  saving = total_cost(costs, b) - total_cost(costs, a)
+  if saving != 0 { return saving > 0 }
+  if a.sum() != b.sum() { a.sum() < b.sum() } else { a == b or is_tighter_first(a, b) }
+}
+
+// Whether the group is a near miss that none of those kept returns.
+pub spec fn is_unseen(group: Group, kept: [List<Size>]) -> Bool {
+  (any need in group.needs { need > 0 })
+    and every rungs in kept { not is_as_tight(group.needs, rungs) }
+}
+
+pub spec fn shows_new(groups: [Group], kept: [List<Size>], rungs: [Size]) -> Bool {
+  any group in groups { is_as_tight(group.needs, rungs) and is_unseen(group, kept) }
+}
+
+// Whether this is the first loosening within the allowance that shows something new.
+pub spec fn is_next(
+  groups: [Group],
+  costs: [List<Cost>],
+  allowance: Limits,
+  kept: [List<Size>],
+  rungs: [Size],
+) -> Bool {
+  is_within(allowance, costs, rungs)
+    and shows_new(groups, kept, rungs)
+    and every other: List<Size> {
+      if is_within(allowance, costs, other) and shows_new(groups, kept, other) {
+        goes_first(groups, costs, rungs, other)
+      }
+    }
+}
+
+pub spec fn are_kept(
+  groups: [Group],
+  costs: [List<Cost>],
+  allowance: Limits,
+  kept: [List<Size>],
+) -> Bool {
+  every at, rungs in kept { is_next(groups, costs, allowance, kept[..at], rungs) }
+}
+
+pub spec fn shows_all(
+  groups: [Group],
+  costs: [List<Cost>],
+  allowance: Limits,
+  kept: [List<Size>],
+) -> Bool {
+  every rungs: List<Size> {
+    not (is_within(allowance, costs, rungs) and shows_new(groups, kept, rungs))
+  }
+}
+
 // Goes down the loosenings within the allowance, by most records, then lowest cost, then fewest
 // rungs, then earlier ladders. Returns the rungs of the first `limit` that have a near miss which
 // none of those already kept has. `max_cells` only affects the time and memory that this takes.
@@ -43,6 +110,10 @@ pub fn find(
   allowance: Limits,
   max_cells: Size,
 ) -> List<List<Size>> {
+  proved require is_task(groups, costs)
+  claim result.size <= limit and are_kept(groups, costs, allowance, result)
+  claim result.size == limit or shows_all(groups, costs, allowance, result)
+
   match Grid.of(costs, max_cells) {
     some(grid) => find_on_grid(groups, costs, limit, allowance, grid)
     none => find_by_passes(groups, costs, limit, allowance)
@@ -50,20 +121,39 @@ pub fn find(
 }
 
 fn is_fuller(a: Loosening, b: Loosening) -> Bool {
+  claim if a.rungs.size == b.rungs.size {
+    if result { a.outranks(b) } else { b.outranks(a) }
+  }
+
   (-a.count, a.cost, a.rungs.sum(), a.rungs[..]) < (-b.count, b.cost, b.rungs.sum(), b.rungs[..])
 }
 
 fn cost_of(costs: [List<Cost>], rungs: [Size]) -> Int {
+  claim result == total_cost(costs, rungs)
+
   var total = 0
-  for at, ladder in costs { total += ladder[rungs[at]] }
+  for at, ladder in costs {
+    invariant total == range_list(0, at).sum(i => cost_at(costs, rungs, i))
+
+    total += ladder[rungs[at]]
+  }
+
   total
 }
 
 fn near_misses(groups: [Group]) -> List<Bool> {
+  claim marks_unseen(result, groups, [])
+
   groups.map(group => group.needs.any(need => need > 0))
 }
 
 fn mark_shown(edit is_new: List<Bool>, groups: [Group], rungs: [Size]) {
+  proved require is_new.size == groups.size,
+    every group in groups { group.needs.size == rungs.size }
+  claim is_new.size == groups.size and every at, group in groups {
+    is_new[at] == ((old is_new)[at] and not is_as_tight(group.needs, rungs))
+  }
+
   for at, group in groups {
     if every ladder, need in group.needs { need <= rungs[ladder] } { is_new[at] = false }
   }
@@ -76,17 +166,24 @@ fn find_on_grid(
   allowance: Limits,
   grid: Grid,
 ) -> List<List<Size>> {
-  all = List.filled_by(groups.size, at => Size(at))
-  counts = grid.count_all(groups, all)
-  allowed = List.filled_by(grid.cell_count(), cell => Size(cell)).filter(cell => {
-    rungs = grid.rungs_at(cell)
-    can_reach(allowance, costs, rungs, rungs)
-  })
+  proved require is_task(groups, costs), grid.is_of(costs)
+  claim result.size <= limit and are_kept(groups, costs, allowance, result)
+  claim result.size == limit or shows_all(groups, costs, allowance, result)
 
+  counts = count_on(grid, groups)
+  allowed = cells_within(grid, costs, allowance)
   var is_new = near_misses(groups), kept = List<List<Size>>()
   while kept.size < limit {
-    new_counts = grid.count_all(groups, all.filter(at => is_new[at]))
-    best = fullest_of(allowed.filter(cell => new_counts[cell] > 0), grid, counts, costs) else break
+    invariant kept.size <= limit and are_kept(groups, costs, allowance, kept)
+    invariant marks_unseen(is_new, groups, kept)
+
+    cells = cells_with_new(allowed, grid, groups, is_new)
+    best = fullest_of(cells, grid, counts, groups, costs) else {
+      proof nothing_is_left(groups, costs, allowance, is_new, kept)
+      break
+    }
+
+    proof best_is_next(groups, costs, allowance, is_new, kept, best.rungs)
     mark_shown(edit is_new, groups, best.rungs)
     kept.push(best.rungs)
   }
@@ -94,13 +191,116 @@ fn find_on_grid(
   kept
 }
 
-fn fullest_of(cells: [Size], grid: Grid, counts: [Size], costs: [List<Cost>]) -> Loosening? {
+fn count_on(grid: Grid, groups: [Group]) -> List<Size> {
+  proved require every group in groups { grid.has(group.needs) }
+  claim counts_each(result, grid, groups)
+
+  all = List.filled_by(groups.size, at => Size(at))
+  prove every rungs: List<Size> {
+    returned_from(groups, all, rungs) == count_returned(groups, rungs)
+  } by {
+    candidates_count_once(groups, all, rungs)
+  }
+
+  grid.count_all(groups, all)
+}
+
+fn cells_within(grid: Grid, costs: [List<Cost>], allowance: Limits) -> List<Size> {
+  proved require grid.is_of(costs)
+  claim every cell in result { cell < grid.cell_count() }
+  claim every rungs: List<Size> {
+    if grid.has(rungs) {
+      is_among(result, grid, rungs) == is_within(allowance, costs, rungs)
+    }
+  }
+
+  proof cells_are_distinct(grid)
+  var cells = List<Size>()
+  for cell in 0..grid.cell_count() {
+    invariant every each in cells { each < cell }
+    invariant every rungs: List<Size> {
+      if grid.has(rungs) and grid.cell(rungs) < cell {
+        is_among(cells, grid, rungs) == is_within(allowance, costs, rungs)
+      }
+    }
+
+    here = grid.rungs_at(cell)
+    prove looser_of(here, here) == here
+    if can_reach(allowance, costs, here, here) { cells.push(cell) }
+  }
+
+  cells
+}
+
+// Returns those of the cells whose loosenings return a new group.
+fn cells_with_new(cells: [Size], grid: Grid, groups: [Group], is_new: [Bool]) -> List<Size> {
+  proved require is_new.size == groups.size,
+    every group in groups { grid.has(group.needs) and group.count > 0 }
+  claim every cell in result { cells.has(cell) }
+  claim every rungs: List<Size> {
+    if grid.has(rungs) {
+      is_among(result, grid, rungs)
+        == (is_among(cells, grid, rungs) and returns_new(groups, is_new, rungs))
+    }
+  }
+
+  unseen = List.filled_by(groups.size, at => Size(at)).filter(at => is_new[at])
+  prove every rungs: List<Size> {
+    (returned_from(groups, unseen, rungs) > 0) == returns_new(groups, is_new, rungs)
+  } by {
+    some_are_returned(groups, unseen, rungs)
+  }
+
+  counts = grid.count_all(groups, unseen)
+  cells.filter(cell => counts[cell] > 0)
+}
+
+fn fullest_of(
+  cells: [Size],
+  grid: Grid,
+  counts: [Size],
+  _groups: [Group],
+  costs: [List<Cost>],
+) -> Loosening? {
+  proved require counts_each(counts, grid, _groups),
+    every cell in cells { cell < grid.cell_count() }
+  claim (result is none) == cells.is_empty()
+  claim if result is some(best) {
+    grid.has(best.rungs) and is_among(cells, grid, best.rungs) and every rungs: List<Size> {
+      if grid.has(rungs) and is_among(cells, grid, rungs) {
+        goes_first(_groups, costs, best.rungs, rungs)
+      }
+    }
+  }
+
+  // Later cells tend to have more records, so starting with those lets more be skipped.
+  proof cells_are_distinct(grid)
   var best: Loosening? = none
-  for cell in reverse cells {
+  for at, cell in reverse cells {
+    invariant (best is none) == (at == cells.size)
+    invariant if best is some(known) {
+      grid.has(known.rungs)
+        and is_among(cells, grid, known.rungs)
+        and known.count == count_returned(_groups, known.rungs)
+        and known.cost == total_cost(costs, known.rungs)
+    }
+
+    invariant if best is some(known) {
+      every rungs: List<Size> {
+        every i in at..cells.size {
+          if grid.has(rungs) and grid.cell(rungs) == cells[i] { known.leads(_groups, costs, rungs) }
+        }
+      }
+    }
+
     if best is some(known) and counts[cell] < known.count { continue }
     rungs = grid.rungs_at(cell)
     each = Loosening { rungs, cost: cost_of(costs, rungs), count: counts[cell] }
-    if best is some(known) and not is_fuller(each, known) { continue }
+    if best is some(known) {
+      proof lead_passes_on(_groups, costs, each, known)
+      if not is_fuller(each, known) { continue }
+    }
+
     best = each
   }
 
@@ -113,17 +313,30 @@ fn find_by_passes(
   limit: Size,
   allowance: Limits,
 ) -> List<List<Size>> {
+  proved require is_task(groups, costs)
+  claim result.size <= limit and are_kept(groups, costs, allowance, result)
+  claim result.size == limit or shows_all(groups, costs, allowance, result)
+
   var state = Search { groups, costs, allowance, is_new: near_misses(groups) }
   var kept = List<List<Size>>()
   state.run_pass()
   while kept.size < limit {
+    invariant identical(state.groups, groups)
+      and identical(state.costs, costs)
+      and identical(state.allowance, allowance)
+    invariant kept.size <= limit and are_kept(groups, costs, allowance, kept)
+    invariant marks_unseen(state.is_new, groups, kept)
+    invariant state.is_sound() and state.is_finished()
+
     if state.best_leader() is some(best) {
+      proof best_is_next(groups, costs, allowance, state.is_new, kept, best.rungs)
       mark_shown(edit state.is_new, groups, best.rungs)
       kept.push(best.rungs)
     } else if state.cutoff > 0 {
       state.slack = state.slack * 2 + 1
       state.run_pass()
     } else {
+      proof nothing_is_left(groups, costs, allowance, state.is_new, kept)
       break
     }
   }
@@ -134,19 +347,54 @@ fn find_by_passes(
 // Returns the best leader of a new group, unless it's below the cutoff, where a better one may have
 // been ignored.
 fn Search.best_leader(self) -> Frozen<Loosening>? {
+  proved require @is_sound(), @is_finished()
+  claim if result is some(best) { is_best(@groups, @costs, @allowance, @is_new, best.rungs) }
+  claim if result is none and @cutoff == 0 { none_is_new(@groups, @costs, @allowance, @is_new) }
+
   var best: Frozen<Loosening>? = none
   for at, leader in @leaders {
+    invariant if best is some(known) {
+      @is_fair(known) and known.count >= @cutoff and returns_new(@groups, @is_new, known.rungs)
+    }
+
+    invariant every rungs: List<Size> {
+      every i in 0..at {
+        if @is_new[i] and @is_led(i, rungs) and count_returned(@groups, rungs) >= @cutoff {
+          best is some(known) and known.leads(@groups, @costs, rungs)
+        }
+      }
+    }
+
     if @is_new[at] and leader is some(each) and each.count >= @cutoff {
-      if best is some(known) and not is_fuller(each, known) { continue }
+      if best is some(known) {
+        proof lead_passes_on(@groups, @costs, each, known)
+        proof lead_passes_on(@groups, @costs, known, each)
+        if not is_fuller(each, known) { continue }
+      }
+
       best = each
     }
   }
 
+  prove every rungs: List<Size> {
+    if @allows(rungs)
+        and returns_new(@groups, @is_new, rungs)
+        and count_returned(@groups, rungs) >= @cutoff {
+      best is some(known) and known.leads(@groups, @costs, rungs)
+    }
+  } by {
+    prove not @is_missing(rungs)
+  }
+
+  prove if best is some(known) { known.count == count_returned(@groups, known.rungs) }
   best
 }
 
 // Finds each new group's leader, if that has as many records as the cutoff that this pass ends on.
 fn Search.run_pass(edit self) {
+  proved require is_task(@groups, @costs), @is_new.size == @groups.size
+  claim @has_task_of(old self) and @is_sound() and @is_finished()
+
   @leaders = @groups.map(_ => none)
   @cutoff = 0
   var pending: List<Region> = [
@@ -156,49 +404,97 @@ fn Search.run_pass(edit self) {
     },
   ]
 
-  while pending.pop() is some(region) { @explore(region, edit pending) }
+  prove every rungs: List<Size> {
+    if @allows(rungs) { @is_in(pending[0], rungs) }
+  }
+
+  while pending.pop() is some(region) {
+    invariant @has_task_of(old self) and @is_sound() and @is_covered_by(pending)
+
+    @explore(region, edit pending)
+  }
 }
 
 // Rules a region out, takes its best loosening, or adds smaller regions to `pending`.
 fn Search.explore(edit self, take region: Region, edit pending: List<Region>) {
+  proved require @is_sound(), @is_covered_by(pending + [region])
+  claim @has_task_of(old self) and @is_sound() and @is_covered_by(pending)
+
+  spec before = self
+  spec whole = region
   @drop_disallowed(edit region)
   most = Size(region.candidates.sum(at => @groups[at].count))
-  wanted = @fewest_to_lead(region) else return
-  if most < wanted { return }
+  prove most == records_in(@groups, region.candidates)
+  wanted = @fewest_to_lead(region) else {
+    proof narrowing_keeps_cover(before, self, pending, whole, [])
+    return
+  }
 
-  // This climbs past the rungs that would leave too few records whatever the other ladders did.
+  if most < wanted {
+    proof none_has_more(self, region)
+    proof narrowing_keeps_cover(before, self, pending, whole, [])
+    return
+  }
+
   demand = demand_of(@groups, @costs, region.candidates)
-  floor = List.filled_by(demand.size, at => first_with_enough(demand[at], region.floor[at], wanted))
-  if floor != region.floor {
-    region.floor = floor
+  if @raise_floor(edit region, demand, wanted) {
+    proof narrowing_keeps_cover(before, self, pending, whole, [region])
     pending.push(region)
     return
   }
 
   // If the candidates can all be returned at once, then nothing else in the region is as good.
   top = @top_of(region)
-  if can_reach(@allowance, @costs, top, floor) {
-    @nominate(region, Loosening { rungs: top, cost: cost_of(@costs, top), count: most })
+  prove looser_of(top, region.floor) == top
+  if can_reach(@allowance, @costs, top, region.floor) {
+    best = Loosening { rungs: top, cost: cost_of(@costs, top), count: most }
+    proof top_leads(self, region, best)
+    @nominate(region, best)
+    proof narrowing_keeps_cover(before, self, pending, whole, [])
     return
   }
 
   // The part that climbs is explored first, since it tends to raise the cutoff sooner.
   stays = @split(edit region, demand, most)
+  proof narrowing_keeps_cover(before, self, pending, whole, [stays, region])
   pending.push(stays)
   pending.push(region)
 }
 
 // Drops the groups that no loosening in the region can return within the allowance.
 fn Search.drop_disallowed(self, edit region: Region) {
+  proved require is_task(@groups, @costs), @is_well_formed(region)
+  claim @is_well_formed(region)
+  claim every rungs: List<Size> {
+    if @allows(rungs) and @is_in(old region, rungs) { @is_in(region, rungs) }
+  }
+
   floor = copy region.floor
+  proof returned_can_be_reached(@allowance, @costs, floor)
   region.candidates.retain(at => can_reach(@allowance, @costs, @groups[at].needs, floor))
 }
 
 // Returns the fewest records with which a loosening in the region could become a leader, or none if
 // the region has nothing new.
 fn Search.fewest_to_lead(self, region: Region) -> Size? {
+  claim if result is some(wanted) {
+    @all_need(region, wanted)
+  } else {
+    every rungs: List<Size> { not (@is_in(region, rungs) and @is_missing(rungs)) }
+  }
+
   var fewest: Size? = none
-  for at in region.candidates {
+  for done, at in region.candidates {
+    invariant every i in 0..done {
+      if region.candidates[i] < @is_new.size and @is_new[region.candidates[i]] {
+        fewest is some(wanted)
+          and (wanted <= @cutoff
+            or (@leaders.get(region.candidates[i]) is some(leader)
+              and leader is some(known)
+              and wanted <= known.count))
+      }
+    }
+
     if not @is_new[at] { continue }
     needed = max(@leaders[at]?.count else 0, @cutoff)
     fewest = min(needed, fewest else needed)
@@ -207,23 +503,95 @@ fn Search.fewest_to_lead(self, region: Region) -> Size? {
   fewest
 }
 
+// Climbs past the rungs that would leave too few records whatever the other ladders did. Returns
+// whether there were any.
+fn Search.raise_floor(self, edit region: Region, demand: [List<Size>], wanted: Size) -> Bool {
+  proved require @is_well_formed(region), @all_need(region, wanted)
+  proved require is_demand_of(demand, @groups, @costs, region.candidates)
+  claim @is_well_formed(region) and (result or identical(region, old region))
+  claim every rungs: List<Size> {
+    if @is_in(old region, rungs) and @is_missing(rungs) { @is_in(region, rungs) }
+  }
+
+  floor = List.filled_by(demand.size, at => first_with_enough(demand[at], region.floor[at], wanted))
+  prove every rungs: List<Size> {
+    every at in 0..floor.size {
+      if @is_in(region, rungs) and rungs[at] < floor[at] { count_returned(@groups, rungs) < wanted }
+    }
+  } by {
+    rung_admits(self, region, demand, rungs, at, floor[at])
+  }
+
+  if floor == region.floor { return false }
+  region.floor = floor
+  true
+}
+
 // Returns the region's tightest loosening that returns all of its candidates.
 fn Search.top_of(self, region: Region) -> List<Size> {
+  proved require is_task(@groups, @costs), @is_well_formed(region)
+  claim @is_top_of(region, result)
+
   var top = copy region.floor
-  for at in region.candidates {
-    for ladder, need in @groups[at].needs { top[ladder] = max(top[ladder], need) }
+  for done, at in region.candidates {
+    invariant is_on(@costs, top) and is_as_tight(region.floor, top)
+    invariant returns_all(@groups, region.candidates[..done], top)
+    invariant every rungs: List<Size> {
+      if is_as_tight(region.floor, rungs) and returns_all(@groups, region.candidates, rungs) {
+        is_as_tight(top, rungs)
+      }
+    }
+
+    climb_to(edit top, @groups[at].needs)
   }
 
   top
 }
 
+fn climb_to(edit rungs: List<Size>, needs: [Size]) {
+  proved require rungs.size == needs.size
+  claim rungs.size == needs.size
+    and every at, rung in rungs { rung == max((old rungs)[at], needs[at]) }
+
+  for ladder, need in needs { rungs[ladder] = max(rungs[ladder], need) }
+}
+
 // Makes the loosening, which returns all of the region's candidates, the leader of each that has no
 // better one.
 fn Search.nominate(edit self, region: Region, take loosening: Loosening) {
+  proved require @is_sound(),
+    @is_fair(loosening),
+    returns_all(@groups, region.candidates, loosening.rungs)
+  claim @has_task_of(old self) and @is_sound()
+  claim every rungs: List<Size> {
+    if @is_missing(rungs) {
+      (old self).is_missing(rungs)
+        and not (@is_in(region, rungs) and (old loosening).leads(@groups, @costs, rungs))
+    }
+  }
+
   @cutoff = Size(max(@cutoff, loosening.count - @slack))
   nominee = Frozen.of(loosening)
-  for at in region.candidates {
-    if @leaders[at] is some(known) and not is_fuller(nominee, known) { continue }
+  for done, at in region.candidates {
+    invariant @has_task_of(old self) and @is_sound() and @cutoff >= old @cutoff
+    invariant every rungs: List<Size> {
+      every i in 0..@groups.size {
+        if (old self).is_led(i, rungs) { @is_led(i, rungs) }
+      }
+    }
+
+    invariant every rungs: List<Size> {
+      every i in 0..done {
+        if nominee.leads(@groups, @costs, rungs) { @is_led(region.candidates[i], rungs) }
+      }
+    }
+
+    if @leaders[at] is some(known) {
+      proof lead_passes_on(@groups, @costs, nominee, known)
+      proof lead_passes_on(@groups, @costs, known, nominee)
+      if not is_fuller(nominee, known) { continue }
+    }
+
     @leaders[at] = nominee
   }
 }
@@ -231,12 +599,22 @@ fn Search.nominate(edit self, region: Region, take loosening: Loosening) {
 // Splits on the ladder that keeps the most records out, at the rung that lets half of those in. The
 // region climbs to that rung, and the part that stays below it is returned.
 fn Search.split(self, edit region: Region, demand: [List<Size>], most: Size) -> Region {
+  proved require @is_well_formed(region), is_demand_of(demand, @groups, @costs, region.candidates)
+  claim @is_well_formed(region) and @is_well_formed(result)
+  claim every rungs: List<Size> {
+    if @is_in(old region, rungs) { @is_in(region, rungs) or @is_in(result, rungs) }
+  }
+
   kept_out = List.filled_by(demand.size, at => demand[at][region.floor[at] + 1..].sum())
   ladder = kept_out.find_max_by(count => count) else panic("only a ladder can keep a record out")
   rung = first_with_enough(demand[ladder], region.floor[ladder], Size(most - kept_out[ladder] / 2))
   stays = Region {
     floor: region.floor,
     candidates: region.candidates.filter(at => @groups[at].needs[ladder] < rung),
+  }
+
+  prove every rungs: List<Size> {
+    if @is_in(region, rungs) and rungs[ladder] < rung { @is_in(stays, rungs) }
   }
 
   region.floor[ladder] = rung

@@ -8,7 +8,7 @@ part proofs/best, proofs/efforts, proofs/regions
 
 import ./condition { Cost }
 import ./ladders { are_ladders, is_on, is_tighter_first, looser_of, total_cost }
-import ./limits { Limits, can_reach }
+import ./limits { Limits, can_reach, is_within }
 import ./needs { Group, count_returned }
 import ./search { is_as_tight }
 import ./tally { demand_of, first_with_enough, is_demand_of, needing, records_in, returned_from }
@@ -77,14 +77,19 @@ pub fn find(
   require wanted > 0, limit > 0
   proved require are_ladders(costs), every group in groups { is_on(costs, group.needs) }
   claim result.size <= limit
-  claim every rungs in result { is_on(costs, rungs) and is_tight(groups, rungs, wanted) }
+  claim every rungs in result {
+    is_within(allowance, costs, rungs) and is_tight(groups, rungs, wanted)
+  }
+
   claim every later in 0..result.size {
     every earlier in 0..later { goes_before(groups, costs, result[earlier], result[later]) }
   }
 
   // One is only left out if the list is full of gentler ones.
   claim every other: List<Size> {
-    if is_on(costs, other) and is_tight(groups, other, wanted) and not result.has(other) {
+    if is_within(allowance, costs, other)
+        and is_tight(groups, other, wanted)
+        and not result.has(other) {
       result.size == limit and every rungs in result { goes_before(groups, costs, rungs, other) }
     }
   }
@@ -92,7 +97,8 @@ pub fn find(
   var state = Search { groups, costs, allowance, efforts: efforts_of(costs), wanted, limit }
   state.run_pass()
   while state.best.size < limit and state.least_refused is some(refused) {
-    // After a pass, every tight loosening is among the best, beaten by them, or over the budget.
+    // After a pass, every tight loosening is among the best, beaten by them, or over a limit or
+    // the budget.
     invariant state.is_sound() and state.is_covered_by([])
 
     // A pass can take exponentially longer as the budget grows, so it only grows a little.
@@ -285,15 +291,23 @@ fn Search.split(self, edit region: Region, demand: [List<Size>]) -> Region {
 // Drops the groups that no loosening in the region can return within the allowance. This comes
 // before the budget is applied, so that they're never a reason to raise it.
 fn Search.drop_disallowed(self, edit region: Region) {
+  proved require @is_sound(), @is_stocked(region)
+  claim @is_stocked(region)
+  claim region.floor == old region.floor and region.ceiling == old region.ceiling
+  claim region.candidates.size == 0 or @allows(region.floor)
+
   if @allowance == Limits {} { return }
   floor = copy region.floor
+  spec whole = region
   region.candidates.retain(at => can_reach(@allowance, @costs, @groups[at].needs, floor))
+  proof disallowed_is_settled(self, whole, region)
 }
 
 // Drops the groups that no loosening in the region can return within the budget.
 fn Search.drop_unaffordable(edit self, edit region: Region) {
   proved require @is_sound(), @is_stocked(region)
   claim @follows(old self) and @is_sound() and @is_stocked(region)
+  claim region.candidates.size <= old region.candidates.size
   claim region.floor == old region.floor and region.ceiling == old region.ceiling
   claim region.candidates.size == 0 or total_effort(@efforts, region.floor) <= @budget
 
@@ -392,7 +406,7 @@ fn Search.count_within(self, region: Region, rungs: [Size]) -> Size {
 fn Search.consider_floor(edit self, region: Region) {
   proved require @is_sound(), @is_stocked(region), not @is_superseded(region.floor)
   proved require returned_from(@groups, region.candidates, region.floor) >= @wanted
-  proved require total_effort(@efforts, region.floor) <= @budget
+  proved require total_effort(@efforts, region.floor) <= @budget, @allows(region.floor)
   claim @follows(old self) and @is_sound()
   claim every rungs: List<Size> {
     if region.has(rungs) { not @is_missing(rungs) }

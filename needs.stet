@@ -49,6 +49,35 @@ pub fn of_record<R>(record: R, conditions: [Condition<R>]) -> List<Size>? fails 
   if needs.size == conditions.size { needs } else { none }
 }
 
+// Whether the record needs just these rungs.
+pub spec fn has_needs<R>(record: R, conditions: [Condition<R>], needs: [Size]) -> Bool {
+  opaque
+  every rungs: List<Size> {
+    if is_allowed(conditions, rungs) {
+      passes(record, conditions, rungs) == is_as_tight(needs, rungs)
+    }
+  }
+}
+
+pub spec fn can_be_returned<R>(record: R, conditions: [Condition<R>]) -> Bool {
+  opaque
+  any rungs: List<Size> {
+    is_allowed(conditions, rungs) and passes(record, conditions, rungs)
+  }
+}
+
+// Whether each group has a record, and each record that can be returned has a group.
+pub spec fn sort_out<R>(all: [Group], records: [R], conditions: [Condition<R>]) -> Bool {
+  (every group in all {
+    group.count > 0 and any record in records { has_needs(record, conditions, group.needs) }
+  })
+    and every record in records {
+      if can_be_returned(record, conditions) {
+        any group in all { has_needs(record, conditions, group.needs) }
+      }
+    }
+}
+
 // Groups the records by their needs, and leaves out those that no loosening would return.
 pub fn groups<R>(records: [R], conditions: [Condition<R>]) -> List<Group> fails NotLooser {
   claim succeeds == every record in records { is_never_lost(record, conditions) }
@@ -65,9 +94,21 @@ pub fn groups<R>(records: [R], conditions: [Condition<R>]) -> List<Group> fails 
     }
   }
 
+  claim if succeeds { sort_out(result, records, conditions) }
+
   var counts = Map<List<Size>, Size>()
   for at, record in records {
     invariant every needs, _ in counts { is_allowed(conditions, needs) }
+    invariant every needs, count in counts {
+      count > 0 and any each in records { has_needs(each, conditions, needs) }
+    }
+
+    invariant every i in 0..at {
+      if can_be_returned(records[i], conditions) {
+        any needs, _ in counts { has_needs(records[i], conditions, needs) }
+      }
+    }
+
     invariant every rungs: List<Size> {
       if is_allowed(conditions, rungs) {
         counts.entry_list()

@@ -1,6 +1,7 @@
 // Turns a loosening into an offer, by running the search that it stands for.
 
 import ./condition { Condition, Cost }
+import ./limits { Limits, count_loosened }
 import ./search { count_passing, is_allowed, passes, strictest }
 
 // One thing to give up: the condition at this position goes from the label `asked` to `offered`.
@@ -24,6 +25,7 @@ pub fn describe<R>(records: [R], conditions: [Condition<R>], rungs: [Size]) -> O
   claim result.count == count_passing(records, conditions, rungs)
   claim lists_near_misses(result, records, conditions)
   claim lists_concessions(result.concessions, conditions, rungs)
+  claim result.concessions.size == count_loosened(rungs)
   claim result.cost == cost_of(conditions, rungs)
   claim result.cost == result.concessions.sum(concession => Int(concession.cost))
 
@@ -42,6 +44,7 @@ pub fn describe<R>(records: [R], conditions: [Condition<R>], rungs: [Size]) -> O
 fn concessions_of<R>(conditions: [Condition<R>], rungs: [Size]) -> List<Concession> {
   require is_allowed(conditions, rungs)
   claim lists_concessions(result, conditions, rungs)
+  claim result.size == count_loosened(rungs)
   claim result.sum(concession => Int(concession.cost)) == cost_of(conditions, rungs)
 
   var concessions = List<Concession>()
@@ -58,6 +61,21 @@ fn concessions_of<R>(conditions: [Condition<R>], rungs: [Size]) -> List<Concessi
   }
 
   concessions
+}
+
+// Whether the offer has the right count and near misses, and says just what it gives up and costs.
+pub spec fn is_true<R>(offer: Offer, records: [R], conditions: [Condition<R>]) -> Bool {
+  offer.count == count_passing(records, conditions, offer.rungs)
+    and lists_near_misses(offer, records, conditions)
+    and lists_concessions(offer.concessions, conditions, offer.rungs)
+    and offer.concessions.size == count_loosened(offer.rungs)
+    and offer.cost == cost_of(conditions, offer.rungs)
+    and offer.cost == offer.concessions.sum(concession => Int(concession.cost))
+}
+
+// Whether the loosening is allowed, and neither costs nor loosens more than the limits do.
+pub spec fn is_within<R>(limits: Limits, conditions: [Condition<R>], rungs: [Size]) -> Bool {
+  is_allowed(conditions, rungs) and limits.allow(cost_of(conditions, rungs), count_loosened(rungs))
 }
 
 // There's one concession for each condition that's loosened, in their order, and no other.

@@ -13,7 +13,7 @@ import ./gentlest
 import ./ladders
 import ./limits as limiting
 import ./needs
-import ./offer { cost_of, is_just_enough, lists_concessions, lists_near_misses }
+import ./offer { cost_of, is_just_enough, is_true, is_within, lists_concessions, lists_near_misses }
 import ./search { count_passing, is_allowed, is_exact, is_never_lost, passes }
 
 pub type Condition<R> = condition.Condition<R>
@@ -156,12 +156,84 @@ pub fn suggest<R>(
 
   groups = needs.groups(records, conditions)
   most = search.count(records, conditions, search.loosest(conditions))
+  proof loosest_has_most(records, conditions)
   if most < wanted { return :out_of_reach(most) }
 
   chosen = choose(records, conditions, groups, wanted, max_offers, Limits {})
-  proof one_is_just_enough(records, conditions, search.loosest(conditions), wanted)
+  proof one_is_just_enough(records, conditions, search.loosest(conditions), wanted, Limits {})
   prove chosen.size > 0
   :offers(describe_all(records, conditions, chosen))
+}
+
+// The order of partial offers: by most records, then cost, then fewest rungs, then earlier
+// conditions. A loosening is as full as itself.
+spec fn is_as_full<R>(records: [R], conditions: [Condition<R>], a: [Size], b: [Size]) -> Bool {
+  opaque
+
+  gain = count_passing(records, conditions, a) - count_passing(records, conditions, b)
+  if gain != 0 { return gain > 0 }
+  saving = cost_of(conditions, b) - cost_of(conditions, a)
+  if saving != 0 { return saving > 0 }
+  if a.sum() != b.sum() { a.sum() < b.sum() } else { a == b or ladders.is_tighter_first(a, b) }
+}
+
+// Whether the loosening adds a record that none of these offers returns.
+spec fn shows_new<R>(
+  records: [R],
+  conditions: [Condition<R>],
+  shown: [Offer],
+  rungs: [Size],
+) -> Bool {
+  opaque
+
+  any record in records {
+    passes(record, conditions, rungs)
+      and not is_exact(record, conditions)
+      and every each in shown { not passes(record, conditions, each.rungs) }
+  }
+}
+
+// Whether each offer is the first loosening within the limits, in the order of partial offers, that
+// adds a record which those before it don't. The list only ends early if there's no such loosening.
+spec fn are_partial_offers<R>(
+  offers: [Offer],
+  records: [R],
+  conditions: [Condition<R>],
+  limits: Limits,
+  max_offers: Size,
+) -> Bool {
+  offers.size <= max_offers
+    and (every at, each in offers {
+      shows_new(records, conditions, offers[..at], each.rungs) and every other: List<Size> {
+        if is_within(limits, conditions, other)
+            and shows_new(records, conditions, offers[..at], other) {
+          is_as_full(records, conditions, each.rungs, other)
+        }
+      }
+    })
+    and (offers.size == max_offers or every other: List<Size> {
+      not (is_within(limits, conditions, other) and shows_new(records, conditions, offers, other))
+    })
+}
+
+// Whether each offer has a near miss that none before it has.
+spec fn each_adds_a_near_miss(offers: [Offer]) -> Bool {
+  every at, each in offers {
+    any position in each.near_misses {
+      every earlier in 0..at { not offers[earlier].near_misses.has(position) }
+    }
+  }
+}
+
+spec fn none_has_more<R>(
+  records: [R],
+  conditions: [Condition<R>],
+  limits: Limits,
+  most: Int,
+) -> Bool {
+  every rungs: List<Size> {
+    if is_within(limits, conditions, rungs) { count_passing(records, conditions, rungs) <= most }
+  }
 }
 
 // Finds the best ways to loosen the conditions within the limits. If any has `wanted` records, the
@@ -175,28 +247,163 @@ pub fn suggest_within<R>(
   wanted: Size = 1,
   max_offers: OfferLimit = 3,
 ) -> LimitedOutcome fails NotLooser {
+  spec exact = records.count(record => is_exact(record, conditions))
+
+  // A search is left alone just when it already has enough results, whatever the limits are.
+  claim (succeeds and result is :enough(_)) == (exact >= wanted)
+  claim if succeeds and result is :enough(count) { count == exact }
+
+  // An offer of either kind is true to its word, and there are from one to as many as were asked
+  // for.
+  claim if succeeds and result is :full_offers(offers) | :partial_offers(offers, _) {
+    1 <= offers.size <= max_offers and every each in offers { is_true(each, records, conditions) }
+  }
+
+  // It never asks the shopper for more than they allowed.
+  claim if succeeds and result is :full_offers(offers) | :partial_offers(offers, _) {
+    every each in offers {
+      is_within(limits, conditions, each.rungs)
+        and (if limits.max_cost is some(most) { each.cost <= most })
+        and (if limits.max_loosened is some(most) { each.concessions.size <= most })
+        and every at, kept in conditions { not kept.is_mandatory or each.rungs.get(at) == 0 }
+    }
+  }
+
+  // Taking it loses no result that the search already had.
+  claim if succeeds and result is :full_offers(offers) | :partial_offers(offers, _) {
+    every each in offers {
+      every record in records {
+        if is_exact(record, conditions) { passes(record, conditions, each.rungs) }
+      }
+    }
+  }
+
+  // Full offers are just enough, and are in order.
+  claim if succeeds and result is :full_offers(offers) {
+    every later, each in offers {
+      is_just_enough(records, conditions, each.rungs, wanted) and every earlier in 0..later {
+        offers[earlier].cost <= each.cost
+          and goes_before(records, conditions, offers[earlier].rungs, each.rungs)
+      }
+    }
+  }
+
+  // One that's within the limits is only left out if the list is full of gentler offers.
+  claim if succeeds and result is :full_offers(offers) {
+    every other: List<Size> {
+      if is_within(limits, conditions, other)
+          and is_just_enough(records, conditions, other, wanted) {
+        (any each in offers { each.rungs == other })
+          or (offers.size == max_offers
+            and every each in offers { goes_before(records, conditions, each.rungs, other) })
+      }
+    }
+  }
+
+  // Partial offers are just those that the rule picks.
+  claim if succeeds and result is :partial_offers(offers, _) {
+    are_partial_offers(offers, records, conditions, limits, max_offers)
+  }
+
+  // They're only made if nothing within the limits has enough, and the first has as many records as
+  // anything does. Each shows something new, and would lose a record if it were tightened.
+  claim if succeeds and result is :partial_offers(offers, _) {
+    offers.size > 0
+      and offers[0].count < wanted
+      and none_has_more(records, conditions, limits, offers[0].count)
+      and each_adds_a_near_miss(offers)
+      and every each in offers { is_just_enough(records, conditions, each.rungs, each.count) }
+  }
+
+  // There's only nothing to offer if nothing within the limits adds a record.
+  claim if succeeds and result is :nothing_to_offer(_) {
+    every rungs: List<Size> {
+      every record in records {
+        if is_within(limits, conditions, rungs) and passes(record, conditions, rungs) {
+          is_exact(record, conditions)
+        }
+      }
+    }
+  }
+
+  // A shortfall has the count now, and the most that any loosening has with no limits.
+  claim if succeeds and result is :partial_offers(_, shortfall) | :nothing_to_offer(shortfall) {
+    shortfall.count == exact
+      and shortfall.most == count_passing(records, conditions, search.loosest(conditions))
+      and none_has_more(records, conditions, Limits {}, shortfall.most)
+  }
+
+  // It fails just when `suggest` does.
+  claim fails
+    == (exact < wanted and any record in records { not is_never_lost(record, conditions) })
+
   found = search.count(records, conditions, search.strictest(conditions))
   if found >= wanted { return :enough(found) }
 
   groups = needs.groups(records, conditions)
   most = search.count(records, conditions, search.loosest(conditions))
+  proof loosest_has_most(records, conditions)
   if most >= wanted {
     full = choose(records, conditions, groups, wanted, max_offers, limits)
     if full.size > 0 { return :full_offers(describe_all(records, conditions, full)) }
+    proof none_has_enough(records, conditions, limits, wanted)
   }
 
-  // A grid with a few cells for each record takes less time to fill than the records did to group.
-  partial =
-    fullest.find(groups, costs_of(conditions), max_offers, limits, max_cells: 4 * records.size)
+  partial = offer_partial(records, conditions, groups, max_offers, limits)
   shortfall = Shortfall { count: found, most }
-  if partial.is_empty() { return :nothing_to_offer(shortfall) }
-  :partial_offers(describe_all(records, conditions, partial), shortfall)
+  if partial.is_empty() {
+    :nothing_to_offer(shortfall)
+  } else {
+    :partial_offers(partial, shortfall)
+  }
+}
+
+// Returns the partial offers. Its claims restate those of `fullest.find` in terms of the records.
+fn offer_partial<R>(
+  records: [R],
+  conditions: [Condition<R>],
+  groups: [needs.Group],
+  limit: OfferLimit,
+  allowance: Limits,
+) -> List<Offer> {
+  proved require stand_for(groups, records, conditions), needs.sort_out(groups, records, conditions)
+  claim are_partial_offers(result, records, conditions, allowance, limit)
+  claim every each in result {
+    is_true(each, records, conditions) and is_within(allowance, conditions, each.rungs)
+  }
+
+  claim every each in result { is_just_enough(records, conditions, each.rungs, each.count) }
+  claim each_adds_a_near_miss(result)
+  claim if result.size > 0 {
+    none_has_more(records, conditions, allowance, result[0].count)
+  }
+
+  costs = costs_of(conditions)
+  proof costs_agree(conditions, costs, allowance)
+
+  // A grid with a few cells for each record takes less time to fill than the records did to group.
+  chosen = fullest.find(groups, costs, limit, allowance, max_cells: 4 * records.size)
+  offers = describe_all(records, conditions, chosen)
+  proof kept_are_partial_offers(
+    groups, records, conditions, costs, allowance, limit, chosen, offers,
+  )
+  proof kept_are_tight_and_fullest(groups, records, conditions, costs, allowance, chosen)
+  proof new_records_are_near_misses(records, conditions, offers)
+  offers
 }
 
 fn describe_all<R>(records: [R], conditions: [Condition<R>], chosen: [List<Size>]) -> List<Offer> {
+  proved require every rungs in chosen { is_allowed(conditions, rungs) }
+  claim result.size == chosen.size
+  claim every at, each in result {
+    each.rungs == chosen[at] and is_true(each, records, conditions)
+  }
+
   var offers = List<Offer>()
   for at, rungs in chosen {
-    invariant offers.size == at and every i in 0..at { offers[i].rungs == chosen[i] }
+    invariant offers.size == at and every i in 0..at {
+      offers[i].rungs == chosen[i] and is_true(offers[i], records, conditions)
+    }
 
     offers.push(offer.describe(records, conditions, rungs))
   }
@@ -206,6 +413,8 @@ fn describe_all<R>(records: [R], conditions: [Condition<R>], chosen: [List<Size>
 
 // The cost of each rung that an offer may use, on each ladder.
 fn costs_of<R>(conditions: [Condition<R>]) -> List<List<Cost>> {
+  claim are_costs_of(result, conditions)
+
   conditions.map(each => each.rungs[..each.top_rung() + 1].map(rung => rung.cost))
 }
 
@@ -221,7 +430,7 @@ fn choose<R>(
   proved require stand_for(groups, _records, conditions)
   claim result.size <= limit
   claim every rungs in result {
-    is_allowed(conditions, rungs) and is_just_enough(_records, conditions, rungs, wanted)
+    is_within(allowance, conditions, rungs) and is_just_enough(_records, conditions, rungs, wanted)
   }
 
   claim every later in 0..result.size {
@@ -231,7 +440,8 @@ fn choose<R>(
   }
 
   claim every other: List<Size> {
-    if is_allowed(conditions, other) and is_just_enough(_records, conditions, other, wanted) {
+    if is_within(allowance, conditions, other)
+        and is_just_enough(_records, conditions, other, wanted) {
       result.has(other)
         or (result.size == limit
           and every rungs in result { goes_before(_records, conditions, rungs, other) })
@@ -240,6 +450,7 @@ fn choose<R>(
 
   costs = costs_of(conditions)
   proof groups_agree(groups, _records, conditions, costs, wanted)
+  proof costs_agree(conditions, costs, allowance)
   gentlest.find(groups, costs, wanted, limit, allowance)
 }
 

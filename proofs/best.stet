@@ -2,7 +2,8 @@
 
 part of gentlest
 
-import ../ladders { is_on, tighter_first_is_transitive }
+import ../ladders { are_ladders, is_on, tighter_first_is_transitive }
+import ../limits { is_within }
 import ../needs { count_returned }
 import ../search { is_as_tight }
 
@@ -44,14 +45,20 @@ spec fn Search.is_sound(self) -> Bool {
       ladder.size > 0 and every effort in ladder { effort >= 0 }
     })
     and grows_with_rungs(@efforts)
+    and are_ladders(@costs)
+    and @costs.size == @efforts.size
+    and (every at, ladder in @efforts { ladder.size == @costs[at].size })
     and (every group in @groups { is_on(@efforts, group.needs) })
     and is_shortlist(@best.items(), @limit)
     and every known in @best.items() { @is_measured(known) and known.effort <= @budget }
 }
 
-// Whether the loosening is tight, and has its true effort and count.
+spec fn Search.allows(self, rungs: [Size]) -> Bool { is_within(@allowance, @costs, rungs) }
+
+// Whether the loosening is allowed and tight, and has its true effort and count.
 spec fn Search.is_measured(self, loosening: Loosening) -> Bool {
   is_on(@efforts, loosening.rungs)
+    and @allows(loosening.rungs)
     and is_tight(@groups, loosening.rungs, @wanted)
     and loosening.effort == total_effort(@efforts, loosening.rungs)
     and loosening.count == count_returned(@groups, loosening.rungs)
@@ -59,6 +66,8 @@ spec fn Search.is_measured(self, loosening: Loosening) -> Bool {
 
 spec fn Search.has_task_of(self, other: Search) -> Bool {
   identical(@groups, other.groups)
+    and identical(@costs, other.costs)
+    and identical(@allowance, other.allowance)
     and identical(@efforts, other.efforts)
     and @wanted == other.wanted
     and @limit == other.limit
@@ -74,7 +83,8 @@ spec fn Search.follows(self, before: Search) -> Bool {
 // Whether this pass has no more need to look at the loosening.
 spec fn Search.is_settled(self, rungs: [Size]) -> Bool {
   opaque
-  @is_superseded(rungs)
+  not @allows(rungs)
+    or @is_superseded(rungs)
     or @is_beaten(rungs)
     or (total_effort(@efforts, rungs) > @budget and @least_refused is not none)
 }
@@ -99,6 +109,7 @@ spec fn Search.is_missing(self, rungs: [Size]) -> Bool {
 
 spec fn Search.may_add(self, added: Loosening) -> Bool {
   is_on(@efforts, added.rungs)
+    and @allows(added.rungs)
     and not @is_superseded(added.rungs)
     and added.effort == total_effort(@efforts, added.rungs)
     and added.effort <= @budget
@@ -137,12 +148,13 @@ proof fn adding_settles(before: Search, after: Search, added: Loosening) {
   }
 }
 
-// Once the passes end, each tight loosening is either among the best, or beaten by them all.
+// Once the passes end, each allowed, tight loosening is either among the best, or beaten by them
+// all.
 proof fn nothing_is_missed(state: Search) {
   require state.is_sound(), state.is_covered_by([])
   require state.best.size == state.limit or state.least_refused is none
   claim every rungs: List<Size> {
-    if is_on(state.efforts, rungs) and is_tight(state.groups, rungs, state.wanted) {
+    if state.allows(rungs) and is_tight(state.groups, rungs, state.wanted) {
       state.is_beaten(rungs) or any known in state.best.items() { known.rungs == rungs }
     }
   } by {

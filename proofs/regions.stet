@@ -3,6 +3,7 @@
 part of gentlest
 
 import ../ladders { is_on, looser_of }
+import ../limits { returned_can_be_reached, tighter_is_within }
 import ../needs { Group, count_returned }
 import ../search { is_as_tight, is_rising }
 import ../tally {
@@ -70,6 +71,34 @@ proof fn narrowing_keeps_cover(
   }
 
   claim after.is_covered_by(others + parts)
+}
+
+proof fn disallowed_is_settled(state: Search, whole: Region, region: Region) {
+  require state.is_sound(), state.is_stocked(whole), region.is_thinned_from(whole)
+  require every at in whole.candidates {
+    region.candidates.has(at) == state.allows(looser_of(state.groups[at].needs, whole.floor))
+  }
+
+  claim state.is_stocked(region)
+  claim region.candidates.size == 0 or state.allows(region.floor)
+
+  returned_can_be_reached(state.allowance, state.costs, whole.floor)
+  prove every rungs: List<Size> {
+    every at in whole.candidates {
+      if whole.has(rungs) and is_as_tight(state.groups[at].needs, rungs) {
+        state.is_settled(rungs) or region.candidates.has(at)
+      }
+    }
+  }
+
+  if region.candidates.first() is some(at) {
+    tighter_is_within(
+      state.allowance,
+      state.costs,
+      whole.floor,
+      looser_of(state.groups[at].needs, whole.floor),
+    )
+  }
 }
 
 proof fn unaffordable_is_settled(before: Search, after: Search, whole: Region, region: Region) {

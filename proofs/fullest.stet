@@ -1,0 +1,181 @@
+// Why the best loosening that returns a new group is the next one to keep.
+
+part of fullest
+
+import ../condition { Cost }
+import ../grid { Grid }
+import ../ladders { are_ladders, is_on, is_tighter_first, tighter_first_is_transitive, total_cost }
+import ../limits { Limits, is_within, tighter_is_within }
+import ../needs { Group, count_returned }
+import ../search { is_as_tight }
+import ../tally { returned_from }
+
+// Whether this goes no later than a loosening with that count, cost and rungs.
+spec fn Loosening.is_as_full(self, count: Int, cost: Int, rungs: [Size]) -> Bool {
+  if @count != count { return @count > count }
+  if @cost != cost { return @cost < cost }
+  if @rungs.sum() != rungs.sum() { return @rungs.sum() < rungs.sum() }
+  @rungs == rungs or is_tighter_first(@rungs, rungs)
+}
+
+spec fn Loosening.leads(self, groups: [Group], costs: [List<Cost>], rungs: [Size]) -> Bool {
+  @is_as_full(count_returned(groups, rungs), total_cost(costs, rungs), rungs)
+}
+
+spec fn Loosening.outranks(self, other: Loosening) -> Bool {
+  @is_as_full(other.count, other.cost, other.rungs)
+}
+
+proof fn lead_passes_on(groups: [Group], costs: [List<Cost>], a: Loosening, b: Loosening) {
+  claim every rungs: List<Size> {
+    if a.outranks(b) and b.leads(groups, costs, rungs) { a.leads(groups, costs, rungs) }
+  } by {
+    tighter_first_is_transitive(a.rungs, b.rungs, rungs)
+  }
+}
+
+spec fn marks_unseen(is_new: [Bool], groups: [Group], kept: [List<Size>]) -> Bool {
+  is_new.size == groups.size and every at, group in groups { is_new[at] == is_unseen(group, kept) }
+}
+
+spec fn returns_new(groups: [Group], is_new: [Bool], rungs: [Size]) -> Bool {
+  any at, group in groups {
+    at < is_new.size and is_new[at] and is_as_tight(group.needs, rungs)
+  }
+}
+
+// Whether this is the first loosening within the allowance that returns a new group.
+spec fn is_best(
+  groups: [Group],
+  costs: [List<Cost>],
+  allowance: Limits,
+  is_new: [Bool],
+  rungs: [Size],
+) -> Bool {
+  is_within(allowance, costs, rungs)
+    and returns_new(groups, is_new, rungs)
+    and every other: List<Size> {
+      if is_within(allowance, costs, other) and returns_new(groups, is_new, other) {
+        goes_first(groups, costs, rungs, other)
+      }
+    }
+}
+
+spec fn none_is_new(
+  groups: [Group],
+  costs: [List<Cost>],
+  allowance: Limits,
+  is_new: [Bool],
+) -> Bool {
+  every rungs: List<Size> {
+    not (is_within(allowance, costs, rungs) and returns_new(groups, is_new, rungs))
+  }
+}
+
+proof fn marks_agree(groups: [Group], is_new: [Bool], kept: [List<Size>]) {
+  require marks_unseen(is_new, groups, kept)
+  claim every rungs: List<Size> {
+    returns_new(groups, is_new, rungs) == shows_new(groups, kept, rungs)
+  }
+}
+
+proof fn best_is_next(
+  groups: [Group],
+  costs: [List<Cost>],
+  allowance: Limits,
+  is_new: [Bool],
+  kept: [List<Size>],
+  best: List<Size>,
+) {
+  require marks_unseen(is_new, groups, kept), are_kept(groups, costs, allowance, kept)
+  require is_best(groups, costs, allowance, is_new, best)
+  claim are_kept(groups, costs, allowance, kept + [best])
+
+  marks_agree(groups, is_new, kept)
+  prove is_next(groups, costs, allowance, kept, best)
+  prove every at in 0..kept.size { (kept + [best])[..at] == kept[..at] }
+  prove (kept + [best])[..kept.size] == kept
+}
+
+proof fn nothing_is_left(
+  groups: [Group],
+  costs: [List<Cost>],
+  allowance: Limits,
+  is_new: [Bool],
+  kept: [List<Size>],
+) {
+  require marks_unseen(is_new, groups, kept), none_is_new(groups, costs, allowance, is_new)
+  claim shows_all(groups, costs, allowance, kept)
+
+  marks_agree(groups, is_new, kept)
+}
+
+spec fn counts_each(counts: [Size], grid: Grid, groups: [Group]) -> Bool {
+  counts.size == grid.cell_count() and every rungs: List<Size> {
+    if grid.has(rungs) {
+      counts.get(grid.cell(rungs)) is some(count) and count == count_returned(groups, rungs)
+    }
+  }
+}
+
+spec fn is_among(cells: [Size], grid: Grid, rungs: [Size]) -> Bool {
+  any cell in cells { cell == grid.cell(rungs) }
+}
+
+proof fn some_are_returned(groups: [Group], candidates: [Size], rungs: [Size]) {
+  require every group in groups { group.count > 0 }
+  claim (returned_from(groups, candidates, rungs) > 0)
+    == any at in candidates { at < groups.size and is_as_tight(groups[at].needs, rungs) }
+}
+
+// If a tighter loosening had as many records, it would have the same ones, and would have gone
+// first.
+pub proof fn next_is_tight(
+  groups: [Group],
+  costs: [List<Cost>],
+  allowance: Limits,
+  kept: [List<Size>],
+  rungs: [Size],
+  at: Int,
+) {
+  require is_task(groups, costs), is_next(groups, costs, allowance, kept, rungs)
+  require 0 <= at < rungs.size, rungs[at] > 0
+
+  spec tighter = rungs.with_item_at(at, rungs[at] - 1)
+  claim count_returned(groups, tighter) < count_returned(groups, rungs)
+
+  tighter_is_within(allowance, costs, tighter, rungs)
+  tighter_is_gentler(costs, tighter, rungs)
+  same_or_fewer(groups, tighter, rungs)
+  prove if count_returned(groups, tighter) == count_returned(groups, rungs) {
+    shows_new(groups, kept, tighter)
+  }
+}
+
+proof fn same_or_fewer(groups: [Group], tighter: [Size], looser: [Size]) {
+  require is_as_tight(tighter, looser), every group in groups { group.count > 0 }
+  claim count_returned(groups, tighter) <= count_returned(groups, looser)
+  claim if count_returned(groups, tighter) == count_returned(groups, looser) {
+    every group in groups {
+      if is_as_tight(group.needs, looser) { is_as_tight(group.needs, tighter) }
+    }
+  }
+
+  if groups.size > 0 { same_or_fewer(groups[..groups.size - 1], tighter, looser) }
+}
+
+// A loosening that shows nothing new only returns what any loosening does.
+pub proof fn first_is_fullest(
+  groups: [Group],
+  costs: [List<Cost>],
+  allowance: Limits,
+  first: [Size],
+  other: List<Size>,
+) {
+  require is_next(groups, costs, allowance, [], first), is_within(allowance, costs, other)
+  claim count_returned(groups, other) <= count_returned(groups, first)
+
+  if not shows_new(groups, [], other) {
+    prove every group in groups { group.returned_by(other) <= group.returned_by(first) }
+  }
+}

@@ -1,0 +1,192 @@
+// Why a pass finds each new group's leader, unless that's below the cutoff.
+
+part of fullest
+
+import ../ladders { are_ladders, is_on, looser_of, total_cost }
+import ../limits { is_within, returned_can_be_reached }
+import ../needs { Group, count_returned }
+import ../search { is_as_tight, is_rising }
+import ../tally {
+  admitted_by, candidates_count_once, demand_adds_up, has_all_returned, is_demand_of, records_in,
+  returned_from,
+}
+
+spec fn Search.allows(self, rungs: [Size]) -> Bool { is_within(@allowance, @costs, rungs) }
+
+// What holds between any two steps of a pass.
+spec fn Search.is_sound(self) -> Bool {
+  is_task(@groups, @costs)
+    and @is_new.size == @groups.size
+    and @leaders.size == @groups.size
+    and every at, leader in @leaders {
+      if leader is some(known) {
+        @is_fair(known) and is_as_tight(@groups[at].needs, known.rungs)
+      }
+    }
+}
+
+// Whether the loosening is allowed, has its true cost, and isn't counted too high. That a leader
+// isn't counted too low either follows once the pass has ended, since it leads its own rungs.
+spec fn Search.is_fair(self, loosening: Loosening) -> Bool {
+  @allows(loosening.rungs)
+    and loosening.cost == total_cost(@costs, loosening.rungs)
+    and loosening.count <= count_returned(@groups, loosening.rungs)
+}
+
+spec fn Search.has_task_of(self, other: Search) -> Bool {
+  identical(@groups, other.groups)
+    and identical(@costs, other.costs)
+    and identical(@allowance, other.allowance)
+    and identical(@is_new, other.is_new)
+}
+
+// Whether the group's leader is at least as good as this loosening.
+spec fn Search.is_led(self, at: Int, rungs: [Size]) -> Bool {
+  @leaders.get(at) is some(leader) and leader is some(known) and known.leads(@groups, @costs, rungs)
+}
+
+// Whether this pass has yet to find the loosening, or a better one, for some new group.
+spec fn Search.is_missing(self, rungs: [Size]) -> Bool {
+  @allows(rungs) and count_returned(@groups, rungs) >= @cutoff and any at, group in @groups {
+    at < @is_new.size and @is_new[at] and is_as_tight(group.needs, rungs) and not @is_led(at, rungs)
+  }
+}
+
+spec fn Search.is_finished(self) -> Bool {
+  every rungs: List<Size> { not @is_missing(rungs) }
+}
+
+spec fn Search.is_in(self, region: Region, rungs: [Size]) -> Bool {
+  is_as_tight(region.floor, rungs) and has_all_returned(@groups, region.candidates, rungs)
+}
+
+spec fn Search.is_well_formed(self, region: Region) -> Bool {
+  is_on(@costs, region.floor)
+    and is_rising(region.candidates)
+    and every at in region.candidates { at < @groups.size }
+}
+
+// Whether each loosening that this pass has yet to find is in one of the regions.
+spec fn Search.is_covered_by(self, regions: [Region]) -> Bool {
+  (every region in regions { @is_well_formed(region) }) and every rungs: List<Size> {
+    if @is_missing(rungs) {
+      any region in regions { @is_in(region, rungs) }
+    }
+  }
+}
+
+// Whether each missing loosening in the region has at least this many records.
+spec fn Search.all_need(self, region: Region, wanted: Size) -> Bool {
+  every rungs: List<Size> {
+    if @is_in(region, rungs) and @is_missing(rungs) { count_returned(@groups, rungs) >= wanted }
+  }
+}
+
+// A region can be replaced by any parts that have all of its missing loosenings.
+proof fn narrowing_keeps_cover(
+  before: Search,
+  after: Search,
+  others: [Region],
+  whole: Region,
+  parts: [Region],
+) {
+  require before.is_covered_by(others + [whole]), after.has_task_of(before)
+  require every each in parts { after.is_well_formed(each) }
+  require every rungs: List<Size> {
+    if after.is_missing(rungs) { before.is_missing(rungs) }
+  }
+
+  require every rungs: List<Size> {
+    if before.is_in(whole, rungs) and after.is_missing(rungs) {
+      any each in parts { after.is_in(each, rungs) }
+    }
+  }
+
+  claim after.is_covered_by(others + parts)
+}
+
+proof fn none_has_more(state: Search, region: Region) {
+  require state.is_well_formed(region)
+  claim every rungs: List<Size> {
+    if state.is_in(region, rungs) {
+      count_returned(state.groups, rungs) <= records_in(state.groups, region.candidates)
+    }
+  } by {
+    candidates_count_once(state.groups, region.candidates, rungs)
+  }
+}
+
+// A loosening in the region has no more records than its rung on any one ladder admits.
+proof fn rung_admits(
+  state: Search,
+  region: Region,
+  demand: [List<Size>],
+  rungs: [Size],
+  ladder: Int,
+  end: Int,
+) {
+  require state.is_well_formed(region), state.is_in(region, rungs)
+  require is_demand_of(demand, state.groups, state.costs, region.candidates)
+  require 0 <= ladder < rungs.size, rungs[ladder] < end <= demand[ladder].size
+  claim count_returned(state.groups, rungs) <= demand[ladder][..end].sum()
+
+  candidates_count_once(state.groups, region.candidates, rungs)
+  demand_adds_up(state.groups, region.candidates, demand[ladder], ladder, end)
+  prove returned_from(state.groups, region.candidates, rungs)
+    <= admitted_by(state.groups, region.candidates, ladder, end - 1)
+}
+
+spec fn returns_all(groups: [Group], candidates: [Size], rungs: [Size]) -> Bool {
+  every at in candidates { at < groups.size and is_as_tight(groups[at].needs, rungs) }
+}
+
+spec fn Search.is_top_of(self, region: Region, top: [Size]) -> Bool {
+  is_on(@costs, top)
+    and is_as_tight(region.floor, top)
+    and returns_all(@groups, region.candidates, top)
+    and every rungs: List<Size> {
+      if is_as_tight(region.floor, rungs) and returns_all(@groups, region.candidates, rungs) {
+        is_as_tight(top, rungs)
+      }
+    }
+}
+
+proof fn all_or_fewer(groups: [Group], candidates: [Size], rungs: [Size]) {
+  require (every group in groups { group.count > 0 }), every at in candidates { at < groups.size }
+  claim returned_from(groups, candidates, rungs) <= records_in(groups, candidates)
+  claim (returned_from(groups, candidates, rungs) == records_in(groups, candidates))
+    == returns_all(groups, candidates, rungs)
+
+  if candidates.size > 0 {
+    all_or_fewer(groups, candidates[..candidates.size - 1], rungs)
+  }
+}
+
+proof fn top_leads(state: Search, region: Region, top: Loosening) {
+  require is_task(state.groups, state.costs),
+    state.is_well_formed(region),
+    state.is_top_of(region, top.rungs)
+  require top.count == records_in(state.groups, region.candidates),
+    top.cost == total_cost(state.costs, top.rungs)
+  claim top.count <= count_returned(state.groups, top.rungs)
+  claim every rungs: List<Size> {
+    if state.allows(rungs) and state.is_in(region, rungs) {
+      top.leads(state.groups, state.costs, rungs)
+    }
+  } by {
+    candidates_count_once(state.groups, region.candidates, rungs)
+    all_or_fewer(state.groups, region.candidates, rungs)
+    tighter_is_gentler(state.costs, top.rungs, rungs)
+  }
+
+  candidates_count_once(state.groups, region.candidates, top.rungs)
+  all_or_fewer(state.groups, region.candidates, top.rungs)
+}
+
+proof fn tighter_is_gentler(costs: [List<Cost>], tighter: [Size], looser: [Size]) {
+  require are_ladders(costs), is_on(costs, looser)
+  claim if is_as_tight(tighter, looser) {
+    total_cost(costs, tighter) <= total_cost(costs, looser)
+      and (tighter == looser or tighter.sum() < looser.sum())
+  }
+}
