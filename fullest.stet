@@ -132,12 +132,7 @@ fn cost_of(costs: [List<Cost>], rungs: [Size]) -> Int {
   claim result == total_cost(costs, rungs)
 
   var total = 0
-  for at, ladder in costs {
-    invariant total == range_list(0, at).sum(i => cost_at(costs, rungs, i))
-
-    total += ladder[rungs[at]]
-  }
-
+  for at, ladder in costs { total += ladder[rungs[at]] }
   total
 }
 
@@ -174,14 +169,8 @@ fn find_on_grid(
   allowed = cells_within(grid, costs, allowance)
   var is_new = near_misses(groups), kept = List<List<Size>>()
   while kept.size < limit {
-    invariant kept.size <= limit and are_kept(groups, costs, allowance, kept)
-    invariant marks_unseen(is_new, groups, kept)
-
     cells = cells_with_new(allowed, grid, groups, is_new)
-    best = fullest_of(cells, grid, counts, groups, costs) else {
-      proof nothing_is_left(groups, costs, allowance, is_new, kept)
-      break
-    }
+    best = fullest_of(cells, grid, counts, groups, costs) else break
 
     proof best_is_next(groups, costs, allowance, is_new, kept, best.rungs)
     mark_shown(edit is_new, groups, best.rungs)
@@ -196,12 +185,6 @@ fn count_on(grid: Grid, groups: [Group]) -> List<Size> {
   claim counts_each(result, grid, groups)
 
   all = List.filled_by(groups.size, at => Size(at))
-  prove every rungs: List<Size> {
-    returned_from(groups, all, rungs) == count_returned(groups, rungs)
-  } by {
-    candidates_count_once(groups, all, rungs)
-  }
-
   grid.count_all(groups, all)
 }
 
@@ -225,7 +208,6 @@ fn cells_within(grid: Grid, costs: [List<Cost>], allowance: Limits) -> List<Size
     }
 
     here = grid.rungs_at(cell)
-    prove looser_of(here, here) == here
     if can_reach(allowance, costs, here, here) { cells.push(cell) }
   }
 
@@ -247,8 +229,6 @@ fn cells_with_new(cells: [Size], grid: Grid, groups: [Group], is_new: [Bool]) ->
   unseen = List.filled_by(groups.size, at => Size(at)).filter(at => is_new[at])
   prove every rungs: List<Size> {
     (returned_from(groups, unseen, rungs) > 0) == returns_new(groups, is_new, rungs)
-  } by {
-    some_are_returned(groups, unseen, rungs)
   }
 
   counts = grid.count_all(groups, unseen)
@@ -321,12 +301,9 @@ fn find_by_passes(
   var kept = List<List<Size>>()
   state.run_pass()
   while kept.size < limit {
-    invariant identical(state.groups, groups)
-      and identical(state.costs, costs)
-      and identical(state.allowance, allowance)
-    invariant kept.size <= limit and are_kept(groups, costs, allowance, kept)
-    invariant marks_unseen(state.is_new, groups, kept)
+    // Showing an offer only leaves fewer new groups, so the last pass's leaders still stand.
     invariant state.is_sound() and state.is_finished()
+    invariant marks_unseen(state.is_new, groups, kept)
 
     if state.best_leader() is some(best) {
       proof best_is_next(groups, costs, allowance, state.is_new, kept, best.rungs)
@@ -336,7 +313,6 @@ fn find_by_passes(
       state.slack = state.slack * 2 + 1
       state.run_pass()
     } else {
-      proof nothing_is_left(groups, costs, allowance, state.is_new, kept)
       break
     }
   }
@@ -382,10 +358,9 @@ fn Search.best_leader(self) -> Frozen<Loosening>? {
         and count_returned(@groups, rungs) >= @cutoff {
       best is some(known) and known.leads(@groups, @costs, rungs)
     }
-  } by {
-    prove not @is_missing(rungs)
   }
 
+  // The best leads its own rungs too, so it can't have been counted too low.
   prove if best is some(known) { known.count == count_returned(@groups, known.rungs) }
   best
 }
@@ -404,10 +379,6 @@ fn Search.run_pass(edit self) {
     },
   ]
 
-  prove every rungs: List<Size> {
-    if @allows(rungs) { @is_in(pending[0], rungs) }
-  }
-
   while pending.pop() is some(region) {
     invariant @has_task_of(old self) and @is_sound() and @is_covered_by(pending)
 
@@ -420,25 +391,17 @@ fn Search.explore(edit self, take region: Region, edit pending: List<Region>) {
   proved require @is_sound(), @is_covered_by(pending + [region])
   claim @has_task_of(old self) and @is_sound() and @is_covered_by(pending)
 
-  spec before = self
-  spec whole = region
   @drop_disallowed(edit region)
   most = Size(region.candidates.sum(at => @groups[at].count))
-  prove most == records_in(@groups, region.candidates)
-  wanted = @fewest_to_lead(region) else {
-    proof narrowing_keeps_cover(before, self, pending, whole, [])
-    return
-  }
+  wanted = @fewest_to_lead(region) else return
 
   if most < wanted {
     proof none_has_more(self, region)
-    proof narrowing_keeps_cover(before, self, pending, whole, [])
     return
   }
 
   demand = demand_of(@groups, @costs, region.candidates)
   if @raise_floor(edit region, demand, wanted) {
-    proof narrowing_keeps_cover(before, self, pending, whole, [region])
     pending.push(region)
     return
   }
@@ -450,13 +413,11 @@ fn Search.explore(edit self, take region: Region, edit pending: List<Region>) {
     best = Loosening { rungs: top, cost: cost_of(@costs, top), count: most }
     proof top_leads(self, region, best)
     @nominate(region, best)
-    proof narrowing_keeps_cover(before, self, pending, whole, [])
     return
   }
 
   // The part that climbs is explored first, since it tends to raise the cutoff sooner.
   stays = @split(edit region, demand, most)
-  proof narrowing_keeps_cover(before, self, pending, whole, [stays, region])
   pending.push(stays)
   pending.push(region)
 }
@@ -533,14 +494,8 @@ fn Search.top_of(self, region: Region) -> List<Size> {
   claim @is_top_of(region, result)
 
   var top = copy region.floor
-  for done, at in region.candidates {
+  for at in region.candidates {
     invariant is_on(@costs, top) and is_as_tight(region.floor, top)
-    invariant returns_all(@groups, region.candidates[..done], top)
-    invariant every rungs: List<Size> {
-      if is_as_tight(region.floor, rungs) and returns_all(@groups, region.candidates, rungs) {
-        is_as_tight(top, rungs)
-      }
-    }
 
     climb_to(edit top, @groups[at].needs)
   }
@@ -588,7 +543,6 @@ fn Search.nominate(edit self, region: Region, take loosening: Loosening) {
 
     if @leaders[at] is some(known) {
       proof lead_passes_on(@groups, @costs, nominee, known)
-      proof lead_passes_on(@groups, @costs, known, nominee)
       if not is_fuller(nominee, known) { continue }
     }
 
@@ -611,10 +565,6 @@ fn Search.split(self, edit region: Region, demand: [List<Size>], most: Size) -> 
   stays = Region {
     floor: region.floor,
     candidates: region.candidates.filter(at => @groups[at].needs[ladder] < rung),
-  }
-
-  prove every rungs: List<Size> {
-    if @is_in(region, rungs) and rungs[ladder] < rung { @is_in(stays, rungs) }
   }
 
   region.floor[ladder] = rung

@@ -193,10 +193,6 @@ fn Search.run_pass(edit self) {
     },
   ]
 
-  prove every rungs: List<Size> {
-    if is_on(@efforts, rungs) { pending[0].has(rungs) }
-  }
-
   while pending.pop() is some(region) {
     invariant @has_task_of(old self) and @is_sound() and @is_covered_by(pending)
 

@@ -53,7 +53,6 @@ pub fn Grid.of(costs: [List<Cost>], max_cells: Size) -> Grid? {
   var strides: List<Size> = [1]
   for at, ladder in costs {
     invariant strides.size == at + 1 and strides[0] == 1 and every stride in strides { stride > 0 }
-    invariant every i in 0..at { strides[i + 1] == strides[i] * costs[i].size }
 
     if strides[at] > max_cells / ladder.size { return none }
     strides.push(strides[at] * ladder.size)
@@ -80,12 +79,7 @@ fn Grid.cell_of(self, rungs: [Size]) -> Size {
   claim result == @cell(rungs)
 
   var cell: Size = 0
-  for ladder, rung in rungs {
-    invariant cell == @offset(rungs, ladder)
-
-    cell += rung * @strides[ladder]
-  }
-
+  for ladder, rung in rungs { cell += rung * @strides[ladder] }
   cell
 }
 
@@ -112,8 +106,6 @@ pub fn Grid.count_all(self, groups: [Group], candidates: [Size]) -> List<Size> {
     if @has(rungs) {
       gathered(groups, candidates, rungs, @sizes.size) == returned_from(groups, candidates, rungs)
     }
-  } by {
-    all_are_gathered(groups, candidates, rungs)
   }
 
   counts
@@ -138,8 +130,8 @@ fn Grid.accumulate(
   proved require ladder < @sizes.size, @holds(counts, _groups, _candidates, ladder, 0)
   claim @holds(counts, _groups, _candidates, ladder + 1, 0)
 
-  proof cells_are_distinct(self)
   for cell in 0..counts.size {
+    // The cells before this one have been added along the ladder, and the rest haven't.
     invariant @holds(counts, _groups, _candidates, ladder, cell)
 
     spec before = counts

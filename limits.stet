@@ -58,11 +58,6 @@ pub proof fn tighter_is_within(
   claim if is_within(limits, costs, looser) and is_as_tight(tighter, looser) {
     is_within(limits, costs, tighter)
   }
-
-  if is_on(costs, looser) and is_as_tight(tighter, looser) {
-    prove total_cost(costs, tighter) <= total_cost(costs, looser)
-    prove count_loosened(tighter) <= count_loosened(looser)
-  }
 }
 
 // If a loosening is within the limits, then each group that it returns can be reached from any

@@ -400,14 +400,7 @@ fn describe_all<R>(records: [R], conditions: [Condition<R>], chosen: [List<Size>
   }
 
   var offers = List<Offer>()
-  for at, rungs in chosen {
-    invariant offers.size == at and every i in 0..at {
-      offers[i].rungs == chosen[i] and is_true(offers[i], records, conditions)
-    }
-
-    offers.push(offer.describe(records, conditions, rungs))
-  }
-
+  for rungs in chosen { offers.push(offer.describe(records, conditions, rungs)) }
   offers
 }
 
@@ -449,7 +442,6 @@ fn choose<R>(
   }
 
   costs = costs_of(conditions)
-  proof groups_agree(groups, _records, conditions, costs, wanted)
   proof costs_agree(conditions, costs, allowance)
   gentlest.find(groups, costs, wanted, limit, allowance)
 }

@@ -160,8 +160,6 @@ proof fn nothing_is_missed(state: Search) {
   } by {
     prove every known in state.best.items() {
       if is_as_tight(known.rungs, rungs) { known.rungs == rungs }
-    } by {
-      nothing_tighter_has_enough(state.groups, known.rungs, rungs, state.wanted)
     }
   }
 }

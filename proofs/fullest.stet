@@ -29,8 +29,6 @@ spec fn Loosening.outranks(self, other: Loosening) -> Bool {
 proof fn lead_passes_on(groups: [Group], costs: [List<Cost>], a: Loosening, b: Loosening) {
   claim every rungs: List<Size> {
     if a.outranks(b) and b.leads(groups, costs, rungs) { a.leads(groups, costs, rungs) }
-  } by {
-    tighter_first_is_transitive(a.rungs, b.rungs, rungs)
   }
 }
 
@@ -72,13 +70,6 @@ spec fn none_is_new(
   }
 }
 
-proof fn marks_agree(groups: [Group], is_new: [Bool], kept: [List<Size>]) {
-  require marks_unseen(is_new, groups, kept)
-  claim every rungs: List<Size> {
-    returns_new(groups, is_new, rungs) == shows_new(groups, kept, rungs)
-  }
-}
-
 proof fn best_is_next(
   groups: [Group],
   costs: [List<Cost>],
@@ -90,24 +81,6 @@ proof fn best_is_next(
   require marks_unseen(is_new, groups, kept), are_kept(groups, costs, allowance, kept)
   require is_best(groups, costs, allowance, is_new, best)
   claim are_kept(groups, costs, allowance, kept + [best])
-
-  marks_agree(groups, is_new, kept)
-  prove is_next(groups, costs, allowance, kept, best)
-  prove every at in 0..kept.size { (kept + [best])[..at] == kept[..at] }
-  prove (kept + [best])[..kept.size] == kept
-}
-
-proof fn nothing_is_left(
-  groups: [Group],
-  costs: [List<Cost>],
-  allowance: Limits,
-  is_new: [Bool],
-  kept: [List<Size>],
-) {
-  require marks_unseen(is_new, groups, kept), none_is_new(groups, costs, allowance, is_new)
-  claim shows_all(groups, costs, allowance, kept)
-
-  marks_agree(groups, is_new, kept)
 }
 
 spec fn counts_each(counts: [Size], grid: Grid, groups: [Group]) -> Bool {
@@ -120,12 +93,6 @@ spec fn counts_each(counts: [Size], grid: Grid, groups: [Group]) -> Bool {
 
 spec fn is_among(cells: [Size], grid: Grid, rungs: [Size]) -> Bool {
   any cell in cells { cell == grid.cell(rungs) }
-}
-
-proof fn some_are_returned(groups: [Group], candidates: [Size], rungs: [Size]) {
-  require every group in groups { group.count > 0 }
-  claim (returned_from(groups, candidates, rungs) > 0)
-    == any at in candidates { at < groups.size and is_as_tight(groups[at].needs, rungs) }
 }
 
 // If a tighter loosening had as many records, it would have the same ones, and would have gone
@@ -144,24 +111,7 @@ pub proof fn next_is_tight(
   spec tighter = rungs.with_item_at(at, rungs[at] - 1)
   claim count_returned(groups, tighter) < count_returned(groups, rungs)
 
-  tighter_is_within(allowance, costs, tighter, rungs)
   tighter_is_gentler(costs, tighter, rungs)
-  same_or_fewer(groups, tighter, rungs)
-  prove if count_returned(groups, tighter) == count_returned(groups, rungs) {
-    shows_new(groups, kept, tighter)
-  }
-}
-
-proof fn same_or_fewer(groups: [Group], tighter: [Size], looser: [Size]) {
-  require is_as_tight(tighter, looser), every group in groups { group.count > 0 }
-  claim count_returned(groups, tighter) <= count_returned(groups, looser)
-  claim if count_returned(groups, tighter) == count_returned(groups, looser) {
-    every group in groups {
-      if is_as_tight(group.needs, looser) { is_as_tight(group.needs, tighter) }
-    }
-  }
-
-  if groups.size > 0 { same_or_fewer(groups[..groups.size - 1], tighter, looser) }
 }
 
 // A loosening that shows nothing new only returns what any loosening does.

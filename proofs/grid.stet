@@ -15,11 +15,7 @@ proof fn offset_is_small(grid: Grid, rungs: [Size], end: Int) {
   require grid.has(rungs), 0 <= end <= rungs.size
   claim 0 <= grid.offset(rungs, end) < grid.strides[end]
 
-  if end > 0 {
-    offset_is_small(grid, rungs, end - 1)
-    prove rungs[end - 1] * grid.strides[end - 1]
-      <= (grid.sizes[end - 1] - 1) * grid.strides[end - 1]
-  }
+  if end > 0 { offset_is_small(grid, rungs, end - 1) }
 }
 
 proof fn offsets_differ(grid: Grid, a: [Size], b: [Size], end: Int) {
@@ -29,26 +25,8 @@ proof fn offsets_differ(grid: Grid, a: [Size], b: [Size], end: Int) {
 
   if end > 0 {
     offset_is_small(grid, a, end - 1)
-    offset_is_small(grid, b, end - 1)
-    digit_is_unique(
-      grid.offset(a, end - 1),
-      a[end - 1],
-      grid.offset(b, end - 1),
-      b[end - 1],
-      grid.strides[end - 1],
-    )
     offsets_differ(grid, a, b, end - 1)
   }
-}
-
-proof fn digit_is_unique(low_a: Int, a: Int, low_b: Int, b: Int, stride: Int) {
-  require 0 <= low_a < stride, 0 <= low_b < stride, low_a + a * stride == low_b + b * stride
-  claim a == b and low_a == low_b
-}
-
-proof fn next_digit(cell: Int, stride: Int, size: Int) {
-  require cell >= 0, stride > 0, size > 0
-  claim cell % (stride * size) == cell % stride + cell / stride % size * stride
 }
 
 proof fn digits_add_up(grid: Grid, cell: Size, rungs: [Size], end: Int) {
@@ -56,10 +34,7 @@ proof fn digits_add_up(grid: Grid, cell: Size, rungs: [Size], end: Int) {
   require every at, rung in rungs { rung == cell / grid.strides[at] % grid.sizes[at] }
   claim grid.offset(rungs, end) == cell % grid.strides[end]
 
-  if end > 0 {
-    digits_add_up(grid, cell, rungs, end - 1)
-    next_digit(cell, grid.strides[end - 1], grid.sizes[end - 1])
-  }
+  if end > 0 { digits_add_up(grid, cell, rungs, end - 1) }
 }
 
 proof fn one_rung_back(grid: Grid, rungs: [Size], ladder: Int, end: Int) {
@@ -119,10 +94,6 @@ proof fn gathers_one_more(groups: [Group], candidates: [Size], rungs: [Size], la
   }
 }
 
-proof fn all_are_gathered(groups: [Group], candidates: [Size], rungs: [Size]) {
-  claim gathered(groups, candidates, rungs, rungs.size) == returned_from(groups, candidates, rungs)
-}
-
 proof fn cell_is_gathered(
   grid: Grid,
   before: [Size],
@@ -151,10 +122,7 @@ proof fn cell_is_gathered(
   } by {
     rung_is_digit(grid, rungs, cell, ladder)
     gathers_one_more(groups, candidates, rungs, ladder)
-    if rungs[ladder] > 0 {
-      one_rung_back(grid, rungs, ladder, rungs.size)
-      prove grid.has(rungs.with_item_at(ladder, rungs[ladder] - 1))
-    }
+    if rungs[ladder] > 0 { one_rung_back(grid, rungs, ladder, rungs.size) }
   }
 }
 

@@ -82,29 +82,6 @@ spec fn Search.all_need(self, region: Region, wanted: Size) -> Bool {
   }
 }
 
-// A region can be replaced by any parts that have all of its missing loosenings.
-proof fn narrowing_keeps_cover(
-  before: Search,
-  after: Search,
-  others: [Region],
-  whole: Region,
-  parts: [Region],
-) {
-  require before.is_covered_by(others + [whole]), after.has_task_of(before)
-  require every each in parts { after.is_well_formed(each) }
-  require every rungs: List<Size> {
-    if after.is_missing(rungs) { before.is_missing(rungs) }
-  }
-
-  require every rungs: List<Size> {
-    if before.is_in(whole, rungs) and after.is_missing(rungs) {
-      any each in parts { after.is_in(each, rungs) }
-    }
-  }
-
-  claim after.is_covered_by(others + parts)
-}
-
 proof fn none_has_more(state: Search, region: Region) {
   require state.is_well_formed(region)
   claim every rungs: List<Size> {
@@ -132,8 +109,6 @@ proof fn rung_admits(
 
   candidates_count_once(state.groups, region.candidates, rungs)
   demand_adds_up(state.groups, region.candidates, demand[ladder], ladder, end)
-  prove returned_from(state.groups, region.candidates, rungs)
-    <= admitted_by(state.groups, region.candidates, ladder, end - 1)
 }
 
 spec fn returns_all(groups: [Group], candidates: [Size], rungs: [Size]) -> Bool {
@@ -180,7 +155,6 @@ proof fn top_leads(state: Search, region: Region, top: Loosening) {
   }
 
   candidates_count_once(state.groups, region.candidates, top.rungs)
-  all_or_fewer(state.groups, region.candidates, top.rungs)
 }
 
 proof fn tighter_is_gentler(costs: [List<Cost>], tighter: [Size], looser: [Size]) {

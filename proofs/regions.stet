@@ -210,9 +210,6 @@ proof fn unneeded_rung_is_loose(state: Search, region: Region, rungs: [Size], la
 
   spec tighter = rungs.with_item_at(ladder, rungs[ladder] - 1)
   candidates_suffice(state, region, rungs, tighter)
-  prove returned_from(state.groups, region.candidates, rungs)
-    <= returned_from(state.groups, region.candidates, tighter)
-      + needing(state.groups, region.candidates, ladder, rungs[ladder])
 }
 
 proof fn nothing_tighter_has_enough(groups: [Group], tighter: [Size], rungs: [Size], wanted: Size) {

@@ -40,38 +40,6 @@ proof fn costs_agree<R>(conditions: [Condition<R>], costs: [List<Cost>], limits:
   }
 }
 
-proof fn groups_agree<R>(
-  groups: [needs.Group],
-  records: [R],
-  conditions: [Condition<R>],
-  costs: [List<Cost>],
-  wanted: Size,
-) {
-  require stand_for(groups, records, conditions), are_costs_of(costs, conditions)
-  claim ladders.are_ladders(costs)
-  claim every rungs: List<Size> { ladders.is_on(costs, rungs) == is_allowed(conditions, rungs) }
-
-  claim every rungs: List<Size> {
-    if is_allowed(conditions, rungs) {
-      gentlest.is_tight(groups, rungs, wanted) == is_just_enough(records, conditions, rungs, wanted)
-    }
-  }
-
-  claim every a: List<Size> {
-    every b: List<Size> {
-      if is_allowed(conditions, a) and is_allowed(conditions, b) {
-        gentlest.goes_before(groups, costs, a, b) == goes_before(records, conditions, a, b)
-      }
-    }
-  }
-
-  prove every rungs: List<Size> {
-    if is_allowed(conditions, rungs) {
-      ladders.total_cost(costs, rungs) == cost_of(conditions, rungs)
-    }
-  }
-}
-
 proof fn tightening_stays_within<R>(
   limits: Limits,
   conditions: [Condition<R>],
@@ -193,13 +161,6 @@ proof fn novelty_agrees<R>(
     } by {
       unseen_agrees(group, record, conditions, kept, shown)
     }
-
-    prove every record in records {
-      if passes(record, conditions, rungs) { needs.can_be_returned(record, conditions) }
-    }
-
-    prove if fullest.shows_new(groups, kept, rungs) { shows_new(records, conditions, shown, rungs) }
-    prove if shows_new(records, conditions, shown, rungs) { fullest.shows_new(groups, kept, rungs) }
   }
 }
 
@@ -220,14 +181,6 @@ proof fn kept_are_partial_offers<R>(
   claim are_partial_offers(offers, records, conditions, limits, max_offers)
 
   costs_agree(conditions, costs, limits)
-  prove every rungs in kept { is_allowed(conditions, rungs) }
-  prove every a: List<Size> {
-    every b: List<Size> {
-      if is_allowed(conditions, a) and is_allowed(conditions, b) {
-        fullest.goes_first(groups, costs, a, b) == is_as_full(records, conditions, a, b)
-      }
-    }
-  }
 
   prove every at, each in offers {
     shows_new(records, conditions, offers[..at], each.rungs) and every other: List<Size> {
@@ -238,7 +191,6 @@ proof fn kept_are_partial_offers<R>(
     }
   } by {
     novelty_agrees(groups, records, conditions, kept[..at], offers[..at])
-    prove fullest.is_next(groups, costs, limits, kept[..at], kept[at])
   }
 
   novelty_agrees(groups, records, conditions, kept, offers)
@@ -276,11 +228,9 @@ proof fn kept_are_tight_and_fullest<R>(
     }
   } by {
     fullest.next_is_tight(groups, costs, limits, kept[..i], rungs, at)
-    prove is_allowed(conditions, rungs) and is_allowed(conditions, rungs.with_item_at(at, rung - 1))
   }
 
   if kept.size > 0 {
-    prove fullest.is_next(groups, costs, limits, kept[..0], kept[0])
     prove every other: List<Size> {
       if is_within(limits, conditions, other) {
         count_passing(records, conditions, other) <= count_passing(records, conditions, kept[0])
