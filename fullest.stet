@@ -1,43 +1,20 @@
 // Finds the loosenings that return the most records within the limits, and that each show something
 // new.
 //
-// A group's leader is the first loosening, in the order of partial offers, that returns it. Going
-// down that order keeps just the leaders of near misses, so one branch and bound finds many offers.
-// A pass only looks for leaders that are within some slack of the fullest. The slack starts at
-// nothing, and grows until enough have been found.
-//
-// That's slow when each loosening returns a large share of many groups. So if there are few enough
-// loosenings, they're all counted on a grid instead.
+// A branch and bound does that for any ladders, but it's slow when each loosening returns a large
+// share of many groups. So if there are few enough loosenings, they're all counted on a grid
+// instead.
 
-part proofs/fullest, proofs/leaders
+part fullest/cells, fullest/passes, proofs/fullest, proofs/leaders
 
 import ./condition { Cost }
-import ./grid { Grid, cells_are_distinct }
-import ./ladders { are_ladders, cost_at, is_on, is_tighter_first, looser_of, total_cost }
-import ./limits { Limits, can_reach, is_within, returned_can_be_reached }
+import ./grid { Grid }
+import ./ladders { are_ladders, is_on, is_tighter_first, total_cost }
+import ./limits { Limits, is_within }
 import ./needs { Group, count_returned }
 import ./search { is_as_tight }
-import ./tally {
-  candidates_count_once, demand_of, first_with_enough, is_demand_of, records_in, returned_from,
-}
 
 type Loosening { rungs: List<Size>, cost: Int, count: Size }
-
-// The loosenings that are at least as loose as `floor`, and only return groups in `candidates`.
-type Region { floor: List<Size>, candidates: List<Size> }
-
-type Search {
-  groups: [Group],
-  costs: [List<Cost>],
-  allowance: Limits,
-  // Whether each group is a near miss that no offer has shown yet.
-  is_new: List<Bool>,
-  // The best loosening so far that returns each new group.
-  leaders: List<Frozen<Loosening>?> = [],
-  slack: Size = 0,
-  // This pass ignores loosenings that have fewer records than this.
-  cutoff: Size = 0,
-}
 
 pub spec fn is_task(groups: [Group], costs: [List<Cost>]) -> Bool {
   are_ladders(costs) and every group in groups { is_on(costs, group.needs) and group.count > 0 }
@@ -152,421 +129,4 @@ fn mark_shown(edit is_new: List<Bool>, groups: [Group], rungs: [Size]) {
   for at, group in groups {
     if every ladder, need in group.needs { need <= rungs[ladder] } { is_new[at] = false }
   }
-}
-
-fn find_on_grid(
-  groups: [Group],
-  costs: [List<Cost>],
-  limit: Size,
-  allowance: Limits,
-  grid: Grid,
-) -> List<List<Size>> {
-  proved require is_task(groups, costs), grid.is_of(costs)
-  claim result.size <= limit and are_kept(groups, costs, allowance, result)
-  claim result.size == limit or shows_all(groups, costs, allowance, result)
-
-  counts = count_on(grid, groups)
-  allowed = cells_within(grid, costs, allowance)
-  var is_new = near_misses(groups), kept = List<List<Size>>()
-  while kept.size < limit {
-    cells = cells_with_new(allowed, grid, groups, is_new)
-    best = fullest_of(cells, grid, counts, groups, costs) else break
-
-    proof best_is_next(groups, costs, allowance, is_new, kept, best.rungs)
-    mark_shown(edit is_new, groups, best.rungs)
-    kept.push(best.rungs)
-  }
-
-  kept
-}
-
-fn count_on(grid: Grid, groups: [Group]) -> List<Size> {
-  proved require every group in groups { grid.has(group.needs) }
-  claim counts_each(result, grid, groups)
-
-  all = List.filled_by(groups.size, at => Size(at))
-  grid.count_all(groups, all)
-}
-
-fn cells_within(grid: Grid, costs: [List<Cost>], allowance: Limits) -> List<Size> {
-  proved require grid.is_of(costs)
-  claim every cell in result { cell < grid.cell_count() }
-  claim every rungs: List<Size> {
-    if grid.has(rungs) {
-      is_among(result, grid, rungs) == is_within(allowance, costs, rungs)
-    }
-  }
-
-  proof cells_are_distinct(grid)
-  var cells = List<Size>()
-  for cell in 0..grid.cell_count() {
-    invariant every each in cells { each < cell }
-    invariant every rungs: List<Size> {
-      if grid.has(rungs) and grid.cell(rungs) < cell {
-        is_among(cells, grid, rungs) == is_within(allowance, costs, rungs)
-      }
-    }
-
-    here = grid.rungs_at(cell)
-    if can_reach(allowance, costs, here, here) { cells.push(cell) }
-  }
-
-  cells
-}
-
-// Returns those of the cells whose loosenings return a new group.
-fn cells_with_new(cells: [Size], grid: Grid, groups: [Group], is_new: [Bool]) -> List<Size> {
-  proved require is_new.size == groups.size,
-    every group in groups { grid.has(group.needs) and group.count > 0 }
-  claim every cell in result { cells.has(cell) }
-  claim every rungs: List<Size> {
-    if grid.has(rungs) {
-      is_among(result, grid, rungs)
-        == (is_among(cells, grid, rungs) and returns_new(groups, is_new, rungs))
-    }
-  }
-
-  unseen = List.filled_by(groups.size, at => Size(at)).filter(at => is_new[at])
-  prove every rungs: List<Size> {
-    (returned_from(groups, unseen, rungs) > 0) == returns_new(groups, is_new, rungs)
-  }
-
-  counts = grid.count_all(groups, unseen)
-  cells.filter(cell => counts[cell] > 0)
-}
-
-fn fullest_of(
-  cells: [Size],
-  grid: Grid,
-  counts: [Size],
-  _groups: [Group],
-  costs: [List<Cost>],
-) -> Loosening? {
-  proved require counts_each(counts, grid, _groups),
-    every cell in cells { cell < grid.cell_count() }
-  claim (result is none) == cells.is_empty()
-  claim if result is some(best) {
-    grid.has(best.rungs) and is_among(cells, grid, best.rungs) and every rungs: List<Size> {
-      if grid.has(rungs) and is_among(cells, grid, rungs) {
-        goes_first(_groups, costs, best.rungs, rungs)
-      }
-    }
-  }
-
-  // Later cells tend to have more records, so starting with those lets more be skipped.
-  proof cells_are_distinct(grid)
-  var best: Loosening? = none
-  for at, cell in reverse cells {
-    invariant (best is none) == (at == cells.size)
-    invariant if best is some(known) {
-      grid.has(known.rungs)
-        and is_among(cells, grid, known.rungs)
-        and known.count == count_returned(_groups, known.rungs)
-        and known.cost == total_cost(costs, known.rungs)
-    }
-
-    invariant if best is some(known) {
-      every rungs: List<Size> {
-        every i in at..cells.size {
-          if grid.has(rungs) and grid.cell(rungs) == cells[i] { known.leads(_groups, costs, rungs) }
-        }
-      }
-    }
-
-    if best is some(known) and counts[cell] < known.count { continue }
-    rungs = grid.rungs_at(cell)
-    each = Loosening { rungs, cost: cost_of(costs, rungs), count: counts[cell] }
-    if best is some(known) {
-      proof lead_passes_on(_groups, costs, each, known)
-      if not is_fuller(each, known) { continue }
-    }
-
-    best = each
-  }
-
-  best
-}
-
-fn find_by_passes(
-  groups: [Group],
-  costs: [List<Cost>],
-  limit: Size,
-  allowance: Limits,
-) -> List<List<Size>> {
-  proved require is_task(groups, costs)
-  claim result.size <= limit and are_kept(groups, costs, allowance, result)
-  claim result.size == limit or shows_all(groups, costs, allowance, result)
-
-  var state = Search { groups, costs, allowance, is_new: near_misses(groups) }
-  var kept = List<List<Size>>()
-  state.run_pass()
-  while kept.size < limit {
-    // Showing an offer only leaves fewer new groups, so the last pass's leaders still stand.
-    invariant state.is_sound() and state.is_finished()
-    invariant marks_unseen(state.is_new, groups, kept)
-
-    if state.best_leader() is some(best) {
-      proof best_is_next(groups, costs, allowance, state.is_new, kept, best.rungs)
-      mark_shown(edit state.is_new, groups, best.rungs)
-      kept.push(best.rungs)
-    } else if state.cutoff > 0 {
-      state.slack = state.slack * 2 + 1
-      state.run_pass()
-    } else {
-      break
-    }
-  }
-
-  kept
-}
-
-// Returns the best leader of a new group, unless it's below the cutoff, where a better one may have
-// been ignored.
-fn Search.best_leader(self) -> Frozen<Loosening>? {
-  proved require @is_sound(), @is_finished()
-  claim if result is some(best) { is_best(@groups, @costs, @allowance, @is_new, best.rungs) }
-  claim if result is none and @cutoff == 0 { none_is_new(@groups, @costs, @allowance, @is_new) }
-
-  var best: Frozen<Loosening>? = none
-  for at, leader in @leaders {
-    invariant if best is some(known) {
-      @is_fair(known) and known.count >= @cutoff and returns_new(@groups, @is_new, known.rungs)
-    }
-
-    invariant every rungs: List<Size> {
-      every i in 0..at {
-        if @is_new[i] and @is_led(i, rungs) and count_returned(@groups, rungs) >= @cutoff {
-          best is some(known) and known.leads(@groups, @costs, rungs)
-        }
-      }
-    }
-
-    if @is_new[at] and leader is some(each) and each.count >= @cutoff {
-      if best is some(known) {
-        proof lead_passes_on(@groups, @costs, each, known)
-        proof lead_passes_on(@groups, @costs, known, each)
-        if not is_fuller(each, known) { continue }
-      }
-
-      best = each
-    }
-  }
-
-  prove every rungs: List<Size> {
-    if @allows(rungs)
-        and returns_new(@groups, @is_new, rungs)
-        and count_returned(@groups, rungs) >= @cutoff {
-      best is some(known) and known.leads(@groups, @costs, rungs)
-    }
-  }
-
-  // The best leads its own rungs too, so it can't have been counted too low.
-  prove if best is some(known) { known.count == count_returned(@groups, known.rungs) }
-  best
-}
-
-// Finds each new group's leader, if that has as many records as the cutoff that this pass ends on.
-fn Search.run_pass(edit self) {
-  proved require is_task(@groups, @costs), @is_new.size == @groups.size
-  claim @has_task_of(old self) and @is_sound() and @is_finished()
-
-  @leaders = @groups.map(_ => none)
-  @cutoff = 0
-  var pending: List<Region> = [
-    Region {
-      floor: List.filled(@costs.size, 0),
-      candidates: List.filled_by(@groups.size, at => at),
-    },
-  ]
-
-  while pending.pop() is some(region) {
-    invariant @has_task_of(old self) and @is_sound() and @is_covered_by(pending)
-
-    @explore(region, edit pending)
-  }
-}
-
-// Rules a region out, takes its best loosening, or adds smaller regions to `pending`.
-fn Search.explore(edit self, take region: Region, edit pending: List<Region>) {
-  proved require @is_sound(), @is_covered_by(pending + [region])
-  claim @has_task_of(old self) and @is_sound() and @is_covered_by(pending)
-
-  @drop_disallowed(edit region)
-  most = Size(region.candidates.sum(at => @groups[at].count))
-  wanted = @fewest_to_lead(region) else return
-
-  if most < wanted {
-    proof none_has_more(self, region)
-    return
-  }
-
-  demand = demand_of(@groups, @costs, region.candidates)
-  if @raise_floor(edit region, demand, wanted) {
-    pending.push(region)
-    return
-  }
-
-  // If the candidates can all be returned at once, then nothing else in the region is as good.
-  top = @top_of(region)
-  prove looser_of(top, region.floor) == top
-  if can_reach(@allowance, @costs, top, region.floor) {
-    best = Loosening { rungs: top, cost: cost_of(@costs, top), count: most }
-    proof top_leads(self, region, best)
-    @nominate(region, best)
-    return
-  }
-
-  // The part that climbs is explored first, since it tends to raise the cutoff sooner.
-  stays = @split(edit region, demand, most)
-  pending.push(stays)
-  pending.push(region)
-}
-
-// Drops the groups that no loosening in the region can return within the allowance.
-fn Search.drop_disallowed(self, edit region: Region) {
-  proved require is_task(@groups, @costs), @is_well_formed(region)
-  claim @is_well_formed(region)
-  claim every rungs: List<Size> {
-    if @allows(rungs) and @is_in(old region, rungs) { @is_in(region, rungs) }
-  }
-
-  floor = copy region.floor
-  proof returned_can_be_reached(@allowance, @costs, floor)
-  region.candidates.retain(at => can_reach(@allowance, @costs, @groups[at].needs, floor))
-}
-
-// Returns the fewest records with which a loosening in the region could become a leader, or none if
-// the region has nothing new.
-fn Search.fewest_to_lead(self, region: Region) -> Size? {
-  claim if result is some(wanted) {
-    @all_need(region, wanted)
-  } else {
-    every rungs: List<Size> { not (@is_in(region, rungs) and @is_missing(rungs)) }
-  }
-
-  var fewest: Size? = none
-  for done, at in region.candidates {
-    invariant every i in 0..done {
-      if region.candidates[i] < @is_new.size and @is_new[region.candidates[i]] {
-        fewest is some(wanted)
-          and (wanted <= @cutoff
-            or (@leaders.get(region.candidates[i]) is some(leader)
-              and leader is some(known)
-              and wanted <= known.count))
-      }
-    }
-
-    if not @is_new[at] { continue }
-    needed = max(@leaders[at]?.count else 0, @cutoff)
-    fewest = min(needed, fewest else needed)
-  }
-
-  fewest
-}
-
-// Climbs past the rungs that would leave too few records whatever the other ladders did. Returns
-// whether there were any.
-fn Search.raise_floor(self, edit region: Region, demand: [List<Size>], wanted: Size) -> Bool {
-  proved require @is_well_formed(region), @all_need(region, wanted)
-  proved require is_demand_of(demand, @groups, @costs, region.candidates)
-  claim @is_well_formed(region) and (result or identical(region, old region))
-  claim every rungs: List<Size> {
-    if @is_in(old region, rungs) and @is_missing(rungs) { @is_in(region, rungs) }
-  }
-
-  floor = List.filled_by(demand.size, at => first_with_enough(demand[at], region.floor[at], wanted))
-  prove every rungs: List<Size> {
-    every at in 0..floor.size {
-      if @is_in(region, rungs) and rungs[at] < floor[at] { count_returned(@groups, rungs) < wanted }
-    }
-  } by {
-    rung_admits(self, region, demand, rungs, at, floor[at])
-  }
-
-  if floor == region.floor { return false }
-  region.floor = floor
-  true
-}
-
-// Returns the region's tightest loosening that returns all of its candidates.
-fn Search.top_of(self, region: Region) -> List<Size> {
-  proved require is_task(@groups, @costs), @is_well_formed(region)
-  claim @is_top_of(region, result)
-
-  var top = copy region.floor
-  for at in region.candidates {
-    invariant is_on(@costs, top) and is_as_tight(region.floor, top)
-
-    climb_to(edit top, @groups[at].needs)
-  }
-
-  top
-}
-
-fn climb_to(edit rungs: List<Size>, needs: [Size]) {
-  proved require rungs.size == needs.size
-  claim rungs.size == needs.size
-    and every at, rung in rungs { rung == max((old rungs)[at], needs[at]) }
-
-  for ladder, need in needs { rungs[ladder] = max(rungs[ladder], need) }
-}
-
-// Makes the loosening, which returns all of the region's candidates, the leader of each that has no
-// better one.
-fn Search.nominate(edit self, region: Region, take loosening: Loosening) {
-  proved require @is_sound(),
-    @is_fair(loosening),
-    returns_all(@groups, region.candidates, loosening.rungs)
-  claim @has_task_of(old self) and @is_sound()
-  claim every rungs: List<Size> {
-    if @is_missing(rungs) {
-      (old self).is_missing(rungs)
-        and not (@is_in(region, rungs) and (old loosening).leads(@groups, @costs, rungs))
-    }
-  }
-
-  @cutoff = Size(max(@cutoff, loosening.count - @slack))
-  nominee = Frozen.of(loosening)
-  for done, at in region.candidates {
-    invariant @has_task_of(old self) and @is_sound() and @cutoff >= old @cutoff
-    invariant every rungs: List<Size> {
-      every i in 0..@groups.size {
-        if (old self).is_led(i, rungs) { @is_led(i, rungs) }
-      }
-    }
-
-    invariant every rungs: List<Size> {
-      every i in 0..done {
-        if nominee.leads(@groups, @costs, rungs) { @is_led(region.candidates[i], rungs) }
-      }
-    }
-
-    if @leaders[at] is some(known) {
-      proof lead_passes_on(@groups, @costs, nominee, known)
-      if not is_fuller(nominee, known) { continue }
-    }
-
-    @leaders[at] = nominee
-  }
-}
-
-// Splits on the ladder that keeps the most records out, at the rung that lets half of those in. The
-// region climbs to that rung, and the part that stays below it is returned.
-fn Search.split(self, edit region: Region, demand: [List<Size>], most: Size) -> Region {
-  proved require @is_well_formed(region), is_demand_of(demand, @groups, @costs, region.candidates)
-  claim @is_well_formed(region) and @is_well_formed(result)
-  claim every rungs: List<Size> {
-    if @is_in(old region, rungs) { @is_in(region, rungs) or @is_in(result, rungs) }
-  }
-
-  kept_out = List.filled_by(demand.size, at => demand[at][region.floor[at] + 1..].sum())
-  ladder = kept_out.find_max_by(count => count) else panic("only a ladder can keep a record out")
-  rung = first_with_enough(demand[ladder], region.floor[ladder], Size(most - kept_out[ladder] / 2))
-  stays = Region {
-    floor: region.floor,
-    candidates: region.candidates.filter(at => @groups[at].needs[ladder] < rung),
-  }
-
-  region.floor[ladder] = rung
-  stays
 }

@@ -4,11 +4,10 @@ part of fullest
 
 import ../condition { Cost }
 import ../grid { Grid }
-import ../ladders { are_ladders, is_on, is_tighter_first, tighter_first_is_transitive, total_cost }
-import ../limits { Limits, is_within, tighter_is_within }
+import ../ladders { is_tighter_first, total_cost }
+import ../limits { Limits, is_within }
 import ../needs { Group, count_returned }
 import ../search { is_as_tight }
-import ../tally { returned_from }
 
 // Whether this goes no later than a loosening with that count, cost and rungs.
 spec fn Loosening.is_as_full(self, count: Int, cost: Int, rungs: [Size]) -> Bool {

@@ -3,7 +3,6 @@
 part of grid
 
 import ../needs { Group }
-import ../tally { returned_from }
 
 // What the rungs of the first `end` ladders add to a cell's number.
 spec fn Grid.offset(self, rungs: [Size], end: Int) -> Int {

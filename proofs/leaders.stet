@@ -2,13 +2,12 @@
 
 part of fullest
 
-import ../ladders { are_ladders, is_on, looser_of, total_cost }
-import ../limits { is_within, returned_can_be_reached }
+import ../ladders { are_ladders, is_on, total_cost }
+import ../limits { is_within }
 import ../needs { Group, count_returned }
 import ../search { is_as_tight, is_rising }
 import ../tally {
-  admitted_by, candidates_count_once, demand_adds_up, has_all_returned, is_demand_of, records_in,
-  returned_from,
+  candidates_count_once, demand_adds_up, has_all_returned, is_demand_of, records_in, returned_from,
 }
 
 spec fn Search.allows(self, rungs: [Size]) -> Bool { is_within(@allowance, @costs, rungs) }
