@@ -1,5 +1,5 @@
 # rescue
-Finds the gentlest ways to loosen a search that returned too little. You give it records, and conditions that each have a ladder of looser versions with a cost for every rung. It returns a few offers, cheapest first. Each says what to give up, exactly how many records the search would then return, and which near misses would appear.
+Finds the gentlest ways to loosen a search that returned too little. You give it records, and conditions that each have a ladder of looser versions with a cost for every rung. It returns a few offers, cheapest first. Each says what to give up, exactly how many records the search would then return, and which near misses would appear. It can also keep within limits on how much the shopper will give up.
 
 ## Using it
 Add this folder to your program with `stet add DIR shop/rescue`.
@@ -52,12 +52,77 @@ demo/main.stet is a longer program, with five conditions and a taxonomy.
 | Add a rung to any condition | `.or_else(label, test, cost)`, or `.or_drop(cost)` |
 | Never loosen it | `.mandatory()` |
 | Get offers | `rescue.suggest(records, conditions, wanted: 1, max_offers: 3)` |
+| Get offers within limits | `rescue.suggest_within(records, conditions, limits, wanted: 1, max_offers: 3)` |
 | Get the positions of all of an offer's records | `rescue.results(records, conditions, offer.rungs)` |
 | See how far off a near miss is | `rescue.rungs_needed(record, conditions)` |
 
 - Rung 0 is what was asked for. A rung's cost is its whole cost, and an offer's is the sum over the rungs that it ends on. Adding a rung that's cheaper than the one before it fails with `CheaperRung`.
 - Each rung has to accept all that the one before it does. If one loses any of your records, `suggest` fails with `NotLooser` when it has to loosen the search. `ranges.within` fails at once if a range narrows, or closes an end that was open.
 - Offers of equal cost go by fewest rungs climbed, then by most records, and then by keeping earlier conditions tighter.
+
+## Limits
+`suggest` reaches the wanted count at any sacrifice, or makes no offer. `suggest_within` takes `Limits`, and makes the best offers within them, even if they fall short.
+
+```stet
+import shop/rescue { Condition, Limits, Offer }
+import shop/rescue/ranges
+
+data Shoe { name: Text, dollars: Int, color: Text }
+
+fn price(shoe: Shoe) -> Int? { shoe.dollars }
+fn has_color(shoe: Shoe, color: Str) -> Bool { shoe.color == color }
+
+fn show(offers: [Offer], shoes: [Shoe]) {
+  for offer in offers {
+    changes = offer.concessions.map(each => "{each.name} {each.offered}").join(" and ")
+    names = offer.near_misses.map(at => shoes[at].name).join(", ")
+    Console.print("With {changes} you'd get {offer.count}, adding {names}.")
+  }
+}
+
+fn main() {
+  shoes = [
+    Shoe { name: "Ridge", dollars: 95, color: "red" },
+    Shoe { name: "Scree", dollars: 99, color: "red" },
+    Shoe { name: "Summit", dollars: 140, color: "red" },
+    Shoe { name: "Brook", dollars: 70, color: "blue" },
+  ]
+
+  conditions = [
+    ranges.within("price", price, :at_most(80), [(:at_most(100), 2), (:at_most(150), 6)]),
+    Condition<Shoe>.new("color", "red", has_color(_, "red")).or_drop(cost: 3),
+  ]
+
+  limits = Limits { max_cost: 5, max_loosened: 1 }
+  match rescue.suggest_within(shoes, conditions, limits, wanted: 3) {
+    :enough(count) => Console.print("There are already {count} results.")
+    :full_offers(offers) => show(offers, shoes)
+    :partial_offers(offers, shortfall) => {
+      show(offers, shoes)
+      Console.print("You have {shortfall.count} now. With no limits, the most is {shortfall.most}.")
+    }
+    :nothing_to_offer(shortfall) => Console.print("With no limits, the most is {shortfall.most}.")
+  }
+}
+```
+```text
+With price at most 100 you'd get 2, adding Ridge, Scree.
+With color any you'd get 1, adding Brook.
+You have 0 now. With no limits, the most is 4.
+```
+
+`max_cost` is the most that an offer may cost, and `max_loosened` is the most conditions that it may loosen. Give either, both or neither. Each is a whole number from 0 up, and an offer may equal it. A loosened condition counts once, however far it climbs, and even if its rung is free.
+
+| Answer | When | It has |
+|-|-|-|
+| `:enough` | The search already has the wanted count, whatever the limits | Its count |
+| `:full_offers` | A loosening within the limits has the wanted count | Offers chosen and ordered as by `suggest`, from among those within the limits |
+| `:partial_offers` | None within the limits has the wanted count, but one adds a record | Offers, and a `Shortfall` |
+| `:nothing_to_offer` | None within the limits adds a record | A `Shortfall` |
+
+- Partial offers go by most records, then lowest cost, then fewest rungs climbed, and then by keeping earlier conditions tighter. One is only kept if it has a near miss that none before it has. It says all that a full offer does, and is taken in the same way.
+- A `Shortfall` has the `count` that the search has now, and the `most` that any loosening returns with no limits.
+- `suggest_within` fails with `NotLooser` just when `suggest` does, even if the bad rung is beyond the limits.
 
 ## Speed
 A search that needs rescuing runs every rung's test on every record, and some again for each offer, so keep the tests cheap. The cheapest offers are then found exactly, which takes exponential time at worst. With short ladders, that starts to show at about 15 conditions that nearly every record misses. It shows sooner with long ladders, many records wanted or hundreds of offers. So if strangers choose any of those, give the call a CPU limit with `tasks.isolated`.
@@ -76,24 +141,48 @@ These times are from bench/main.stet, on random records, which are a hard case.
 | 100,000 | 15 | 4 | 20 | 3 | 1.2 s |
 | 10,000 | 20 | 4 | 10 | 3 | 7 s |
 
+These are for `suggest_within`, beside the time that `suggest` took for the same search in that run. A limit on cost that's just too low for a full offer is the hardest.
+
+| Records | Conditions | Rungs each | Wanted | Limit | Offers | Time | `suggest` |
+|-:|-:|-:|-:|-|-|-:|-:|
+| 1,000,000 | 6 | 5 | 1,000 | 2 conditions | 3 full | 0.24 s | 0.23 s |
+| 1,000,000 | 6 | 5 | 1,000 | cost just too low | 3 partial | 0.24 s | 0.23 s |
+| 1,000,000 | 6 | 10 | 1,000 | 3 conditions | 3 full | 0.8 s | 0.7 s |
+| 1,000,000 | 6 | 10 | 1,000 | cost just too low | 3 partial | 1.0 s | 0.7 s |
+| 10,000 | 5 | 1,000 | 100 | cost a little over the cheapest | 3 full | 0.3 s | 0.3 s |
+| 10,000 | 5 | 1,000 | 100 | 4 conditions | 3 partial | 0.1 s | 0.3 s |
+| 10,000 | 5 | 1,000 | 100 | cost just too low | 3 partial | 0.3 s | 0.3 s |
+| 10,000 | 5 | 1,000 | 100 | cost just too low | 100 partial | 1.6 s | 2.5 s |
+
+Partial offers are exact too. If there are at most four combinations of rungs for each record, they're all counted, and the limits hardly affect the time. Otherwise it can be exponential, and grows with the number of records that the limits allow, even for a count that `suggest` would at once call out of reach. Records that are close on one ladder just when they're far on the others are harder than random ones. The worst that was found for five ladders of 1,000 rungs, 10,000 records and 100 wanted took 20 s, where `suggest` took 10 s.
+
 ## What's proved
+Of any offer:
 - An offer returns exactly the number of records that it promises, and `results` finds just those, in order.
-- It has the requested count, and wouldn't if it were tightened by one rung.
+- A full offer, as all of `suggest`'s are, has the requested count, and wouldn't if it were tightened by one rung. A partial one would lose a record.
 - Its near misses are just the records that it adds, each once and in order, and it loses none that the search already had.
 - It has one concession for each condition that it loosens, in order, with that condition's name, the label that was asked for, and the label and cost of the rung offered. Its cost is their exact sum.
-- It never loosens a mandatory condition.
+- It never loosens a mandatory condition, and its cost and its number of concessions are within any limits.
+
+Of the answers:
 - `:offers` has from one to `max_offers` offers, all different, cheapest first and with ties in the order given above. A loosening that has enough and can't be tightened is only left out if the list is full of offers that go before it.
-- A search is left alone just when it already has enough results.
+- So does `:full_offers`, among the loosenings that are within the limits.
+- `:partial_offers` is only given if nothing within the limits has enough. It has from one to `max_offers` offers. The first has as many records as the limits allow, and each has a near miss that none before it has. Each is the first such loosening in the order given above, and the list only ends early if there's none left.
+- `:nothing_to_offer` means that no loosening within the limits adds a record.
+- A `Shortfall` has the true count, and the most that any loosening has.
+- A search is left alone just when it already has enough results, whatever the limits.
 - `:out_of_reach` means that no loosening has enough, and gives the most that one has.
-- `suggest` fails just when the search has too few results, and a ladder that isn't mandatory would lose one of the records.
+- `suggest` and `suggest_within` fail just when the search has too few results, and a ladder that isn't mandatory would lose one of the records.
+
+Of the rest:
 - A loosening returns a record just when it's at least as loose as `rungs_needed` says, and none does if that returns none.
 - `Condition.new` and `or_else` make just the rung that you describe, and `or_drop` one that accepts every record. Adding a rung changes nothing else, so a mandatory condition stays so. A new condition isn't mandatory, and `mandatory` makes it so without changing its name or rungs.
 - A ladder's costs start at 0 and never fall. `or_else` and `or_drop` only fail for a rung that's cheaper than an earlier one.
 
 **Where the proofs stop:**
-- They're in terms of the rungs' own tests, labels and costs. They're checked for Int records with tests that accept any set of them (proved.stet), and for the programs in this folder. The search that combines the needs never sees a record, so its proof doesn't depend on that.
+- They're in terms of the rungs' own tests, labels and costs. They're checked for Int records with tests that accept any set of them (proved.stet), and for the programs in this folder. The searches that combine the needs never see a record, so their proofs don't depend on that.
 - They're about calls that return. That a call ends and doesn't panic is only tested, and its speed is only measured.
 
 **Checked on every call:** `results` panics on rungs that are off their ladders or loosen a mandatory condition.
 
-**Only tested:** that `ranges` and `categories` build the rungs that you describe, the taxonomy, and which condition and rung a refusal names. Whole searches, including ones made by those builders, are compared with a model that tries every combination of rungs.
+**Only tested:** that `ranges` and `categories` build the rungs that you describe, the taxonomy, and which condition and rung a refusal names. Whole searches, with and without limits and including ones made by those builders, are compared with a model that tries every combination of rungs.
