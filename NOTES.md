@@ -27,5 +27,3 @@ A full offer has as many records as I asked for, and a partial one has fewer. `s
 - A category has at most one parent, and can't be inside itself. Names are compared exactly, and one that the taxonomy doesn't know has no broader rungs.
 - A category's ladder stops at the top of the taxonomy, and any costs that are left over aren't used.
 - A limit is any Int from 0 up, so a limit on cost may be more than one rung can cost.
-- A ladder that loses a record fails the search even if that rung is beyond the limits.
-- A search is always exact, however long it takes.
