@@ -1,0 +1,56 @@
+"""Proves, releases and runs programs that use this package, each as a project of its own.
+
+The programs in this folder can't stand in for those, since they're proved along with the package.
+"""
+import re
+import subprocess
+import sys
+import tempfile
+from pathlib import Path
+
+PACKAGE = Path(__file__).resolve().parent.parent
+
+
+def readme_blocks(language):
+    return re.findall(rf"^```{language}\n(.*?)^```", (PACKAGE / "README.md").read_text(), re.M | re.S)
+
+
+def run(folder, *command):
+    return subprocess.run(command, cwd=folder, capture_output=True, text=True)
+
+
+def stet(folder, *arguments):
+    ran = run(folder, "stet", *arguments)
+    assert ran.returncode == 0, f"stet {arguments[0]} failed:\n{ran.stdout}{ran.stderr}"
+    return ran.stdout
+
+
+def release_and_run(source):
+    with tempfile.TemporaryDirectory() as name:
+        folder = Path(name)
+        (folder / "package.stet").write_text((PACKAGE / "package.stet").read_text())
+        (folder / "src").mkdir()
+        (folder / "src/main.stet").write_text(source)
+        stet(folder, "add", PACKAGE, "shop/rescue")
+        stet(folder, "prove")
+        stet(folder, "release")
+        return run(folder, folder / "out/main")
+
+
+def expect_output(source, expected):
+    ran = release_and_run(source)
+    assert (ran.returncode, ran.stdout) == (0, expected), f"expected {expected!r}, and got {ran}"
+
+
+def check_all(checks):
+    """Runs each (name, check), and fails at the end if any did."""
+    failed = []
+    for name, check in checks:
+        try:
+            check()
+        except AssertionError as error:
+            print(f"{name}: {error}", file=sys.stderr)
+            failed.append(name)
+
+    if failed:
+        sys.exit(f"{len(failed)} failed: {'; '.join(failed)}")

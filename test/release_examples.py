@@ -1,0 +1,113 @@
+#!/usr/bin/env python3
+"""Releases README.md's examples, as they are and with everyday changes to their tests."""
+from callers import check_all, expect_output, readme_blocks, release_and_run
+
+FIRST, WITH_LIMITS = readme_blocks("stet")
+FIRST_OUTPUT, WITH_LIMITS_OUTPUT = readme_blocks("text")
+
+TAX = ("{ shoe.dollars }", "{ shoe.dollars * 108 / 100 }")
+
+
+def edited(source, *edits):
+    for old, new in edits:
+        assert old in source, f"the example no longer has {old!r}"
+        source = source.replace(old, new)
+    return source
+
+
+def first_example():
+    expect_output(FIRST, FIRST_OUTPUT)
+
+
+def example_with_limits():
+    expect_output(WITH_LIMITS, WITH_LIMITS_OUTPUT)
+
+
+def price_with_tax():
+    expect_output(
+        edited(FIRST, TAX),
+        "With color any you'd get 1, adding Brook.\n"
+        "With price at most 150 you'd get 1, adding Ridge.\n",
+    )
+
+
+def price_with_tax_and_limits():
+    expect_output(
+        edited(WITH_LIMITS, TAX),
+        "With color any you'd get 1, adding Brook.\n"
+        "You have 0 now. With no limits, the most is 3.\n",
+    )
+
+
+def rung_that_subtracts():
+    source = edited(FIRST, (".mandatory()", '.or_else("7 to 11", is_near_9, cost: 1)'))
+    expect_output(
+        source + "fn is_near_9(shoe: Shoe) -> Bool { -2 <= shoe.size - 9 <= 2 }\n",
+        "With size 7 to 11 you'd get 1, adding Cairn.\n"
+        "With price at most 100 you'd get 1, adding Ridge.\n"
+        "With color any you'd get 1, adding Brook.\n",
+    )
+
+
+def first_of_a_list():
+    source = edited(
+        FIRST,
+        ("color: Text", "colors: List<Text>"),
+        ("shoe.color ==", "shoe.colors[0] =="),
+        ('color: "red"', 'colors: ["red"]'),
+        ('color: "blue"', 'colors: ["blue", "red"]'),
+    )
+    expect_output(source, FIRST_OUTPUT)
+
+
+def plain_tests_and_no_drop():
+    source = """\
+import shop/rescue { Condition }
+
+fn is_at_most(price: Int, most: Int) -> Bool { price <= most }
+
+fn main() {
+  prices = [95, 140]
+  conditions = [
+    Condition<Int>.new("price", "at most 80", is_at_most(_, 80))
+      .or_else("at most 100", is_at_most(_, 100), cost: 2),
+  ]
+
+  :offers(offers) = rescue.suggest(prices, conditions, wanted: 1) else panic("no offers")
+  for offer in offers {
+    taken = rescue.results(prices, conditions, offer.rungs)
+    Console.print("Cost {offer.cost} and count {offer.count}, at {taken}.")
+  }
+
+  for price in prices {
+    match rescue.rungs_needed(price, conditions) {
+      some(rungs) => Console.print("{price} needs {rungs}.")
+      none => Console.print("No loosening returns {price}.")
+    }
+  }
+}
+"""
+    expect_output(source, "Cost 2 and count 1, at [0].\n95 needs [1].\nNo loosening returns 140.\n")
+
+
+def price_that_divides_by_zero():
+    source = edited(FIRST, ("{ shoe.dollars }", "{ shoe.dollars / (11 - shoe.size) }"))
+    line = source[: source.index("(11 - shoe.size)")].count("\n") + 1
+    ran = release_and_run(source)
+    assert (ran.returncode, ran.stdout) == (101, ""), ran
+    assert ran.stderr.startswith(f"stopped: DivZero at src/main.stet:{line}\n"), ran
+
+
+check_all(
+    (check.__name__, check)
+    for check in [
+        first_example,
+        example_with_limits,
+        price_with_tax,
+        price_with_tax_and_limits,
+        rung_that_subtracts,
+        first_of_a_list,
+        plain_tests_and_no_drop,
+        price_that_divides_by_zero,
+    ]
+)
