@@ -2,6 +2,7 @@
 
 The programs in this folder can't stand in for those, since they're proved along with the package.
 """
+import json
 import re
 import subprocess
 import sys
@@ -32,7 +33,8 @@ def release_and_run(source):
         (folder / "src").mkdir()
         (folder / "src/main.stet").write_text(source)
         stet(folder, "add", PACKAGE, "shop/rescue")
-        stet(folder, "prove")
+        claims = json.loads(stet(folder, "prove", "--json"))["claims"]
+        assert claims == [], f"it had to prove {claims}"
         stet(folder, "release")
         return run(folder, folder / "out/main")
 
