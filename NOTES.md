@@ -16,6 +16,7 @@ A full offer has as many records as I asked for, and a partial one has fewer. `s
 8. No cheaper full offer within my limits is kept from me while a dearer one is shown.
 9. I'm never offered more cost, or more loosened conditions, than I allowed.
 10. I only get partial offers when nothing within my limits has enough, and never beside full ones. The first has as many records as my limits allow, and each shows me something new.
+11. The package never blocks my release, whatever my records are, whatever my tests compute and whichever kinds of rung I use. If one of my tests stops the program, it stops with my own error.
 
 ## Other rules
 - A search that wants no results always has enough.

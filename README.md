@@ -181,7 +181,7 @@ Of the rest:
 
 **Where the proofs stop:**
 - They're in terms of the rungs' own tests, labels and costs. They're checked for Int records with tests that accept any set of them (proved.stet), and for the programs in this folder. The searches that combine the needs never see a record, so their proofs don't depend on that.
-- Your own `stet prove` or `stet release` proves some of them again with your tests. That can fail if one of those could panic, or if your program never calls `or_drop`.
+- Your own `stet prove` or `stet release` only proves any of them again if a claim or a `must` line of yours leads to the package. That can fail if one of your tests could panic, or if your program never calls `or_drop`.
 - They're about calls that return. That a call ends and doesn't panic is only tested, and its speed is only measured.
 
 **Checked on every call:** `results` panics on rungs that are off their ladders or loosen a mandatory condition.

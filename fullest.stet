@@ -80,7 +80,7 @@ pub spec fn shows_all(
 // Goes down the loosenings within the allowance, by most records, then lowest cost, then fewest
 // rungs, then earlier ladders. Returns the rungs of the first `limit` that have a near miss which
 // none of those already kept has. `max_cells` only affects the time and memory that this takes.
-pub fn find(
+internal fn find(
   groups: [Group],
   costs: [List<Cost>],
   limit: Size,

@@ -67,7 +67,7 @@ pub spec fn is_tight(groups: [Group], rungs: [Size], wanted: Size) -> Bool {
 // Returns the rungs of up to `limit` loosenings that are within the allowance, have `wanted`
 // records and can't be tightened, gentlest first. `costs` has the cost of each rung of each ladder,
 // and they mustn't fall.
-pub fn find(
+internal fn find(
   groups: [Group],
   costs: [List<Cost>],
   wanted: Size,

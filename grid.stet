@@ -46,7 +46,7 @@ pub proof fn cells_are_distinct(grid: Grid) {
 }
 
 // Returns none if there are more than `max_cells` loosenings.
-pub fn Grid.of(costs: [List<Cost>], max_cells: Size) -> Grid? {
+internal fn Grid.of(costs: [List<Cost>], max_cells: Size) -> Grid? {
   proved require are_ladders(costs)
   claim if result is some(grid) { grid.is_of(costs) }
 
@@ -84,7 +84,7 @@ fn Grid.cell_of(self, rungs: [Size]) -> Size {
 }
 
 // Returns how many of the candidates' records each cell's loosening returns.
-pub fn Grid.count_all(self, groups: [Group], candidates: [Size]) -> List<Size> {
+internal fn Grid.count_all(self, groups: [Group], candidates: [Size]) -> List<Size> {
   proved require every group in groups { @has(group.needs) }
   claim @has_counts(result, groups, candidates)
 

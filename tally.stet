@@ -6,7 +6,11 @@ import ./needs { Group, count_returned }
 import ./search { is_as_tight, is_rising }
 
 // Counts the candidate records that need each rung of each ladder.
-pub fn demand_of<T>(groups: [Group], ladders: [List<T>], candidates: [Size]) -> List<List<Size>> {
+internal fn demand_of<T>(
+  groups: [Group],
+  ladders: [List<T>],
+  candidates: [Size],
+) -> List<List<Size>> {
   proved require every group in groups { is_on(ladders, group.needs) }
   claim is_demand_of(result, groups, ladders, candidates)
 
