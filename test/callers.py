@@ -26,7 +26,8 @@ def stet(folder, *arguments):
     return ran.stdout
 
 
-def release_and_run(source):
+def release_and_run(source, has_claims=False):
+    """The program has to prove some of the package's claims just when it has claims of its own."""
     with tempfile.TemporaryDirectory() as name:
         folder = Path(name)
         (folder / "package.stet").write_text((PACKAGE / "package.stet").read_text())
@@ -34,13 +35,14 @@ def release_and_run(source):
         (folder / "src/main.stet").write_text(source)
         stet(folder, "add", PACKAGE, "shop/rescue")
         claims = json.loads(stet(folder, "prove", "--json"))["claims"]
-        assert claims == [], f"it had to prove {claims}"
+        ours = [claim for claim in claims if claim["file"].startswith("deps/")]
+        assert bool(ours) == has_claims, f"of the package's claims, it proved {ours}"
         stet(folder, "release")
         return run(folder, folder / "out/main")
 
 
-def expect_output(source, expected):
-    ran = release_and_run(source)
+def expect_output(source, expected, has_claims=False):
+    ran = release_and_run(source, has_claims)
     assert (ran.returncode, ran.stdout) == (0, expected), f"expected {expected!r}, and got {ran}"
 
 
