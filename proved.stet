@@ -2,18 +2,16 @@
 //
 // A proof can't read a function that only unused code stores, so this file uses each module that
 // builds a ladder. If one is missing, `stet prove` notes that it doesn't build some claims' code.
-//
-// The claims are proved again for each program in this folder, with that program's own rungs. That
-// only works if none of their tests can panic, and if the program calls `or_drop`.
 
 import ./categories { Taxonomy }
 import ./ranges { Range }
 import ./rescue { Condition, Cost }
 
 // The claims about a rung's test are only proved for the functions that the package stores. This
-// one can accept any set of records, so it stands for whatever test a caller may write.
-pub fn any_condition(accepted: [Int]) -> Condition<Int> {
-  Condition<Int>.new("any condition", "some records", is_among(_, accepted))
+// one can accept any set of records and panic on any other, so it stands for whatever test a caller
+// may write.
+pub fn any_condition(accepted: [Int], fatal: [Int]) -> Condition<Int> {
+  Condition<Int>.new("any condition", "some records", any_test(_, accepted, fatal))
 }
 
 pub fn any_range(asked: Range<Int>, wider: [(Range<Int>, Cost)]) -> Condition<Int> {
@@ -24,7 +22,11 @@ pub fn any_category(taxonomy: Taxonomy, asked: Str, costs: [Cost]) -> Condition<
   categories.under("any category", sign_name, taxonomy, asked, costs)
 }
 
-fn is_among(record: Int, accepted: [Int]) -> Bool { accepted.has(record) }
+fn any_test(record: Int, accepted: [Int], fatal: [Int]) -> Bool {
+  if fatal.has(record) { panic("the caller's own error") }
+  accepted.has(record)
+}
+
 fn itself(record: Int) -> Int? { record }
 
 fn sign_name(record: Int) -> Str? {

@@ -68,7 +68,7 @@ fn compute(n: Int) -> Int {
   %(computation)s
 }
 
-fn offers_for(records: [Record], conditions: [Condition<Record>]) -> List<Offer> {
+fn offers_for(records: [Record], conditions: [Condition<Record>]) -> List<Offer> {%(claims)s
   :offers(full) = rescue.suggest(records, conditions) else panic("no full offers")
   outcome = rescue.suggest_within(records, conditions, Limits { max_cost: 8 }, wanted: 3)
   :partial_offers(partial, _) = outcome else panic("no partial offers")
@@ -90,8 +90,16 @@ fn main() {
 }
 """
 
+# These can only be proved from the package's claims.
+CLAIMS = """
+  claim if succeeds { 2 <= result.size <= 6 }
+  claim if succeeds {
+    every offer in result { every at in offer.near_misses { at < records.size } }
+  }
+"""
 
-def shop(records, computation, kinds):
+
+def shop(records, computation, kinds, has_claims=False):
     """Returns a program, and what it should print."""
     declaration, make, read = RECORDS[records]
     conditions, imports, functions = zip(*(RUNGS[kind] for kind in kinds))
@@ -102,6 +110,7 @@ def shop(records, computation, kinds):
         "read": read,
         "functions": "".join(functions),
         "computation": COMPUTATIONS[computation],
+        "claims": CLAIMS if has_claims else "",
         "conditions": ",\n    ".join(conditions),
     }
 
