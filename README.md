@@ -59,6 +59,7 @@ demo/main.stet is a longer program, with five conditions and a taxonomy.
 - Rung 0 is what was asked for. A rung's cost is its whole cost, and an offer's is the sum over the rungs that it ends on. Adding a rung that's cheaper than the one before it fails with `CheaperRung`.
 - Each rung has to accept all that the one before it does. If one loses any of your records, `suggest` fails with `NotLooser` when it has to loosen the search. `ranges.within` fails at once if a range narrows, or closes an end that was open.
 - Offers of equal cost go by fewest rungs climbed, then by most records, and then by keeping earlier conditions tighter.
+- Your tests may compute anything, and needn't be proved safe for your program to release. If one panics, the program stops with that test's own error.
 
 ## Limits
 `suggest` reaches the wanted count at any sacrifice, or makes no offer. `suggest_within` takes `Limits`, and makes the best offers within them, even if they fall short.
@@ -180,10 +181,12 @@ Of the rest:
 - A ladder's costs start at 0 and never fall. `or_else` and `or_drop` only fail for a rung that's cheaper than an earlier one.
 
 **Where the proofs stop:**
-- They're in terms of the rungs' own tests, labels and costs. They're checked for Int records with tests that accept any set of them (proved.stet), and for the programs in this folder. The searches that combine the needs never see a record, so their proofs don't depend on that.
-- Your own `stet prove` or `stet release` only proves any of them again if a claim or a `must` line of yours leads to the package. That can fail if one of your tests could panic, or if your program never calls `or_drop`.
+- They're in terms of the rungs' own tests, labels and costs. They're checked for Int records with tests that accept any set of them and panic on any other (proved.stet), and for the programs in this folder. The searches that combine the needs never see a record, so their proofs don't depend on that.
+- Your own `stet prove` or `stet release` proves none of them again, unless a claim or a `must` line of yours leads to the package. It then proves those that it needs with your records and tests, which takes about half a minute the first time.
 - They're about calls that return. That a call ends and doesn't panic is only tested, and its speed is only measured.
 
 **Checked on every call:** `results` panics on rungs that are off their ladders or loosen a mandatory condition.
 
 **Only tested:** that `ranges` and `categories` build the rungs that you describe, the taxonomy, and which condition and rung a refusal names. Whole searches, with and without limits and including ones made by those builders, are compared with a model that tries every combination of rungs.
+
+That your program releases is only tested too. The scripts test/release_*.py add the package to projects of their own, and prove, release and run them. They cover both examples above, every mix of kinds of rung, five types of record, and tests that could panic or never end. `stet test --scripts` runs them, and needs Python 3. slow/release_shops_with_claims.py, which is run by hand, tries each mix again with claims that rest on the package's.

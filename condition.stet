@@ -7,6 +7,20 @@ pub type Cost = u32
 // One version of a condition. The label is for people, as in "up to $100".
 pub data Rung<R> { label: Text, cost: Cost, matches: fn(R) -> Bool }
 
+// Runs the rung's test. The prover can't always read a caller's tests, but it knows that a function
+// with a claim gives the same answer each time. So the package only runs them through this.
+internal fn Rung.accepts(self, record: R) -> Bool {
+  claim if @matches(record) returns answer { result == answer }
+
+  @matches(record)
+}
+
+// Whether the rung's test returns true. Claims count records by this, so it has an answer even if
+// the test would panic or never end, which is false.
+internal spec fn Rung.is_met_by(self, record: R) -> Bool {
+  not (if @accepts(record) returns answer { not answer })
+}
+
 // A condition on records of type R. Rung 0 is what was asked for, and each later one is looser.
 pub type Condition<R> {
   pub readonly name: Text,
@@ -71,7 +85,7 @@ pub fn Condition.or_drop(take self, cost: Cost) -> Condition<R> fails CheaperRun
       and result.rungs.last() is some(added)
       and added.label == "any"
       and added.cost == cost
-      and every record: R { added.matches(record) }
+      and every record: R { added.is_met_by(record) }
   }
 
   @or_else("any", accepts_all, cost)
@@ -109,7 +123,7 @@ NotLooser is Shown {
 pub spec fn Condition.never_loses(self, record: R) -> Bool {
   every looser in 0..@top_rung() + 1 {
     every tighter in 0..looser {
-      if @rungs[tighter].matches(record) { @rungs[looser].matches(record) }
+      if @rungs[tighter].is_met_by(record) { @rungs[looser].is_met_by(record) }
     }
   }
 }
@@ -120,7 +134,7 @@ pub fn Condition.rung_needed(self, record: R) -> Size? fails NotLooser {
   claim if succeeds and result is some(needed) { needed <= @top_rung() }
   claim if succeeds {
     every rung in 0..@top_rung() + 1 {
-      @rungs[rung].matches(record) == (result is some(needed) and needed <= rung)
+      @rungs[rung].is_met_by(record) == (result is some(needed) and needed <= rung)
     }
   }
 
@@ -128,7 +142,7 @@ pub fn Condition.rung_needed(self, record: R) -> Size? fails NotLooser {
   for at in 0..@top_rung() + 1 {
     invariant if needed is some(first) { first < at }
 
-    if @rungs[at].matches(record) {
+    if @rungs[at].accepts(record) {
       if needed is none { needed = at }
     } else if needed is not none {
       fail NotLooser { condition: @name, label: @rungs[at].label }

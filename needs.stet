@@ -38,7 +38,7 @@ pub fn of_record<R>(record: R, conditions: [Condition<R>]) -> List<Size>? fails 
     invariant if needs.size == at {
       every i in 0..at {
         needs[i] <= conditions[i].top_rung() and every rung in 0..conditions[i].top_rung() + 1 {
-          conditions[i].rungs[rung].matches(record) == (needs[i] <= rung)
+          conditions[i].rungs[rung].is_met_by(record) == (needs[i] <= rung)
         }
       }
     }

@@ -18,13 +18,13 @@ pub spec fn passes<R>(record: R, conditions: [Condition<R>], rungs: [Size]) -> B
   every at, condition in conditions {
     rungs.get(at) is some(rung)
       and condition.rungs.get(rung) is some(version)
-      and version.matches(record)
+      and version.is_met_by(record)
   }
 }
 
 // Whether the search as it was asked for returns the record.
 pub spec fn is_exact<R>(record: R, conditions: [Condition<R>]) -> Bool {
-  every condition in conditions { condition.rungs[0].matches(record) }
+  every condition in conditions { condition.rungs[0].is_met_by(record) }
 }
 
 // Whether the record is never lost by climbing a ladder.
@@ -47,7 +47,7 @@ pub fn accepts<R>(record: R, conditions: [Condition<R>], rungs: [Size]) -> Bool 
   require is_allowed(conditions, rungs)
   claim result == passes(record, conditions, rungs)
 
-  every at, condition in conditions { condition.rungs[rungs[at]].matches(record) }
+  every at, condition in conditions { condition.rungs[rungs[at]].accepts(record) }
 }
 
 pub fn count<R>(records: [R], conditions: [Condition<R>], rungs: [Size]) -> Size {

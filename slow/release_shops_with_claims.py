@@ -1,7 +1,7 @@
 #!/usr/bin/env python3
 """A program whose claims rest on the package's releases, whatever its records and tests are.
 
-Each proves most of the package again, so this takes several minutes.
+Each proves most of the package again, so this takes over a minute.
 """
 import sys
 from functools import partial
