@@ -1,7 +1,8 @@
 # Notes
 
 ## Open questions
-None.
+- **May featuring bring in an offer that `max_offers` leaves out?** It doesn't: it only reorders the offers that I'd get anyway. Bringing in a dearer full offer would break rule 8. One that ties on cost with the last wouldn't, but it's left out too.
+- **Should a featured partial offer go ahead even where that breaks rule 10?** The ticket doesn't name that rule, so it's kept. A featured offer can't go first if it has fewer records than the first offer. It also stays behind an offer that it would leave with nothing new to show. The alternative is to loosen rule 10 for searches that feature something.
 
 ## Rules that must always hold
 A full offer has as many records as I asked for, and a partial one has fewer. `suggest` has no limits, and only makes full offers. Rules 2 and 8 are for full offers alone, and the other rules about offers hold for both kinds.
@@ -17,6 +18,8 @@ A full offer has as many records as I asked for, and a partial one has fewer. `s
 9. I'm never offered more cost, or more loosened conditions, than I allowed.
 10. I only get partial offers when nothing within my limits has enough, and never beside full ones. The first has as many records as my limits allow, and each shows me something new.
 11. The package never blocks my release, whatever my records are, whatever my tests compute and whichever kinds of rung I use. If one of my tests stops the program, it stops with my own error.
+12. The featured records that an offer lists are just those of its near misses that I featured, each once.
+13. If I feature nothing, I get the answer that I'd get if there were no featuring.
 
 ## Other rules
 - A search that wants no results always has enough.
@@ -28,3 +31,5 @@ A full offer has as many records as I asked for, and a partial one has fewer. `s
 - A category has at most one parent, and can't be inside itself. Names are compared exactly, and one that the taxonomy doesn't know has no broader rungs.
 - A category's ladder stops at the top of the taxonomy, and any costs that are left over aren't used.
 - A limit is any Int from 0 up, so a limit on cost may be more than one rung can cost.
+- An offer is featured if one of its near misses is. Featured offers go as far ahead of the others as rule 10 allows, and each kind keeps its order, however many featured records an offer has.
+- Featured positions may come in any order. One that's repeated counts once, and one that's past the last record is ignored.
