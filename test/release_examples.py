@@ -90,6 +90,19 @@ fn main() {
     expect_output(source, "Cost 2 and count 1, at [0].\n95 needs [1].\nNo loosening returns 140.\n")
 
 
+def offer_taken_apart():
+    """This pattern names every field, so a new one would stop it from building."""
+    pattern = "Offer { rungs: _, concessions, cost: _, count, near_misses } = offer\n    changes = "
+    source = edited(
+        WITH_LIMITS,
+        ("changes = ", pattern),
+        ("offer.concessions", "concessions"),
+        ("offer.count", "count"),
+        ("offer.near_misses", "near_misses"),
+    )
+    expect_output(source, WITH_LIMITS_OUTPUT)
+
+
 def price_that_divides_by_zero():
     source = edited(FIRST, ("{ shoe.dollars }", "{ shoe.dollars / (11 - shoe.size) }"))
     line = source[: source.index("(11 - shoe.size)")].count("\n") + 1
@@ -108,6 +121,7 @@ check_all(
         rung_that_subtracts,
         first_of_a_list,
         plain_tests_and_no_drop,
+        offer_taken_apart,
         price_that_divides_by_zero,
     ]
 )
