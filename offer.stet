@@ -7,6 +7,7 @@ import ./search { count_passing, is_allowed, passes, strictest }
 // One thing to give up: the condition at this position goes from the label `asked` to `offered`.
 pub data Concession { condition: Size, name: Text, asked: Text, offered: Text, cost: Cost }
 
+// A new field would break each caller that takes an offer apart with a pattern.
 pub data Offer {
   // The rung of every condition, in their order. It's 0 for those that stay as they were.
   rungs: List<Size>,
@@ -17,6 +18,20 @@ pub data Offer {
   count: Size,
   // The positions of the records that it adds, in order.
   near_misses: List<Size>,
+}
+
+// Returns the near misses that are among these positions, in the order of the records.
+pub fn Offer.featured_near_misses(self, featured: [Size]) -> List<Size> {
+  claim result == @near_misses.filter(at => featured.has(at))
+
+  if featured.is_empty() { return [] }
+  last = @near_misses.max() else return []
+  var is_featured = List.filled(last + 1, false)
+  for at in featured {
+    if at <= last { is_featured[at] = true }
+  }
+
+  @near_misses.filter(at => is_featured[at])
 }
 
 pub fn describe<R>(records: [R], conditions: [Condition<R>], rungs: [Size]) -> Offer {

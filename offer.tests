@@ -22,3 +22,14 @@ test "a concession starts from what was asked for, however many rungs it climbs"
     Concession { condition: 0, name: "price", asked: "up to 80", offered: "up to 150", cost: 6 },
   ]
 }
+
+test "featured near misses go in the order of the records, and each is listed once" {
+  offer = describe(shoes(), wishes(), [1, 1, 0])
+  expect offer.featured_near_misses([6, 0, 6, 5, 0]) == [0, 5, 6]
+  expect offer.featured_near_misses([]) == []
+}
+
+test "a featured record isn't listed if it was already found, isn't returned or doesn't exist" {
+  expect describe(shoes(), wishes(), [1, 1, 0]).featured_near_misses([3, 2, 7, 8, 1 << 56]) == []
+  expect describe(shoes(), wishes(), [0, 0, 0]).featured_near_misses([0, 3]) == []
+}
