@@ -8,6 +8,7 @@ pub module
 part proofs/rescue
 
 import ./condition
+import ./featuring
 import ./fullest
 import ./gentlest
 import ./ladders
@@ -31,7 +32,8 @@ pub type OfferLimit = Size where it >= 1
 pub type Outcome =
   // The search already returns this many records, which is enough.
   | enough(Size)
-  // There's at least one offer, and the gentlest is first.
+  // There's at least one offer. Any featured ones are first, and each kind starts with its
+  // gentlest.
   | offers(List<Offer>)
   // No loosening returns enough records. This is the most that any does.
   | out_of_reach(Size)
@@ -39,7 +41,7 @@ pub type Outcome =
 pub type LimitedOutcome =
   // The search already returns this many records, which is enough.
   | enough(Size)
-  // There's at least one offer that has enough records, and the gentlest is first.
+  // There's at least one offer that has enough records. They're in the order that `suggest` uses.
   | full_offers(List<Offer>)
   // No loosening within the limits has enough. There's at least one offer that adds a record, and
   // the one with the most is first.
@@ -65,12 +67,14 @@ spec fn goes_before<R>(records: [R], conditions: [Condition<R>], a: [Size], b: [
 
 // Finds the cheapest ways to loosen the conditions so that at least `wanted` records meet them all.
 // Offers of equal cost go by fewest rungs climbed, then by most records, and then by keeping the
-// earlier conditions tighter.
+// earlier conditions tighter. Of the offers that are found, those with a near miss at one of the
+// `featured` positions are then moved ahead of the others.
 pub fn suggest<R>(
   records: [R],
   conditions: [Condition<R>],
   wanted: Size = 1,
   max_offers: OfferLimit = 3,
+  featured: [Size] = [],
 ) -> Outcome fails NotLooser {
   spec exact = records.count(record => is_exact(record, conditions))
 
@@ -162,7 +166,7 @@ pub fn suggest<R>(
   chosen = choose(records, conditions, groups, wanted, max_offers, Limits {})
   proof one_is_just_enough(records, conditions, search.loosest(conditions), wanted, Limits {})
   prove chosen.size > 0
-  :offers(describe_all(records, conditions, chosen))
+  :offers(featuring.order_full(describe_all(records, conditions, chosen), featured))
 }
 
 // The order of partial offers: by most records, then cost, then fewest rungs, then earlier
@@ -237,15 +241,16 @@ spec fn none_has_more<R>(
 }
 
 // Finds the best ways to loosen the conditions within the limits. If any has `wanted` records, the
-// offers are chosen as `suggest` chooses them. Otherwise they go by most records, then lowest cost,
-// then fewest rungs climbed, and then by keeping the earlier conditions tighter, and each has a
-// near miss that none before it has.
+// offers are chosen and ordered as by `suggest`. Otherwise they go by most records, then lowest
+// cost, then fewest rungs climbed, and then by keeping the earlier conditions tighter, and each has
+// a near miss that none before it has.
 pub fn suggest_within<R>(
   records: [R],
   conditions: [Condition<R>],
   limits: Limits,
   wanted: Size = 1,
   max_offers: OfferLimit = 3,
+  featured: [Size] = [],
 ) -> LimitedOutcome fails NotLooser {
   spec exact = records.count(record => is_exact(record, conditions))
 
@@ -345,7 +350,10 @@ pub fn suggest_within<R>(
   proof loosest_has_most(records, conditions)
   if most >= wanted {
     full = choose(records, conditions, groups, wanted, max_offers, limits)
-    if full.size > 0 { return :full_offers(describe_all(records, conditions, full)) }
+    if full.size > 0 {
+      return :full_offers(featuring.order_full(describe_all(records, conditions, full), featured))
+    }
+
     proof none_has_enough(records, conditions, limits, wanted)
   }
 

@@ -135,3 +135,93 @@ test "a ladder that loses a shoe beyond the limits is refused, unless the search
   expect answer(Limits { max_cost: 2 }, wanted: 1, shoes: with_dale(), conditions: conditions)
     == ["enough, with 1"]
 }
+
+fn position_of(name: Str) -> Size {
+  catalog().find_where(each => each.name == name) else panic("no such shoe")
+}
+
+fn buttons(offers: [Offer], featured: [Size]) -> List<Text> {
+  shoes = catalog()
+  offers.map(offer => {
+    changes = offer.concessions.map(each => "{each.name} {each.offered}").join(" and ")
+    names = offer.featured_near_misses(featured).map(at => shoes[at].name).join(", ")
+    "{changes} (cost {offer.cost}, count {offer.count}) [{names}]"
+  })
+}
+
+fn featured_offers(
+  featured: [Size],
+  wanted: Size,
+  max_offers: rescue.OfferLimit = 3,
+  conditions: [Condition<Shoe>] = wishes(),
+) -> List<Text> {
+  :offers(offers) = rescue.suggest(catalog(), conditions, wanted, max_offers, featured)
+    else panic("expected offers")
+  buttons(offers, featured)
+}
+
+test "a featured offer goes ahead of cheaper ones" {
+  expect featured_offers([position_of("Stride")], wanted: 2) == [
+    "kind running shoes and stars at least 4 (cost 4, count 2) [Stride]",
+    "price at most 100 (cost 2, count 2) []",
+    "color any (cost 3, count 2) []",
+  ]
+}
+
+test "more featured shoes don't put an offer ahead, and nor do repeats or the order of positions" {
+  expect featured_offers([7, 6, 4, 7, 99], wanted: 2) == [
+    "color any (cost 3, count 2) [Fern]",
+    "kind running shoes and stars at least 4 (cost 4, count 2) [Tempo, Stride]",
+    "price at most 100 (cost 2, count 2) []",
+  ]
+}
+
+test "nothing moves if no shoe is featured, or only one that a mandatory condition rules out" {
+  featured = each(List<Size>(), [position_of("Cairn")])
+  expect featured_offers(featured, wanted: 2) == [
+    "price at most 100 (cost 2, count 2) []",
+    "color any (cost 3, count 2) []",
+    "kind running shoes and stars at least 4 (cost 4, count 2) []",
+  ]
+}
+
+test "featured offers keep their order, and so do the others" {
+  expect featured_offers([position_of("Bog"), position_of("Summit")], wanted: 3, max_offers: 5) == [
+    "price at most 150 (cost 6, count 3) [Summit]",
+    "kind footwear and stars any (cost 13, count 3) [Bog]",
+    "price at most 100 and color any (cost 5, count 4) []",
+    "kind running shoes and price at most 100 (cost 5, count 3) []",
+    "kind running shoes and color any (cost 6, count 3) []",
+  ]
+}
+
+test "a featured shoe that the search already returns doesn't make an offer featured" {
+  var conditions = wishes()
+  conditions[1] = ranges.within("price", price, :at_most(100), [(:at_most(150), 6)])
+  featured = [position_of("Ridge"), position_of("Summit")]
+  expect featured_offers(featured, wanted: 3, conditions: conditions) == [
+    "price at most 150 (cost 6, count 3) [Summit]",
+    "color any (cost 3, count 4) []",
+    "kind running shoes (cost 3, count 3) []",
+  ]
+
+  expect rescue.suggest(catalog(), conditions, wanted: 2, featured: featured) == :enough(2)
+}
+
+test "full offers within limits are featured too" {
+  featured = [position_of("Fern")]
+  limits = Limits { max_cost: 6 }
+  :full_offers(offers) = rescue.suggest_within(catalog(), wishes(), limits, 3, 5, featured)
+    else panic("expected full offers")
+  expect buttons(offers, featured) == [
+    "price at most 100 and color any (cost 5, count 4) [Fern]",
+    "kind running shoes and color any (cost 6, count 3) [Fern]",
+    "kind running shoes and price at most 100 (cost 5, count 3) []",
+    "price at most 150 (cost 6, count 3) []",
+  ]
+}
+
+test "a featured offer never takes the place of a cheaper one" {
+  expect featured_offers([position_of("Stride")], wanted: 2, max_offers: 2)
+    == ["price at most 100 (cost 2, count 2) []", "color any (cost 3, count 2) []"]
+}
