@@ -243,7 +243,8 @@ spec fn none_has_more<R>(
 // Finds the best ways to loosen the conditions within the limits. If any has `wanted` records, the
 // offers are chosen and ordered as by `suggest`. Otherwise they go by most records, then lowest
 // cost, then fewest rungs climbed, and then by keeping the earlier conditions tighter, and each has
-// a near miss that none before it has.
+// a near miss that none before it has. Featured ones then move up as far as they can while that
+// still holds, and the first still has the most records.
 pub fn suggest_within<R>(
   records: [R],
   conditions: [Condition<R>],
@@ -362,7 +363,7 @@ pub fn suggest_within<R>(
   if partial.is_empty() {
     :nothing_to_offer(shortfall)
   } else {
-    :partial_offers(partial, shortfall)
+    :partial_offers(featuring.order_partial(partial, featured, records.size), shortfall)
   }
 }
 

@@ -225,3 +225,53 @@ test "a featured offer never takes the place of a cheaper one" {
   expect featured_offers([position_of("Stride")], wanted: 2, max_offers: 2)
     == ["price at most 100 (cost 2, count 2) []", "color any (cost 3, count 2) []"]
 }
+
+fn featured_partial_offers(names: [Str], limits: Limits, wanted: Size) -> List<Text> {
+  featured = names.map(position_of)
+  outcome = rescue.suggest_within(catalog(), wishes(), limits, wanted, featured: featured)
+  :partial_offers(offers, shortfall) = outcome else panic("expected partial offers")
+  expect shortfall == Shortfall { count: 0, most: 8 }
+  buttons(offers, featured)
+}
+
+test "a partial offer lists its featured shoes" {
+  expect featured_partial_offers(["Summit"], Limits { max_loosened: 1 }, wanted: 5) == [
+    "price at most 150 (cost 6, count 3) [Summit]",
+    "color any (cost 3, count 2) []",
+    "kind running shoes (cost 3, count 1) []",
+  ]
+}
+
+test "a featured partial offer goes first if it has as many shoes as the limits allow" {
+  expect featured_partial_offers(["Stride"], Limits { max_cost: 4 }, wanted: 4) == [
+    "kind running shoes and stars at least 4 (cost 4, count 2) [Stride]",
+    "price at most 100 (cost 2, count 2) []",
+    "color any (cost 3, count 2) []",
+  ]
+}
+
+test "one with fewer shoes only gets as far as second" {
+  expect featured_partial_offers(["Tempo"], Limits { max_loosened: 1 }, wanted: 5) == [
+    "price at most 150 (cost 6, count 3) []",
+    "kind running shoes (cost 3, count 1) [Tempo]",
+    "color any (cost 3, count 2) []",
+  ]
+}
+
+test "one with fewer shoes passes the old first offer, behind a featured one that's as full" {
+  limits = Limits { max_cost: 5, max_loosened: 1 }
+  expect featured_partial_offers(["Tempo", "Fern"], limits, wanted: 3) == [
+    "color any (cost 3, count 2) [Fern]",
+    "kind running shoes (cost 3, count 1) [Tempo]",
+    "price at most 100 (cost 2, count 2) []",
+  ]
+}
+
+// Tempo is the only new shoe of the second offer, and the third has it too.
+test "a featured partial offer doesn't pass one that it would leave with nothing new" {
+  expect featured_partial_offers(["Bog"], Limits { max_loosened: 2 }, wanted: 8) == [
+    "price at most 150 and color any (cost 9, count 5) []",
+    "kind running shoes and price at most 150 (cost 9, count 4) []",
+    "kind footwear and stars any (cost 13, count 3) [Bog]",
+  ]
+}
