@@ -123,14 +123,66 @@ fn model_partial_offers(all: [Expected], limits: Limits) -> List<Expected> {
   kept
 }
 
+fn Expected.featured_near_misses(self, exact: [Size], featured: [Size]) -> List<Size> {
+  @found.filter(position => featured.has(position) and not exact.has(position))
+}
+
+// Whether the first offer is the fullest, and each shows a record that none before it does.
+fn keeps_partial_rules(offers: [Expected], exact: [Size]) -> Bool {
+  var seen = Set.of(exact)
+  for each in offers {
+    if each.found.size > offers[0].found.size or each.found.all(at => seen.has(at)) { return false }
+    seen.extend(each.found)
+  }
+
+  true
+}
+
+// Moves featured offers up a place at a time, until none can move.
+fn model_featuring(
+  take offers: List<Expected>,
+  exact: [Size],
+  featured: [Size],
+  are_partial: Bool,
+) -> List<Expected> {
+  var is_featured = offers.map(each => each.featured_near_misses(exact, featured).size > 0)
+  var has_moved = true
+  while has_moved {
+    has_moved = false
+    for at in 1..offers.size {
+      if is_featured[at - 1] or not is_featured[at] { continue }
+      offers.swap(at - 1, at)
+      if are_partial and not keeps_partial_rules(offers, exact) {
+        offers.swap(at - 1, at)
+      } else {
+        is_featured.swap(at - 1, at)
+        has_moved = true
+      }
+    }
+  }
+
+  offers
+}
+
+// A few positions, in any order, which may be repeated or past the last record.
+fn random_featured(edit rng: random.Rng, world: World) -> List<Size> {
+  List.filled_by(
+    1 + rng.below(1 + world.items.size / 8),
+    _ => Size(rng.below(world.items.size + 3)),
+  )
+}
+
 fn compare<R>(
   world: World,
   records: [R],
   conditions: [Condition<R>],
   wanted: Size,
   max_offers: rescue.OfferLimit,
+  featured: [Size],
 ) {
   outcome = rescue.suggest(records, conditions, wanted, max_offers)
+  with_featured = rescue.suggest(records, conditions, wanted, max_offers, featured)
+  if outcome is not :offers(_) { expect with_featured == outcome }
   exact = found_with(world, combinations(world)[0])
   if exact.size >= wanted {
     expect outcome == :enough(exact.size)
@@ -146,6 +198,8 @@ fn compare<R>(
 
   :offers(offers) = outcome else panic("expected offers")
   compare_offers(world, records, conditions, offers, expected.first_items(max_offers))
+  :offers(moved) = with_featured else panic("expected offers")
+  compare_featuring(world, moved, offers, featured, are_partial: false)
 }
 
 // Asks with limits on either side of what some loosening gives up, and for counts on either side of
@@ -156,6 +210,7 @@ fn compare_with_limits<R>(
   records: [R],
   conditions: [Condition<R>],
   all: [Expected],
+  featured: [Size],
 ) {
   limits = random_limits(edit rng, all)
   allowed = all.filter(each => each.respects(limits)).map(each => each.found.size).max()
@@ -165,18 +220,24 @@ fn compare_with_limits<R>(
   for wanted in [Size(rng.below(allowed + 1)), allowed, allowed + 1, shortfall.most + 1] {
     max_offers = rng.choice([1, 2, 3, 1000]) else panic("there are choices")
     outcome = rescue.suggest_within(records, conditions, limits, wanted, max_offers)
+    with_featured = rescue.suggest_within(records, conditions, limits, wanted, max_offers, featured)
     if shortfall.count >= wanted {
-      expect outcome == :enough(shortfall.count)
+      expect outcome == :enough(shortfall.count) and with_featured == outcome
     } else if allowed >= wanted {
       :full_offers(offers) = outcome else panic("expected full offers")
       full = model_offers(world, wanted).filter(each => each.respects(limits))
       compare_offers(world, records, conditions, offers, full.first_items(max_offers))
+      :full_offers(moved) = with_featured else panic("expected full offers")
+      compare_featuring(world, moved, offers, featured, are_partial: false)
     } else if allowed > shortfall.count {
       :partial_offers(offers, reported) = outcome else panic("expected partial offers")
       expect reported == shortfall
       compare_offers(world, records, conditions, offers, partial.first_items(max_offers))
+      :partial_offers(moved, also_reported) = with_featured else panic("expected partial offers")
+      expect also_reported == shortfall
+      compare_featuring(world, moved, offers, featured, are_partial: true)
     } else {
-      expect outcome == :nothing_to_offer(shortfall)
+      expect outcome == :nothing_to_offer(shortfall) and with_featured == outcome
     }
   }
 }
@@ -208,6 +269,25 @@ fn compare_offers<R>(
   }
 }
 
+// `plain` has the offers that are made with nothing featured, which have already been compared.
+fn compare_featuring(
+  world: World,
+  moved: [Offer],
+  plain: [Offer],
+  featured: [Size],
+  are_partial: Bool,
+) {
+  exact = found_with(world, List.filled(world.ladders.size, Size(0)))
+  unmoved = plain.map(offer => measured(world, offer.rungs))
+  expected = model_featuring(unmoved, exact, featured, are_partial)
+  expect moved.map(offer => offer.rungs) == expected.map(it => it.rungs)
+  for at, offer in moved {
+    expect plain.has(offer)
+    expect offer.featured_near_misses(featured)
+      == expected[at].featured_near_misses(exact, featured)
+  }
+}
+
 fn model_concessions(world: World, rungs: [Size]) -> List<Concession> {
   List
     .filled_by(rungs.size, at => {
@@ -230,12 +310,13 @@ pub fn compare_requests<R>(
   most = found_with(world, all[all.size - 1]).size
   for wanted in [1, 2, 3, 5, 8, 13, rng.below(most + 1), most, most + 1] {
     max_offers = rng.choice([1, 2, 3, 1000]) else panic("there are choices")
-    compare(world, records, conditions, Size(wanted), max_offers)
+    compare(world, records, conditions, Size(wanted), max_offers, random_featured(edit rng, world))
   }
 
   loosenings = all.map(rungs => measured(world, rungs))
   for _ in 0..3 {
-    compare_with_limits(edit rng, world, records, conditions, loosenings)
+    featured = random_featured(edit rng, world)
+    compare_with_limits(edit rng, world, records, conditions, loosenings, featured)
   }
 }
 
