@@ -2,7 +2,7 @@
 // evenly spread, which is a hard case, since few records share their needs and no condition stands
 // out.
 import random
-import rescue { Condition, Cost, Limits }
+import rescue { Condition, Cost, Limits, Offer }
 
 data Item { distances: List<u16> }
 
@@ -13,13 +13,19 @@ data Load {
   wanted: Size,
   cost_spread: Int = 9,
   max_offers: rescue.OfferLimit = 3,
+  featured: Size = 0,
 }
 
 fn is_within(item: Item, attribute: Size, reach: Size) -> Bool {
   item.distances.get(attribute) is some(distance) and distance <= reach
 }
 
-// Times the load with `suggest`, and then within each of the limits.
+fn count_featured(offers: [Offer], featured: [Size]) -> Int {
+  offers.sum(offer => offer.featured_near_misses(featured).size)
+}
+
+// Times the load with `suggest`, and then within each of the limits. That includes listing each
+// offer's featured records.
 fn time(load: Load, limited: [Limits] = []) {
   var rng = random.new(1)
   items = List.filled_by(load.records, _ => {
@@ -40,18 +46,32 @@ fn time(load: Load, limited: [Limits] = []) {
     condition
   })
 
+  featured = List.filled_by(load.featured, _ => Size(rng.below(load.records)))
   start = Clock.monotonic()
-  outcome = rescue.suggest(items, conditions, load.wanted, load.max_offers)
-  elapsed = Clock.monotonic() - start
+  outcome = rescue.suggest(items, conditions, load.wanted, load.max_offers, featured)
   :offers(offers) = outcome else panic("every load needs loosening, and can be rescued")
-  Console.print("{load}: {offers.size} offers from cost {offers[0].cost} in {elapsed.ms()} ms")
-  for limits in limited { time_within(load, items, conditions, limits) }
+  listed = count_featured(offers, featured)
+  elapsed = Clock.monotonic() - start
+  answer = "{offers.size} offers from cost {offers[0].cost}, {listed} featured"
+  Console.print("{load}: {answer} in {elapsed.ms()} ms")
+  for limits in limited { time_within(load, items, conditions, limits, featured) }
   _ = Stdout.flush()
 }
 
-fn time_within(load: Load, items: [Item], conditions: [Condition<Item>], limits: Limits) {
+fn time_within(
+  load: Load,
+  items: [Item],
+  conditions: [Condition<Item>],
+  limits: Limits,
+  featured: [Size],
+) {
   start = Clock.monotonic()
-  outcome = rescue.suggest_within(items, conditions, limits, load.wanted, load.max_offers)
+  outcome = rescue.suggest_within(items, conditions, limits, load.wanted, load.max_offers, featured)
+  listed = match outcome {
+    :full_offers(offers) | :partial_offers(offers, _) => count_featured(offers, featured)
+    :enough(_) | :nothing_to_offer(_) => 0
+  }
+
   elapsed = Clock.monotonic() - start
   answer = match outcome {
     :enough(_) => panic("every load needs loosening")
@@ -60,7 +80,7 @@ fn time_within(load: Load, items: [Item], conditions: [Condition<Item>], limits:
     :nothing_to_offer(_) => "nothing to offer"
   }
 
-  Console.print("  {limits}: {answer} in {elapsed.ms()} ms")
+  Console.print("  {limits}: {answer}, {listed} featured in {elapsed.ms()} ms")
 }
 
 fn main() {
@@ -96,4 +116,13 @@ fn main() {
   time(Load { records: 10_000, conditions: 5, rungs: 1000, wanted: 100, max_offers: 100 }, [
     Limits { max_cost: 9322 },
   ])
+
+  // These run with and without featured records. `large` has many offers, and each has a large
+  // share of the records.
+  plain = Load { records: 1_000_000, conditions: 6, rungs: 5, wanted: 1000 }
+  large = Load { ..plain, wanted: 500_000, max_offers: 100 }
+  for featured in [Size(0), 100_000] {
+    time(Load { ..plain, featured }, [Limits { max_cost: 12 }, Limits { max_loosened: 2 }])
+    time(Load { ..large, featured }, [Limits { max_cost: 90 }])
+  }
 }

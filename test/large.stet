@@ -33,6 +33,34 @@ fn expect_partial(
   if not is_right { panic("wrong partial offers within {limits}") }
 }
 
+// Features the 100,000 numbers whose last digit is 3, from the highest down.
+fn check_featuring(numbers: [Int], conditions: [Condition<Int>]) {
+  featured = List.filled_by(100_000, at => Size(999_993 - 10 * at))
+
+  // Only the last of the six fullest offers reaches a last digit of 3.
+  limits = Limits { max_cost: 13 }
+  :partial_offers(partial, _) = rescue.suggest_within(
+    numbers,
+    conditions,
+    limits,
+    1000,
+    6,
+    featured,
+  ) else panic("no partial offers")
+  if partial[0].rungs != [3, 2, 2, 2, 2, 2]
+      or partial.map(offer => offer.featured_near_misses(featured).size) != [243, 0, 0, 0, 0, 0] {
+    panic("wrong featured partial offers")
+  }
+
+  // So do the last five of the fifteen gentlest.
+  :offers(plain) = rescue.suggest(numbers, conditions, 1000, 15) else panic("no offers")
+  :offers(full) = rescue.suggest(numbers, conditions, 1000, 15, featured) else panic("no offers")
+  if full != plain[10..] + plain[..10]
+      or full[0].featured_near_misses(featured) != full[0].near_misses.filter(at => at % 10 == 3) {
+    panic("wrong featured offers")
+  }
+}
+
 fn main() {
   numbers = List.filled_by(1_000_000, number => number)
   conditions = List.filled_by(6, digit => digit_ladder(10.pow(digit)))
@@ -69,4 +97,6 @@ fn main() {
     count: 134_456,
     rungs: [[6, 6, 6, 6, 6, 7], [6, 6, 6, 6, 7, 6], [6, 6, 6, 7, 6, 6]],
   )
+
+  check_featuring(numbers, conditions)
 }
