@@ -27,7 +27,10 @@ pub fn Offer.featured_near_misses(self, featured: [Size]) -> List<Size> {
   if featured.is_empty() { return [] }
   last = @near_misses.max() else return []
   var is_featured = List.filled(last + 1, false)
-  for at in featured {
+  for done, at in featured {
+    invariant is_featured.size == last + 1
+    invariant every position, mark in is_featured { mark == featured[..done].has(position) }
+
     if at <= last { is_featured[at] = true }
   }
 
@@ -143,6 +146,15 @@ pub spec fn lists_near_misses<R>(offer: Offer, records: [R], conditions: [Condit
       offer.near_misses.has(at)
         == (passes(record, conditions, offer.rungs) and not search.is_exact(record, conditions))
     }
+}
+
+// Whether each offer has a near miss that none before it has.
+pub spec fn each_adds_a_near_miss(offers: [Offer]) -> Bool {
+  every at, each in offers {
+    any position in each.near_misses {
+      every earlier in 0..at { not offers[earlier].near_misses.has(position) }
+    }
+  }
 }
 
 // Whether the search has enough records, and wouldn't if any one condition went back a rung.

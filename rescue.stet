@@ -8,13 +8,16 @@ pub module
 part proofs/rescue
 
 import ./condition
-import ./featuring
+import ./featuring { shows_featured }
 import ./fullest
 import ./gentlest
 import ./ladders
 import ./limits as limiting
 import ./needs
-import ./offer { cost_of, is_just_enough, is_true, is_within, lists_concessions, lists_near_misses }
+import ./offer {
+  cost_of, each_adds_a_near_miss, is_just_enough, is_true, is_within, lists_concessions,
+  lists_near_misses,
+}
 import ./search { count_passing, is_allowed, is_exact, is_never_lost, passes }
 
 pub type Condition<R> = condition.Condition<R>
@@ -63,6 +66,21 @@ spec fn goes_before<R>(records: [R], conditions: [Condition<R>], a: [Size], b: [
   if a.sum() != b.sum() { return a.sum() < b.sum() }
   gain = count_passing(records, conditions, a) - count_passing(records, conditions, b)
   if gain != 0 { gain > 0 } else { ladders.is_tighter_first(a, b) }
+}
+
+// The order that full offers are listed in: the featured ones first, and each kind gentlest first.
+spec fn is_listed_before<R>(
+  records: [R],
+  conditions: [Condition<R>],
+  featured: [Size],
+  a: Offer,
+  b: Offer,
+) -> Bool {
+  if shows_featured(a, featured) != shows_featured(b, featured) {
+    shows_featured(a, featured)
+  } else {
+    a.cost <= b.cost and goes_before(records, conditions, a.rungs, b.rungs)
+  }
 }
 
 // Finds the cheapest ways to loosen the conditions so that at least `wanted` records meet them all.
@@ -115,9 +133,8 @@ pub fn suggest<R>(
   claim if succeeds and result is :offers(offers) {
     1 <= offers.size <= max_offers and every later in 0..offers.size {
       every earlier in 0..later {
-        offers[earlier].cost <= offers[later].cost
-          and offers[earlier].rungs != offers[later].rungs
-          and goes_before(records, conditions, offers[earlier].rungs, offers[later].rungs)
+        offers[earlier].rungs != offers[later].rungs
+          and is_listed_before(records, conditions, featured, offers[earlier], offers[later])
       }
     }
   }
@@ -166,7 +183,7 @@ pub fn suggest<R>(
   chosen = choose(records, conditions, groups, wanted, max_offers, Limits {})
   proof one_is_just_enough(records, conditions, search.loosest(conditions), wanted, Limits {})
   prove chosen.size > 0
-  :offers(featuring.order_full(describe_all(records, conditions, chosen), featured))
+  :offers(offer_full(records, conditions, chosen, featured))
 }
 
 // The order of partial offers: by most records, then cost, then fewest rungs, then earlier
@@ -218,15 +235,6 @@ spec fn are_partial_offers<R>(
     and (offers.size == max_offers or every other: List<Size> {
       not (is_within(limits, conditions, other) and shows_new(records, conditions, offers, other))
     })
-}
-
-// Whether each offer has a near miss that none before it has.
-spec fn each_adds_a_near_miss(offers: [Offer]) -> Bool {
-  every at, each in offers {
-    any position in each.near_misses {
-      every earlier in 0..at { not offers[earlier].near_misses.has(position) }
-    }
-  }
 }
 
 spec fn none_has_more<R>(
@@ -288,8 +296,8 @@ pub fn suggest_within<R>(
   claim if succeeds and result is :full_offers(offers) {
     every later, each in offers {
       is_just_enough(records, conditions, each.rungs, wanted) and every earlier in 0..later {
-        offers[earlier].cost <= each.cost
-          and goes_before(records, conditions, offers[earlier].rungs, each.rungs)
+        offers[earlier].rungs != each.rungs
+          and is_listed_before(records, conditions, featured, offers[earlier], each)
       }
     }
   }
@@ -306,9 +314,19 @@ pub fn suggest_within<R>(
     }
   }
 
-  // Partial offers are just those that the rule picks.
+  // Partial offers are just those that the rule picks, and in its order if none is featured.
   claim if succeeds and result is :partial_offers(offers, _) {
-    are_partial_offers(offers, records, conditions, limits, max_offers)
+    if every each in offers { not shows_featured(each, featured) } {
+      are_partial_offers(offers, records, conditions, limits, max_offers)
+    }
+  }
+
+  // Otherwise each kind keeps that order, and the featured ones can't go any further up.
+  claim if succeeds and result is :partial_offers(offers, _) {
+    featuring.are_as_far_up(offers, featured) and any picked: List<Offer> {
+      are_partial_offers(picked, records, conditions, limits, max_offers)
+        and featuring.keeps_each_order(offers, picked, featured)
+    }
   }
 
   // They're only made if nothing within the limits has enough, and the first has as many records as
@@ -352,7 +370,7 @@ pub fn suggest_within<R>(
   if most >= wanted {
     full = choose(records, conditions, groups, wanted, max_offers, limits)
     if full.size > 0 {
-      return :full_offers(featuring.order_full(describe_all(records, conditions, full), featured))
+      return :full_offers(offer_full(records, conditions, full, featured))
     }
 
     proof none_has_enough(records, conditions, limits, wanted)
@@ -365,6 +383,39 @@ pub fn suggest_within<R>(
   } else {
     :partial_offers(featuring.order_partial(partial, featured, records.size), shortfall)
   }
+}
+
+// Returns an offer for each of the chosen loosenings, with the featured ones first.
+fn offer_full<R>(
+  records: [R],
+  conditions: [Condition<R>],
+  chosen: [List<Size>],
+  featured: [Size],
+) -> List<Offer> {
+  proved require every rungs in chosen { is_allowed(conditions, rungs) }
+  proved require every later in 0..chosen.size {
+    every earlier in 0..later {
+      goes_before(records, conditions, chosen[earlier], chosen[later])
+    }
+  }
+
+  claim result.size == chosen.size
+  claim every each in result {
+    chosen.has(each.rungs) and is_true(each, records, conditions)
+  }
+
+  claim every rungs in chosen {
+    any each in result { each.rungs == rungs }
+  }
+
+  claim every later, each in result {
+    every earlier in 0..later {
+      result[earlier].rungs != each.rungs
+        and is_listed_before(records, conditions, featured, result[earlier], each)
+    }
+  }
+
+  featuring.order_full(describe_all(records, conditions, chosen), featured)
 }
 
 // Returns the partial offers. Its claims restate those of `fullest.find` in terms of the records.

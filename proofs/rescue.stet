@@ -7,7 +7,7 @@ import ../gentlest
 import ../ladders
 import ../limits as limiting
 import ../needs
-import ../offer { cost_of, is_just_enough, is_within }
+import ../offer { cost_of, each_adds_a_near_miss, is_just_enough, is_within }
 import ../search { count_passing, is_allowed, is_as_tight, is_exact, is_never_lost, passes }
 
 spec fn stand_for<R>(groups: [needs.Group], records: [R], conditions: [Condition<R>]) -> Bool {
