@@ -71,7 +71,6 @@ pub fn order_full(take offers: List<Offer>, featured: [Size]) -> List<Offer> {
     }
 
     invariant every one in (old offers)[..at] { ahead.has(one) or behind.has(one) }
-    invariant keeps_order(ahead, old offers) and keeps_order(behind, old offers)
 
     if is_featured(each, featured) { ahead.push(each) } else { behind.push(each) }
   }
@@ -104,15 +103,13 @@ internal fn order_partial(
   var end = offers.size, times_shown = count_showings(offers, record_count)
   for at in reverse 0..offers.size {
     invariant at <= end <= offers.size and have_same_offers(offers, old offers)
-    invariant keeps_each_order(offers, old offers, featured)
-    invariant each_adds_a_near_miss(offers)
-    invariant if offers.size > 0 { offers[0].count >= (old offers)[0].count }
-    invariant are_showings(times_shown, offers[..end])
     invariant is_settled(offers, featured, at, end)
 
     if is_featured(offers[at], featured) { continue }
     while end > at + 1 and not can_go_last(offers[..end], at, times_shown) {
       invariant at < end <= offers.size and are_showings(times_shown, offers[..end])
+
+      // Each place that's ruled out is why a featured offer ends up behind this one.
       invariant is_sinking(offers, featured, at, end)
 
       end -= 1
@@ -130,7 +127,6 @@ internal fn order_partial(
     proof moving_settles(before, offers, featured, at, end)
   }
 
-  proof unfeatured_stay(offers, old offers, featured)
   offers
 }
 
@@ -140,7 +136,6 @@ fn can_go_last(offers: [Offer], at: Size, times_shown: [Int]) -> Bool {
   proved require at < offers.size, are_showings(times_shown, offers)
   claim result == may_go_last(offers, at)
 
-  proof shown_once(offers, at)
   (at > 0 or offers[1].count >= offers[0].count)
     and offers[at].near_misses.any(position => times_shown[position] == 1)
 }

@@ -28,7 +28,6 @@ pub fn Offer.featured_near_misses(self, featured: [Size]) -> List<Size> {
   last = @near_misses.max() else return []
   var is_featured = List.filled(last + 1, false)
   for done, at in featured {
-    invariant is_featured.size == last + 1
     invariant every position, mark in is_featured { mark == featured[..done].has(position) }
 
     if at <= last { is_featured[at] = true }

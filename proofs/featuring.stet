@@ -13,17 +13,6 @@ pub spec fn is_ahead(offers: [Offer], a: Offer, b: Offer) -> Bool {
   any later, each in offers { each == b and offers[..later].has(a) }
 }
 
-spec fn keeps_order(some_of: [Offer], all: [Offer]) -> Bool {
-  every later, each in some_of {
-    every earlier in 0..later { is_ahead(all, some_of[earlier], each) }
-  }
-}
-
-proof fn unfeatured_stay(after: [Offer], before: [Offer], featured: [Size]) {
-  require have_same_offers(after, before), keeps_each_order(after, before, featured)
-  claim if every each in after { not shows_featured(each, featured) } { after == before }
-}
-
 spec fn showings(offers: [Offer], position: Size) -> Int {
   offers.count(each => each.near_misses.has(position))
 }
@@ -73,13 +62,6 @@ spec fn is_moved(before: [Offer], after: [Offer], from: Int, to: Int) -> Bool {
     and after == before[..from] + before[from + 1..to + 1] + [before[from]] + before[to + 1..]
 }
 
-proof fn shown_once(offers: [Offer], at: Int) {
-  require 0 <= at < offers.size
-  claim every position in offers[at].near_misses {
-    (showings(offers, position) == 1) == is_only_in(offers, at, position)
-  }
-}
-
 proof fn moving_keeps_offers(
   before: [Offer],
   after: [Offer],
@@ -95,7 +77,6 @@ proof fn moving_keeps_offers(
   spec head = before[..from]
   spec passed = before[from + 1..to + 1]
   spec tail = before[to + 1..]
-  prove before == head + [before[from]] + passed + tail
   passing_keeps_kind(head, before[from], passed, tail, featured, true)
   passing_keeps_kind(head, before[from], passed, tail, featured, false)
 }
@@ -116,11 +97,8 @@ proof fn passing_keeps_kind(
   prove of_kind([moved], featured, kind).size == 0 or of_kind(passed, featured, kind).size == 0
 
   kinds_join(head, passed, featured, kind)
-  kinds_join(head + passed, [moved], featured, kind)
   kinds_join(head + passed + [moved], tail, featured, kind)
-  kinds_join(head, [moved], featured, kind)
   kinds_join(head + [moved], passed, featured, kind)
-  kinds_join(head + [moved] + passed, tail, featured, kind)
 }
 
 proof fn kinds_join(a: [Offer], b: [Offer], featured: [Size], kind: Bool) {
@@ -134,13 +112,7 @@ proof fn moving_uncounts(before: [Offer], after: [Offer], from: Int, to: Int) {
       == showings(before[..to + 1], position) - Int(before[from].near_misses.has(position))
   } by {
     showings_join(before[..from], before[from + 1..to + 1], position)
-    showings_join(before[..from + 1], before[from + 1..to + 1], position)
-    showings_join(before[..from], [before[from]], position)
   }
-
-  prove after[..to] == before[..from] + before[from + 1..to + 1]
-  prove before[..to + 1] == before[..from + 1] + before[from + 1..to + 1]
-  prove before[..from + 1] == before[..from] + [before[from]]
 }
 
 proof fn showings_join(a: [Offer], b: [Offer], position: Size) {
