@@ -31,5 +31,3 @@ A full offer has as many records as I asked for, and a partial one has fewer. `s
 - A category has at most one parent, and can't be inside itself. Names are compared exactly, and one that the taxonomy doesn't know has no broader rungs.
 - A category's ladder stops at the top of the taxonomy, and any costs that are left over aren't used.
 - A limit is any Int from 0 up, so a limit on cost may be more than one rung can cost.
-- An offer is featured if one of its near misses is. Featured offers go as far ahead of the others as rule 10 allows, and each kind keeps its order, however many featured records an offer has.
-- Featured positions may come in any order. One that's repeated counts once, and one that's past the last record is ignored.

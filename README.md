@@ -1,5 +1,5 @@
 # rescue
-Finds the gentlest ways to loosen a search that returned too little. You give it records, and conditions that each have a ladder of looser versions with a cost for every rung. It returns a few offers, cheapest first. Each says what to give up, exactly how many records the search would then return, and which near misses would appear. It can also keep within limits on how much the shopper will give up.
+Finds the gentlest ways to loosen a search that returned too little. You give it records, and conditions that each have a ladder of looser versions with a cost for every rung. It returns a few offers, cheapest first. Each says what to give up, exactly how many records the search would then return, and which near misses would appear. It can also keep within limits on how much the shopper will give up, and move the offers that show your featured records up the list.
 
 ## Using it
 Add this folder to your program with `stet add DIR shop/rescue`.
@@ -53,6 +53,8 @@ demo/main.stet is a longer program, with five conditions and a taxonomy.
 | Never loosen it | `.mandatory()` |
 | Get offers | `rescue.suggest(records, conditions, wanted: 1, max_offers: 3)` |
 | Get offers within limits | `rescue.suggest_within(records, conditions, limits, wanted: 1, max_offers: 3)` |
+| Feature some records | Add `featured: positions` to either call |
+| See which of an offer's near misses are featured | `offer.featured_near_misses(positions)` |
 | Get the positions of all of an offer's records | `rescue.results(records, conditions, offer.rungs)` |
 | See how far off a near miss is | `rescue.rungs_needed(record, conditions)` |
 
@@ -125,6 +127,54 @@ You have 0 now. With no limits, the most is 4.
 - A `Shortfall` has the `count` that the search has now, and the `most` that any loosening returns with no limits.
 - `suggest_within` fails with `NotLooser` just when `suggest` does, even if the bad rung is beyond the limits.
 
+## Featuring records
+To put some products forward, give their positions to `suggest` or `suggest_within` as `featured`. Give the same positions to an offer's `featured_near_misses` to see which of them it would add, in the order of the records.
+
+```stet
+import shop/rescue { Condition }
+import shop/rescue/ranges
+
+data Shoe { name: Text, dollars: Int, color: Text }
+
+fn price(shoe: Shoe) -> Int? { shoe.dollars }
+fn has_color(shoe: Shoe, color: Str) -> Bool { shoe.color == color }
+
+fn main() {
+  shoes = [
+    Shoe { name: "Ridge", dollars: 95, color: "red" },
+    Shoe { name: "Brook", dollars: 70, color: "blue" },
+    Shoe { name: "Fern", dollars: 75, color: "green" },
+  ]
+
+  conditions = [
+    ranges.within("price", price, :at_most(80), [(:at_most(100), 2)]),
+    Condition<Shoe>.new("color", "red", has_color(_, "red")).or_drop(cost: 3),
+  ]
+
+  on_sale: List<Size> = [2]
+  if rescue.suggest(shoes, conditions, featured: on_sale) is :offers(offers) {
+    for offer in offers {
+      changes = offer.concessions.map(each => "{each.name} {each.offered}").join(" and ")
+      Console.print("With {changes} you'd get {offer.count}.")
+      for at in offer.featured_near_misses(on_sale) {
+        Console.print("  {shoes[at].name} is on sale!")
+      }
+    }
+  }
+}
+```
+```text
+With color any you'd get 2.
+  Fern is on sale!
+With price at most 100 you'd get 1.
+```
+
+- An offer is featured if at least one of its near misses is. A record that the search already returns doesn't count, and having more featured records doesn't put an offer ahead.
+- You get the same offers as with nothing featured, and only their order changes. Featuring never brings in an offer that `max_offers` leaves out, so ask for more if you want a dearer one to be seen.
+- Featured full offers go ahead of all the others. They keep their order among themselves, and so do the others.
+- Partial offers move in the same way, but the first always has as many records as the limits allow, and each always has a near miss that none before it has. So a featured one with fewer records gets no higher than second, and none passes an offer that it would leave with nothing new.
+- The positions may come in any order. One that's repeated counts once, and one that's past the last record is ignored.
+
 ## Speed
 A search that needs rescuing runs every rung's test on every record, and some again for each offer, so keep the tests cheap. The cheapest offers are then found exactly, which takes exponential time at worst. With short ladders, that starts to show at about 15 conditions that nearly every record misses. It shows sooner with long ladders, many records wanted or hundreds of offers. So if strangers choose any of those, give the call a CPU limit with `tasks.isolated`.
 
@@ -157,6 +207,15 @@ These are for `suggest_within`, beside the time that `suggest` took for the same
 
 Partial offers are exact too. If there are at most four combinations of rungs for each record, they're all counted, and the limits hardly affect the time. Otherwise it can be exponential, and grows with the number of records that the limits allow, even for a count that `suggest` would at once call out of reach. Records that are close on one ladder just when they're far on the others are harder than random ones. The worst that was found for five ladders of 1,000 rungs, 10,000 records and 100 wanted took 20 s, where `suggest` took 10 s.
 
+Featuring adds a pass over the featured positions and a few over the near misses, for each offer. These are for 1,000,000 records and 6 conditions of 5 rungs, and include listing each offer's featured records.
+
+| Wanted | Offers | Nothing featured | 100,000 featured |
+|-:|-|-:|-:|
+| 1,000 | 3 full | 0.23 s | 0.24 s |
+| 1,000 | 3 partial | 0.24 s | 0.24 s |
+| 500,000 | 26 full | 0.95 s | 1.06 s |
+| 500,000 | 100 partial | 2.8 s | 3.1 s |
+
 ## What's proved
 Of any offer:
 - An offer returns exactly the number of records that it promises, and `results` finds just those, in order.
@@ -164,11 +223,13 @@ Of any offer:
 - Its near misses are just the records that it adds, each once and in order, and it loses none that the search already had.
 - It has one concession for each condition that it loosens, in order, with that condition's name, the label that was asked for, and the label and cost of the rung offered. Its cost is their exact sum.
 - It never loosens a mandatory condition, and its cost and its number of concessions are within any limits.
+- `featured_near_misses` lists just those of its near misses that are among the positions that you give it, each once and in order.
 
 Of the answers:
-- `:offers` has from one to `max_offers` offers, all different, cheapest first and with ties in the order given above. A loosening that has enough and can't be tightened is only left out if the list is full of offers that go before it.
+- `:offers` has from one to `max_offers` offers, all different. The featured ones are first, and each kind is cheapest first, with ties in the order given above. Whatever is featured, a loosening that has enough and can't be tightened is only left out if the list is full of offers that are cheaper or win the tie.
 - So does `:full_offers`, among the loosenings that are within the limits.
-- `:partial_offers` is only given if nothing within the limits has enough. It has from one to `max_offers` offers. The first has as many records as the limits allow, and each has a near miss that none before it has. Each is the first such loosening in the order given above, and the list only ends early if there's none left.
+- `:partial_offers` is only given if nothing within the limits has enough. It has from one to `max_offers` offers. The first has as many records as the limits allow, and each has a near miss that none before it has. All of that holds whatever is featured.
+- If no partial offer is featured, each is the first loosening that has such a near miss, in the order given above, and the list only ends early if there's none left. Otherwise they're those same offers, and each kind keeps its order. A featured one is only right behind one that isn't if swapping the two would put one with fewer records first, or leave one with nothing new.
 - `:nothing_to_offer` means that no loosening within the limits adds a record.
 - A `Shortfall` has the true count, and the most that any loosening has.
 - A search is left alone just when it already has enough results, whatever the limits.
@@ -187,6 +248,6 @@ Of the rest:
 
 **Checked on every call:** `results` panics on rungs that are off their ladders or loosen a mandatory condition.
 
-**Only tested:** that `ranges` and `categories` build the rungs that you describe, the taxonomy, and which condition and rung a refusal names. Whole searches, with and without limits and including ones made by those builders, are compared with a model that tries every combination of rungs.
+**Only tested:** that `ranges` and `categories` build the rungs that you describe, the taxonomy, and which condition and rung a refusal names. Whole searches, with and without limits and featured records, and including ones made by those builders, are compared with a model that tries every combination of rungs. That no other order of partial offers would get a featured one higher is tested against every order that keeps the rules.
 
-That your program releases is only tested too. The scripts test/release_*.py add the package to projects of their own, and prove, release and run them. They cover both examples above, every mix of kinds of rung, five types of record, and tests that could panic or never end. `stet test --scripts` runs them, and needs Python 3. slow/release_shops_with_claims.py, which is run by hand, tries each mix again with claims that rest on the package's.
+That your program releases is only tested too. The scripts test/release_*.py add the package to projects of their own, and prove, release and run them. They cover the three examples above, every mix of kinds of rung, five types of record, and tests that could panic or never end. `stet test --scripts` runs them, and needs Python 3. slow/release_shops_with_claims.py, which is run by hand, tries each mix again with claims that rest on the package's.

@@ -2,8 +2,8 @@
 """Releases README.md's examples, as they are and with everyday changes to their tests."""
 from callers import check_all, expect_output, readme_blocks, release_and_run
 
-FIRST, WITH_LIMITS = readme_blocks("stet")
-FIRST_OUTPUT, WITH_LIMITS_OUTPUT = readme_blocks("text")
+FIRST, WITH_LIMITS, WITH_FEATURED = readme_blocks("stet")
+FIRST_OUTPUT, WITH_LIMITS_OUTPUT, WITH_FEATURED_OUTPUT = readme_blocks("text")
 
 TAX = ("{ shoe.dollars }", "{ shoe.dollars * 108 / 100 }")
 
@@ -21,6 +21,10 @@ def first_example():
 
 def example_with_limits():
     expect_output(WITH_LIMITS, WITH_LIMITS_OUTPUT)
+
+
+def example_with_featured():
+    expect_output(WITH_FEATURED, WITH_FEATURED_OUTPUT)
 
 
 def price_with_tax():
@@ -116,6 +120,7 @@ check_all(
     for check in [
         first_example,
         example_with_limits,
+        example_with_featured,
         price_with_tax,
         price_with_tax_and_limits,
         rung_that_subtracts,
