@@ -226,28 +226,35 @@ Of any offer:
 - `featured_near_misses` lists just those of its near misses that are among the positions that you give it, each once and in order.
 
 Of the answers:
-- `:offers` has from one to `max_offers` offers, all different. The featured ones are first, and each kind is cheapest first, with ties in the order given above. Whatever is featured, a loosening that has enough and can't be tightened is only left out if the list is full of offers that are cheaper or win the tie.
-- So does `:full_offers`, among the loosenings that are within the limits.
-- `:partial_offers` is only given if nothing within the limits has enough. It has from one to `max_offers` offers. The first has as many records as the limits allow, and each has a near miss that none before it has. All of that holds whatever is featured.
-- If no partial offer is featured, each is the first loosening that has such a near miss, in the order given above, and the list only ends early if there's none left. Otherwise they're those same offers, and each kind keeps its order. A featured one is only right behind one that isn't if swapping the two would put one with fewer records first, or leave one with nothing new.
+- A search is left alone just when it already has enough results, whatever the limits.
+- A list of offers has from one to `max_offers` of them, all different.
+- `:out_of_reach` means that no loosening has enough, and gives the most that one has.
+- `:partial_offers` is only given if nothing within the limits has enough.
 - `:nothing_to_offer` means that no loosening within the limits adds a record.
 - A `Shortfall` has the true count, and the most that any loosening has.
-- A search is left alone just when it already has enough results, whatever the limits.
-- `:out_of_reach` means that no loosening has enough, and gives the most that one has.
 - `suggest` and `suggest_within` fail just when the search has too few results, and a ladder that isn't mandatory would lose one of the records.
 
+Of which offers you get, and their order:
+- The full offers are the cheapest loosenings that have enough, can't be tightened and are within any limits, whatever is featured. Such a loosening is only left out if the list is full of offers that are cheaper, or that win the tie as described above.
+- Featured full offers come before the others, and each kind is cheapest first, with ties in that same order.
+- Partial offers are picked as described under Limits, whatever is featured. You only get fewer than `max_offers` if no other loosening within the limits would show something new.
+- The first partial offer has as many records as the limits allow, and each has a near miss that none before it has.
+- Featured partial offers stay in the order in which they were picked, and so do the others. A featured one moves up until the next step would put it first with fewer records, or leave the offer that it passed with nothing new.
+
 Of the rest:
-- A loosening returns a record just when it's at least as loose as `rungs_needed` says, and none does if that returns none.
+- A loosening returns a record just when it's at least as loose as `rungs_needed` says, and none does if that returns none. `rungs_needed` fails just when a ladder that isn't mandatory would lose that record.
 - `Condition.new` and `or_else` make just the rung that you describe, and `or_drop` one that accepts every record. Adding a rung changes nothing else, so a mandatory condition stays so. A new condition isn't mandatory, and `mandatory` makes it so without changing its name or rungs.
 - A ladder's costs start at 0 and never fall. `or_else` and `or_drop` only fail for a rung that's cheaper than an earlier one.
 
 **Where the proofs stop:**
-- They're in terms of the rungs' own tests, labels and costs. They're checked for Int records with tests that accept any set of them and panic on any other (proved.stet), and for the programs in this folder. The searches that combine the needs never see a record, so their proofs don't depend on that.
+- They take each rung's test, label and cost as given, so they can't tell whether a label describes its test.
+- They're checked for Int records with tests that may accept, reject or panic on any record (proved.stet), and for the programs in this folder. The code that picks the offers never sees a record, so its proofs hold for every type of record.
 - Your own `stet prove` or `stet release` proves none of them again, unless a claim or a `must` line of yours leads to the package. It then proves those that it needs with your records and tests, which takes about half a minute the first time.
-- They're about calls that return. That a call ends and doesn't panic is only tested, and its speed is only measured.
+- They're about calls that return. That a call ends and doesn't panic is only tested, so a program that says `must not panic` can't be released if it asks for offers. One that says `must only panic explicitly` can.
+- Speed is only measured. A search with many offers of equal cost can take far longer than the times above, as REVIEWS.md shows.
 
 **Checked on every call:** `results` panics on rungs that are off their ladders or loosen a mandatory condition.
 
-**Only tested:** that `ranges` and `categories` build the rungs that you describe, the taxonomy, and which condition and rung a refusal names. Whole searches, with and without limits and featured records, and including ones made by those builders, are compared with a model that tries every combination of rungs. That no other order of partial offers would get a featured one higher is tested against every order that keeps the rules.
+**Only tested:** that `ranges` and `categories` build the rungs that you describe, the taxonomy, and which condition and rung a refusal names. Whole searches, with and without limits and featured records, and including ones made by those builders, are compared with a model that tries every combination of rungs. That moving several partial offers at once wouldn't get a featured one higher is also only tested.
 
 That your program releases is only tested too. The scripts test/release_*.py add the package to projects of their own, and prove, release and run them. They cover the three examples above, every mix of kinds of rung, five types of record, and tests that could panic or never end. `stet test --scripts` runs them, and needs Python 3. slow/release_shops_with_claims.py, which is run by hand, tries each mix again with claims that rest on the package's.
