@@ -73,3 +73,39 @@ test "there's nothing to offer without records, or without conditions" {
   expect suggest_within(shoes(), [], Limits {}, wanted: 9)
     == :nothing_to_offer(Shortfall { count: 8, most: 8 })
 }
+
+fn has_a_color(colors: List<Text>) -> Bool { colors.size > 0 }
+fn is_red_first(colors: List<Text>) -> Bool { colors[0] == "red" }
+
+test "a test isn't given a record that an earlier mandatory condition rejects" {
+  records: List<List<Text>> = [["red"], ["blue"], []]
+  conditions = [
+    Condition<List<Text>>.new("colors", "some", has_a_color).mandatory(),
+    Condition<List<Text>>.new("color", "red", is_red_first).or_drop(cost: 3),
+  ]
+
+  expect suggest(records, conditions) == :enough(1)
+  offers = offers_of(suggest(records, conditions, wanted: 2))
+  expect offers.map(each => (each.cost, each.count)) == [(3, 2)] and offers[0].near_misses == [1]
+  expect results(records, conditions, offers[0].rungs) == [0, 1]
+  expect suggest(records, conditions, wanted: 3) == :out_of_reach(2)
+  expect suggest_within(records, conditions, Limits {}, wanted: 3)
+    == :partial_offers(offers, Shortfall { count: 1, most: 2 })
+  expect rungs_needed(records[2], conditions) is none
+}
+
+fn is_between(number: Int, low: Int, high: Int) -> Bool { low <= number <= high }
+
+test "a ladder may lose a record that a mandatory condition rejects, but no other" {
+  minimum = Condition<Int>.new("minimum", "at least 10", is_between(_, 10, 999)).mandatory()
+  price = Condition<Int>.new("price", "at most 80", is_between(_, 0, 80))
+    .or_else("90 to 100", is_between(_, 90, 100), cost: 2)
+  conditions = if each(true, false) { [minimum, price] } else { [price, minimum] }
+  offers = offers_of(suggest([5, 95], conditions))
+  expect offers.map(each => (each.cost, each.count)) == [(2, 1)] and offers[0].near_misses == [1]
+  expect rungs_needed(5, conditions) is none
+  expect suggest([5, 95, 50], conditions, wanted: 2) fails NotLooser {
+    condition: "price",
+    label: "90 to 100",
+  }
+}
