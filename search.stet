@@ -27,9 +27,17 @@ pub spec fn is_exact<R>(record: R, conditions: [Condition<R>]) -> Bool {
   every condition in conditions { condition.rungs[0].is_met_by(record) }
 }
 
-// Whether the record is never lost by climbing a ladder.
+// Whether a mandatory condition rejects the record.
+pub spec fn is_ruled_out<R>(record: R, conditions: [Condition<R>]) -> Bool {
+  any condition in conditions {
+    condition.is_mandatory and not condition.rungs[0].is_met_by(record)
+  }
+}
+
+// Whether the record is never lost by climbing a ladder. One that's ruled out is never found.
 pub spec fn is_never_lost<R>(record: R, conditions: [Condition<R>]) -> Bool {
-  every condition in conditions { condition.never_loses(record) }
+  is_ruled_out(record, conditions)
+    or every condition in conditions { condition.never_loses(record) }
 }
 
 pub spec fn count_passing<R>(records: [R], conditions: [Condition<R>], rungs: [Size]) -> Int {
