@@ -20,6 +20,7 @@ A full offer has as many records as I asked for, and a partial one has fewer. `s
 11. The package never blocks my release, whatever my records are, whatever my tests compute and whichever kinds of rung I use. If one of my tests stops the program, it stops with my own error.
 12. The featured records that an offer lists are just those of its near misses that I featured, each once.
 13. If I feature nothing, I get the answer that I'd get if there were no featuring.
+14. No test of mine is given a record that an earlier mandatory condition rejects.
 
 ## Other rules
 - A search that wants no results always has enough.

@@ -59,7 +59,8 @@ demo/main.stet is a longer program, with five conditions and a taxonomy.
 | See how far off a near miss is | `rescue.rungs_needed(record, conditions)` |
 
 - Rung 0 is what was asked for. A rung's cost is its whole cost, and an offer's is the sum over the rungs that it ends on. Adding a rung that's cheaper than the one before it fails with `CheaperRung`.
-- Each rung has to accept all that the one before it does. If one loses any of your records, `suggest` fails with `NotLooser` when it has to loosen the search. `ranges.within` fails at once if a range narrows, or closes an end that was open.
+- Each rung has to accept all that the one before it does. If one loses any of your records, `suggest` fails with `NotLooser` when it has to loosen the search. A record that a mandatory condition rejects doesn't count, wherever that condition is in the list. `ranges.within` fails at once if a range narrows, or closes an end that was open.
+- Once a mandatory condition rejects a record, no later condition's test is given it. So put one such as "has a color" ahead of the tests that rely on it.
 - Offers of equal cost go by fewest rungs climbed, then by most records, and then by keeping earlier conditions tighter.
 - Your tests may compute anything, and needn't be proved safe for your program to release. If one panics, the program stops with that test's own error.
 
@@ -232,7 +233,7 @@ Of the answers:
 - `:partial_offers` is only given if nothing within the limits has enough.
 - `:nothing_to_offer` means that no loosening within the limits adds a record.
 - A `Shortfall` has the true count, and the most that any loosening has.
-- `suggest` and `suggest_within` fail just when the search has too few results, and a ladder that isn't mandatory would lose one of the records.
+- `suggest` and `suggest_within` fail just when the search has too few results, and a ladder that isn't mandatory would lose a record that every mandatory condition accepts.
 
 Of which offers you get, and their order:
 - The full offers are the cheapest loosenings that have enough, can't be tightened and are within any limits, whatever is featured. Such a loosening is only left out if the list is full of offers that are cheaper, or that win the tie as described above.
@@ -242,7 +243,7 @@ Of which offers you get, and their order:
 - Featured partial offers stay in the order in which they were picked, and so do the others. A featured one moves up until the next step would put it first with fewer records, or leave the offer that it passed with nothing new.
 
 Of the rest:
-- A loosening returns a record just when it's at least as loose as `rungs_needed` says, and none does if that returns none. `rungs_needed` fails just when a ladder that isn't mandatory would lose that record.
+- A loosening returns a record just when it's at least as loose as `rungs_needed` says, and none does if that returns none. `rungs_needed` fails just when a ladder that isn't mandatory would lose that record, and every mandatory condition accepts it.
 - `Condition.new` and `or_else` make just the rung that you describe, and `or_drop` one that accepts every record. Adding a rung changes nothing else, so a mandatory condition stays so. A new condition isn't mandatory, and `mandatory` makes it so without changing its name or rungs.
 - A ladder's costs start at 0 and never fall. `or_else` and `or_drop` only fail for a rung that's cheaper than an earlier one.
 
@@ -255,6 +256,6 @@ Of the rest:
 
 **Checked on every call:** `results` panics on rungs that are off their ladders or loosen a mandatory condition.
 
-**Only tested:** that `ranges` and `categories` build the rungs that you describe, the taxonomy, and which condition and rung a refusal names. Whole searches, with and without limits and featured records, and including ones made by those builders, are compared with a model that tries every combination of rungs. That moving several partial offers at once wouldn't get a featured one higher is also only tested.
+**Only tested:** that no test is given a record that an earlier mandatory condition rejects, that `ranges` and `categories` build the rungs that you describe, the taxonomy, and which condition and rung a refusal names. Whole searches, with and without limits and featured records, and including ones made by those builders, are compared with a model that tries every combination of rungs. That moving several partial offers at once wouldn't get a featured one higher is also only tested.
 
 That your program releases is only tested too. The scripts test/release_*.py add the package to projects of their own, and prove, release and run them. They cover the three examples above, every mix of kinds of rung, five types of record, and tests that could panic or never end. `stet test --scripts` runs them, and needs Python 3. slow/release_shops_with_claims.py, which is run by hand, tries each mix again with claims that rest on the package's.

@@ -30,8 +30,8 @@ pub fn of_record<R>(record: R, conditions: [Condition<R>]) -> List<Size>? fails 
   claim succeeds == is_never_lost(record, conditions)
   claim if succeeds { are_needed(result, record, conditions) }
 
-  // This goes on past a ladder that rules the record out, so that whether a bad ladder is noticed
-  // doesn't depend on the order of the conditions.
+  // This goes on past a ladder that's too short for the record, so that whether a bad ladder is
+  // noticed doesn't depend on the order of the conditions.
   var needs = List<Size>()
   needs.reserve(conditions.size)
   for at, condition in conditions {
@@ -43,7 +43,17 @@ pub fn of_record<R>(record: R, conditions: [Condition<R>]) -> List<Size>? fails 
       }
     }
 
-    if condition.rung_needed(record) is some(rung) { needs.push(rung) }
+    needed = condition.rung_needed(record) catch refusal {
+      if search.rules_out(record, conditions[at + 1..]) { return none }
+      fail refusal
+    }
+
+    if needed is some(rung) {
+      needs.push(rung)
+    } else if condition.is_mandatory {
+      // The later tests may rely on this one.
+      return none
+    }
   }
 
   if needs.size == conditions.size { needs } else { none }

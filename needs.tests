@@ -19,8 +19,8 @@ test "records with the same needs are counted together" {
   ]
 }
 
-test "a bad ladder is noticed even on a record that another condition rules out" {
-  bad = Condition<Shoe>.new("deal", "up to 60", costs_at_most(_, 60))
-    .or_else("up to 50", costs_at_most(_, 50), cost: 1)
-  expect groups(shoes(), wishes() + [bad]) fails NotLooser { condition: "deal", label: "up to 50" }
+test "a bad ladder is noticed even on a record that's past another ladder's end" {
+  bad = Condition<Shoe>.new("deal", "up to 400", costs_at_most(_, 400))
+    .or_else("up to 200", costs_at_most(_, 200), cost: 1)
+  expect groups(shoes(), wishes() + [bad]) fails NotLooser { condition: "deal", label: "up to 200" }
 }

@@ -168,7 +168,8 @@ pub fn suggest<R>(
       }
   }
 
-  // It fails only if it has to loosen the search, and a ladder would lose one of the records.
+  // It fails only if it has to loosen the search, and a ladder would lose one of the records that
+  // the mandatory conditions accept.
   claim fails
     == (exact < wanted and any record in records { not is_never_lost(record, conditions) })
 

@@ -51,6 +51,12 @@ pub spec fn is_rising(found: [Size]) -> Bool {
   }
 }
 
+pub fn rules_out<R>(record: R, conditions: [Condition<R>]) -> Bool {
+  claim result == is_ruled_out(record, conditions)
+
+  conditions.any(condition => condition.is_mandatory and not condition.rungs[0].accepts(record))
+}
+
 pub fn accepts<R>(record: R, conditions: [Condition<R>], rungs: [Size]) -> Bool {
   require is_allowed(conditions, rungs)
   claim result == passes(record, conditions, rungs)
