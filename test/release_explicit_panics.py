@@ -1,6 +1,8 @@
 #!/usr/bin/env python3
 """Releases programs that say `must only panic explicitly`, and so have to prove each call safe."""
-from callers import check_all, expect_output
+import re
+
+from callers import PACKAGE, check_all, expect_output, release_and_run, stet
 
 PROGRAM = """\
 must only panic explicitly
@@ -23,6 +25,61 @@ TAKE_EACH = """\
   for offer in offers { Console.print("{rescue.results(prices, conditions, offer.rungs)}") }
 """
 
+TAKE_BAD = """\
+  both = [conditions[0], conditions[0].mandatory()]
+  Console.print("{rescue.results(prices, both, %s)}")
+"""
+
+# Nothing is known of what's in an Anything but its types, so a `require` on any call is refused.
+EVERY_CALL = """\
+must only panic explicitly
+
+import shop/rescue { Condition, Cost, Limits, Offer }
+import shop/rescue/categories { Taxonomy }
+import shop/rescue/ranges { Range }
+
+pub data Anything {
+  records: List<Int>,
+  record: Int,
+  conditions: List<Condition<Int>>,
+  condition: Condition<Int>,
+  positions: List<Size>,
+  wanted: Size,
+  max_offers: rescue.OfferLimit,
+  limits: Limits,
+  offer: Offer,
+  name: Text,
+  label: Text,
+  cost: Cost,
+  costs: List<Cost>,
+  asked: Range<Int>,
+  wider: List<(Range<Int>, Cost)>,
+}
+
+fn is_even(record: Int) -> Bool { record % 2 == 0 }
+fn itself(record: Int) -> Int? { record }
+fn kind(_record: Int) -> Str? { "kind" }
+
+fn call_all(it: Anything, pairs: [(Str, Str)]) {
+  _ = rescue.suggest(it.records, it.conditions, it.wanted, it.max_offers, it.positions)
+  _ = rescue.suggest_within(it.records, it.conditions, it.limits, it.wanted, it.max_offers)
+  _ = rescue.results(it.records, it.conditions, it.positions)
+  _ = rescue.rungs_needed(it.record, it.conditions)
+  _ = it.offer.featured_near_misses(it.positions)
+  _ = Condition<Int>.new(it.name, it.label, is_even)
+  _ = it.condition.or_else(it.label, is_even, it.cost).or_drop(it.cost).mandatory().top_rung()
+  _ = it.condition.rung_needed(it.record)
+  _ = ranges.within(it.name, itself, it.asked, it.wider)
+  var taxonomy = Taxonomy.new(pairs)
+  taxonomy.add(it.name, it.label)
+  _ = categories.under(it.name, kind, taxonomy, it.label, it.costs)
+}
+
+fn main() {
+  for anything in List<Anything>() { call_all(anything, []) }
+}
+"""
+
 
 def expect_taken(pattern, call):
     source = PROGRAM % f'  {pattern} = rescue.{call} else panic("no offers")\n{TAKE_EACH}'
@@ -43,11 +100,26 @@ def partial_offer_taken():
     expect_taken(":partial_offers(offers, _)", call)
 
 
+def any_arguments_for_any_call():
+    listing = stet(PACKAGE, "doc", "rescue.stet", "ranges.stet", "categories.stet", "--quiet")
+    for name in re.findall(r"^pub fn (?:\w+\.)?(\w+)", listing, re.M):
+        assert f".{name}(" in EVERY_CALL, f"add a call of {name}"
+    expect_output(EVERY_CALL, "")
+
+
+def bad_rungs_taken():
+    for rungs in ["[2, 0]", "[0, 1]", "[0]", "[0, 0, 0]"]:
+        ran = release_and_run(PROGRAM % (TAKE_BAD % rungs))
+        assert (ran.returncode, ran.stdout) == (101, ""), f"{rungs} gave {ran}"
+
+
 check_all(
     (check.__name__, check)
     for check in [
         offer_taken,
         full_offer_taken,
         partial_offer_taken,
+        any_arguments_for_any_call,
+        bad_rungs_taken,
     ]
 )
