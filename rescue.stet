@@ -511,11 +511,16 @@ fn choose<R>(
 // and returns the positions of its records in order. It panics unless there's a rung for each
 // condition, on its ladder, and every mandatory condition's is 0.
 pub fn results<R>(records: [R], conditions: [Condition<R>], rungs: [Size]) -> List<Size> {
-  require is_allowed(conditions, rungs)
+  claim is_allowed(conditions, rungs)
   claim result.size == count_passing(records, conditions, rungs)
   claim search.is_rising(result)
   claim every at in result { at < records.size }
   claim every at, record in records { result.has(at) == passes(record, conditions, rungs) }
+
+  // A caller that says `must only panic explicitly` would have to prove a `require`.
+  if not is_allowed(conditions, rungs) {
+    panic("each condition needs a rung on its ladder, and a mandatory one needs rung 0")
+  }
 
   search.positions(records, conditions, rungs)
 }
