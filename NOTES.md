@@ -1,9 +1,5 @@
 # Notes
 
-## Open questions
-- **May featuring bring in an offer that `max_offers` leaves out?** It doesn't: it only reorders the offers that I'd get anyway. Bringing in a dearer full offer would break rule 8. One that ties on cost with the last wouldn't, but it's left out too.
-- **Should a featured partial offer go ahead even where that breaks rule 10?** The ticket doesn't name that rule, so it's kept. A featured offer can't go first if it has fewer records than the first offer. It also stays behind an offer that it would leave with nothing new to show. The alternative is to loosen rule 10 for searches that feature something.
-
 ## Rules that must always hold
 A full offer has as many records as I asked for, and a partial one has fewer. `suggest` has no limits, and only makes full offers. Rules 2 and 8 are for full offers alone, and the other rules about offers hold for both kinds.
 
@@ -17,12 +13,14 @@ A full offer has as many records as I asked for, and a partial one has fewer. `s
 8. No cheaper full offer within my limits is kept from me while a dearer one is shown.
 9. I'm never offered more cost, or more loosened conditions, than I allowed.
 10. I only get partial offers when nothing within my limits has enough, and never beside full ones. The first has as many records as my limits allow, and each shows me something new.
-11. The package never blocks my release, whatever my records are, whatever my tests compute and whichever kinds of rung I use. If one of my tests stops the program, it stops with my own error.
+11. The package never blocks my release, whatever my records are, whatever my tests compute and whichever kinds of rung I use, unless my program says `must not panic`. If one of my tests stops the program, it stops with my own error.
 12. The featured records that an offer lists are just those of its near misses that I featured, each once.
 13. If I feature nothing, I get the answer that I'd get if there were no featuring.
 14. No test of mine is given a record that an earlier mandatory condition rejects.
 
 ## Other rules
+- Featuring only reorders. It never brings in an offer that `max_offers` cut, even on a tie, and rule 10 comes before it.
+- A hard search stays exact, however long it takes.
 - A search that wants no results always has enough.
 - A search that has enough isn't refused for a bad ladder, since its looser rungs are never tried. Nor are a mandatory condition's.
 - Records are named by their positions, and keep the caller's order. Equal records count separately.
