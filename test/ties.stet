@@ -1,0 +1,111 @@
+// Times searches in which a great many offers tie, because each near miss fails just one condition
+// and each rung costs 1 more than the last.
+import rescue { Condition, Cost, Limits, Offer }
+
+fn is_within(distances: List<Int>, ladder: Size, reach: Int) -> Bool { distances[ladder] <= reach }
+
+fn conditions_of(ladders: Size, top: Size) -> List<Condition<List<Int>>> {
+  List.filled_by(ladders, at => {
+    var condition = Condition<List<Int>>.new("{at}", "0", is_within(_, at, 0))
+    for rung in 1..=top {
+      condition = condition.or_else("{rung}", is_within(_, at, rung), Cost(rung))
+    }
+
+    condition
+  })
+}
+
+// There's one for each looser rung of each ladder.
+fn near_misses(ladders: Size, top: Size) -> List<List<Int>> {
+  var records = List<List<Int>>()
+  for missed in 0..ladders {
+    for rung in 1..=top {
+      records.push(List.filled_by(ladders, at => if at == missed { rung } else { 0 }))
+    }
+  }
+
+  records
+}
+
+// Each offer's cost and count are both `total`, and its rungs are 0 up to those that are given.
+fn expect_soon(name: Str, total: Int, last_rungs: [List<Size>], search: fn() -> List<Offer>) {
+  start = Clock.monotonic()
+  offers = search()
+  elapsed = Clock.monotonic() - start
+  Console.print("{name}: {elapsed.ms()} ms")
+  is_right = offers.size == last_rungs.size and every at, offer in offers {
+    offer.cost == total
+      and offer.count == total
+      and offer.rungs.sum() == total
+      and offer.rungs.last_items(last_rungs[at].size) == last_rungs[at]
+  }
+
+  if not is_right { panic("wrong offers for {name}") }
+  if elapsed > 10s { panic("{name} took {elapsed}") }
+}
+
+fn full(records: [List<Int>], conditions: [Condition<List<Int>>], wanted: Size) -> List<Offer> {
+  outcome = rescue.suggest(records, conditions, wanted) catch _ { panic("a bad ladder") }
+  :offers(offers) = outcome else panic("no offers")
+  offers
+}
+
+fn partial(
+  records: [List<Int>],
+  conditions: [Condition<List<Int>>],
+  limits: Limits,
+  wanted: Size,
+) -> List<Offer> {
+  outcome = rescue.suggest_within(records, conditions, limits, wanted) catch _ {
+    panic("a bad ladder")
+  }
+
+  :partial_offers(offers, _) = outcome else panic("no partial offers")
+  offers
+}
+
+fn five_long_ladders() {
+  records = near_misses(5, 999) + List.filled(5005, List.filled(5, 999))
+  conditions = conditions_of(5, 999)
+  expect_soon(
+    "five ladders",
+    100,
+    [[0, 100], [1, 99], [2, 98]],
+    () => full(records, conditions, 100),
+  )
+  expect_soon("five ladders, partial", 99, [[0, 99], [1, 98], [2, 97]], () => {
+    partial(records, conditions, Limits { max_cost: 99 }, 100)
+  })
+}
+
+fn ten_ladders() {
+  records = near_misses(10, 20)
+  conditions = conditions_of(10, 20)
+  expect_soon("ten ladders", 20, [[0, 20], [1, 19], [2, 18]], () => full(records, conditions, 20))
+}
+
+// These are the rungs of the last twelve conditions, which are numbered from 19.
+fn dropping(numbers: [Int]) -> List<Size> { List.filled_by(12, at => Size(numbers.has(19 + at))) }
+
+fn thirty_drops() {
+  records = near_misses(30, 1)
+  conditions = List.filled_by(30, at => {
+    Condition<List<Int>>.new("{at}", "0", is_within(_, at, 0)).or_drop(cost: 1)
+  })
+
+  first = dropping([21, 22, 23, 24, 25, 26, 27, 28, 29, 30])
+  second = dropping([20, 22, 23, 24, 25, 26, 27, 28, 29, 30])
+  third = dropping([20, 21, 23, 24, 25, 26, 27, 28, 29, 30])
+  expect_soon("thirty drops", 10, [first, second, third], () => full(records, conditions, 10))
+
+  third_to_add = dropping([19, 22, 23, 24, 25, 26, 27, 28, 29, 30])
+  expect_soon("thirty drops, partial", 10, [first, second, third_to_add], () => {
+    partial(records, conditions, Limits { max_loosened: 10 }, 11)
+  })
+}
+
+fn main() {
+  five_long_ladders()
+  ten_ladders()
+  thirty_drops()
+}
