@@ -1,14 +1,16 @@
 // Times searches in which a great many offers tie, because each near miss fails just one condition
 // and each rung costs 1 more than the last.
+import random
 import rescue { Condition, Cost, Limits, Offer }
+import tasks
 
 fn is_within(distances: List<Int>, ladder: Size, reach: Int) -> Bool { distances[ladder] <= reach }
 
-fn conditions_of(ladders: Size, top: Size) -> List<Condition<List<Int>>> {
+fn conditions_of(ladders: Size, top: Size, step: Int = 1) -> List<Condition<List<Int>>> {
   List.filled_by(ladders, at => {
     var condition = Condition<List<Int>>.new("{at}", "0", is_within(_, at, 0))
     for rung in 1..=top {
-      condition = condition.or_else("{rung}", is_within(_, at, rung), Cost(rung))
+      condition = condition.or_else("{rung}", is_within(_, at, rung), Cost(rung * step))
     }
 
     condition
@@ -104,7 +106,44 @@ fn thirty_drops() {
   })
 }
 
+// The looser rungs mostly cost one amount more than the last, and mostly add one number of records.
+// A few records miss two conditions. Which offers are right is proved, so this only takes the time.
+fn drawn_search(seed: u64, ladders: Size, top: Size, reach: Size) {
+  var rng = random.new(seed)
+  step = rng.choice([0, 1, 1, 1, 7]) else panic("there are choices")
+  conditions = conditions_of(ladders, top, step)
+  copies = rng.between(1, 2)
+  odd_in_100 = rng.choice([0, 0, 3, 50]) else panic("there are choices")
+  var records = near_misses(ladders, top).flat_map(record => {
+    List.filled(if rng.below(100) < odd_in_100 { rng.below(3) } else { copies }, record)
+  })
+
+  for _ in 0..(rng.choice([0, 0, 1, 10]) else panic("there are choices")) {
+    var record = List.filled(ladders, 0)
+    for _ in 0..2 { record[rng.below(ladders)] = rng.between(1, min(top, reach)) }
+    records.push(record)
+  }
+
+  wanted = Size(reach * copies - rng.below(2))
+  limits = Limits {
+    max_cost: if rng.below(3) > 0 { (reach - rng.below(3)) * step } else { none },
+    max_loosened: if rng.below(2) > 0 { ladders / 3 + rng.below(3) } else { none },
+  }
+
+  tasks.isolated(limits: tasks.Limits { cpu: :total(10s) }, () => {
+    _ = rescue.suggest_within(records, conditions, limits, wanted)
+  }) catch _ {
+    panic("a drawn search didn't finish")
+  }
+}
+
 fn main() {
+  for seed in 0..20 {
+    drawn_search(u64(seed), ladders: 30, top: 1, reach: 10)
+    drawn_search(u64(seed), ladders: 10, top: 20, reach: 20)
+    drawn_search(u64(seed), ladders: 5, top: 999, reach: 100)
+  }
+
   five_long_ladders()
   ten_ladders()
   thirty_drops()
