@@ -2,7 +2,9 @@
 //
 // Trying every combination of rungs would take too long, so this is a branch and bound. It splits
 // the combinations into regions, and abandons a region once too few records are within its budget.
-// The budget starts at nothing, and grows until enough loosenings have been found.
+// The budget starts at nothing, and grows until enough loosenings have been found. If a pass is
+// slow, it also works out the best that a region could do, which lets it pass over those that only
+// tie.
 
 part proofs/best, proofs/efforts, proofs/regions
 
@@ -10,8 +12,11 @@ import ./condition { Cost }
 import ./ladders { are_ladders, is_on, is_tighter_first, looser_of, total_cost }
 import ./limits { Limits, can_reach, is_within }
 import ./needs { Group, count_returned }
+import ./outlook
 import ./search { is_as_tight }
-import ./tally { demand_of, first_with_enough, is_demand_of, needing, records_in, returned_from }
+import ./tally {
+  count_within, demand_of, first_with_enough, is_demand_of, needing, records_in, returned_from,
+}
 
 // Orders loosenings by their cost, and then by how many rungs they climb, in one number that can be
 // added up. Counting rungs keeps the budget useful when many of them are free.
@@ -123,7 +128,7 @@ internal fn find(
 fn efforts_of(costs: [List<Cost>]) -> List<List<Effort>> {
   require costs.sum(ladder => ladder.size) < 1 << 56  // No memory could hold more rungs.
   claim are_efforts_of(result, costs)
-  claim orders_by_cost(result, costs)
+  claim adds_up(result, costs) and orders_by_cost(result, costs)
   claim if are_ladders(costs) { grows_with_rungs(result) }
 
   efforts = costs.map(ladder => {
@@ -193,15 +198,17 @@ fn Search.run_pass(edit self) {
     },
   ]
 
+  var work = 0
   while pending.pop() is some(region) {
     invariant @has_task_of(old self) and @is_sound() and @is_covered_by(pending)
 
-    @explore(region, edit pending)
+    work += region.candidates.size * @costs.size
+    @explore(region, edit pending, work)
   }
 }
 
 // Rules a region out, takes its one tight loosening, or adds smaller regions to `pending`.
-fn Search.explore(edit self, take region: Region, edit pending: List<Region>) {
+fn Search.explore(edit self, take region: Region, edit pending: List<Region>, work: Int) {
   proved require @is_sound(), @is_covered_by(pending + [region])
   claim @has_task_of(old self) and @is_sound() and @is_covered_by(pending)
 
@@ -211,7 +218,8 @@ fn Search.explore(edit self, take region: Region, edit pending: List<Region>) {
   @drop_unaffordable(edit region)
   @drop_superseded(edit region)
   proof narrowing_keeps_cover(before, self, pending, whole, [region])
-  if region.candidates.sum(at => @groups[at].count) < @wanted {
+  most = region.candidates.sum(at => @groups[at].count)
+  if most < @wanted {
     proof too_few_for_any(self, region)
     return
   }
@@ -223,19 +231,70 @@ fn Search.explore(edit self, take region: Region, edit pending: List<Region>) {
   }
 
   // If the floor has enough records, then everything else in the region could be tightened.
-  if @count_within(region, region.floor) >= @wanted {
+  least = count_within(@groups, region.candidates, region.floor)
+  if least >= @wanted {
     @consider_floor(region)
     return
   }
 
-  stays = @split(edit region, demand)
+  var is_tied = false
+  if outlook.is_worthwhile(@allowance, region.floor, demand, most - least, work) {
+    hope = @hope_for(region) else return
+    if hope.effort > @budget {
+      spec unrefused = self
+      @least_refused = min(hope.effort, @least_refused else hope.effort)
+      proof over_budget_is_settled(unrefused, self, pending, region, hope)
+      return
+    }
+
+    if @best.size == @limit and @best.peek() is some(worst) {
+      if is_gentler(worst, hope) {
+        proof beaten_is_settled(self, region, hope)
+        return
+      }
+
+      is_tied = hope.effort == worst.effort and hope.count == worst.count
+    }
+  }
+
+  stays = @split(edit region, demand, is_tied)
   pending.push(region)
   pending.push(stays)
 }
 
+// Returns the region's floor, with an effort and a count that none of its loosenings can beat, or
+// none if they all have too few records or are over a limit.
+fn Search.hope_for(self, region: Region) -> Loosening? {
+  proved require @is_sound(), @is_stocked(region)
+  claim every rungs: List<Size> {
+    if region.has(rungs) and @is_missing(rungs) { result is some(hope) and @is_bound(hope, rungs) }
+  }
+
+  all = outlook.prospects(@groups, @costs, @allowance, region.floor, region.candidates)
+  enough = all.filter(each => each.count >= @wanted)
+  prove every rungs: List<Size> {
+    if region.has(rungs) and @is_missing(rungs) {
+      any each in enough { @is_as_good(each, rungs) }
+    }
+  } by {
+    candidates_suffice(self, region, rungs, rungs)
+  }
+
+  best = try enough.min_by(each => each.rank())
+  hope = Loosening {
+    rungs: region.floor,
+    effort: Effort(best.cost) * effort_per_cost + best.climbed,
+    count: best.count,
+  }
+
+  prove @bounds(hope, region) by { gentlest_prospect_bounds(self, region, enough, best, hope) }
+  hope
+}
+
 // Splits on the ladder that keeps the most records out. The region climbs it, and the part that
-// stays below is returned.
-fn Search.split(self, edit region: Region, demand: [List<Size>]) -> Region {
+// stays below is returned. If it can only win a tie, it splits on the first ladder that keeps any
+// out, so that the winners are found before the rest.
+fn Search.split(self, edit region: Region, demand: [List<Size>], is_tied: Bool) -> Region {
   proved require @is_sound(),
     @is_stocked(region),
     is_demand_of(demand, @groups, @efforts, region.candidates)
@@ -244,9 +303,8 @@ fn Search.split(self, edit region: Region, demand: [List<Size>]) -> Region {
     if (old region).has(rungs) and @is_missing(rungs) { region.has(rungs) or result.has(rungs) }
   }
 
-  ladder = List
-      .filled_by(demand.size, at => demand[at][region.floor[at] + 1..].sum())
-      .find_max_by(kept_out => kept_out)
+  kept_out = List.filled_by(demand.size, at => demand[at][region.floor[at] + 1..].sum())
+  ladder = kept_out.find_max_by(count => if is_tied { Int(count > 0) } else { count })
     else panic("only a ladder can keep a record out")
   highest = demand[ladder].find_last_where(count => count > 0) else panic("there are candidates")
 
@@ -388,16 +446,6 @@ fn Search.raise_floor(self, edit region: Region, demand: [List<Size>]) -> Bool {
   has_risen
 }
 
-fn Search.count_within(self, region: Region, rungs: [Size]) -> Size {
-  proved require every group in @groups { group.needs.size == rungs.size }
-  claim result == returned_from(@groups, region.candidates, rungs)
-
-  region.candidates.sum(at => {
-    group = @groups[at]
-    if every ladder, need in group.needs { need <= rungs[ladder] } { group.count } else { 0 }
-  })
-}
-
 // Keeps the region's floor if it can't be tightened, and is among the best so far.
 fn Search.consider_floor(edit self, region: Region) {
   proved require @is_sound(), @is_stocked(region), not @is_superseded(region.floor)
@@ -425,13 +473,13 @@ fn Search.consider_floor(edit self, region: Region) {
     var tighter = copy region.floor
     tighter[ladder] = rung - 1
     proof candidates_suffice(self, region, region.floor, tighter)
-    if @count_within(region, tighter) >= @wanted { return }
+    if count_within(@groups, region.candidates, tighter) >= @wanted { return }
   }
 
   @add(Loosening {
     rungs: region.floor,
     effort: @effort_to_reach(region.floor, region.floor),
-    count: @count_within(region, region.floor),
+    count: count_within(@groups, region.candidates, region.floor),
   })
 }
 

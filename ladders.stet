@@ -2,6 +2,7 @@
 // conditions.
 
 import ./condition { Cost }
+import ./search { is_as_tight }
 
 // Whether there's a rung for each ladder, and it's on that ladder.
 pub spec fn is_on<T: Exact>(ladders: [List<T>], rungs: [Size]) -> Bool {
@@ -38,6 +39,20 @@ pub spec fn is_tighter_first(a: [Size], b: [Size]) -> Bool {
 
 pub proof fn tighter_first_is_transitive(a: [Size], b: [Size], c: [Size]) {
   claim if is_tighter_first(a, b) and is_tighter_first(b, c) { is_tighter_first(a, c) }
+}
+
+// What's first in that order stays so if the other is loosened.
+pub proof fn tighter_first_outlasts(a: [Size], floor: [Size], rungs: [Size]) {
+  require is_as_tight(floor, rungs)
+  claim floor == rungs or is_tighter_first(floor, rungs)
+  claim if is_tighter_first(a, floor) { is_tighter_first(a, rungs) }
+
+  spec first = range_list(0, floor.size).find_where(at => floor.get(at) != rungs.get(at))
+  prove if first is some(at) {
+    floor[at] < rungs[at] and every i in 0..at { floor[i] == rungs[i] }
+  }
+
+  tighter_first_is_transitive(a, floor, rungs)
 }
 
 // The later of the two rungs on each ladder.

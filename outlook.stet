@@ -24,7 +24,7 @@ pub data Prospect {
   count: Size = 0,
   // Whether they could return one of the groups that are sought.
   has_sought: Bool = false,
-}
+} where climbed < 1 << 56  // No memory could hold more rungs.
 
 // Some records, and the rung that they need on the one ladder that they're credited to.
 type Miss { ladder: Size, rung: Size, count: Size }

@@ -23,6 +23,17 @@ internal fn demand_of<T>(
   demand
 }
 
+// Counts the candidate records that a loosening returns.
+internal fn count_within(groups: [Group], candidates: [Size], rungs: [Size]) -> Size {
+  proved require every group in groups { group.needs.size == rungs.size }
+  claim result == returned_from(groups, candidates, rungs)
+
+  candidates.sum(at => {
+    group = groups[at]
+    if every ladder, need in group.needs { need <= rungs[ladder] } { group.count } else { 0 }
+  })
+}
+
 // Returns the first rung from `start` on that admits enough records, given how many need each.
 pub fn first_with_enough(counts: [Size], start: Size, wanted: Size) -> Size {
   claim start <= result < counts.size

@@ -34,6 +34,7 @@ proof fn is_an_order(loosenings: [Loosening]) {
 proof fn top_is_worst(best: [Loosening]) {
   require is_heap(best, is_harsher)
   claim every at in 0..best.size { best[at].effort <= best[0].effort }
+  claim every at in 0..best.size { not is_gentler(best[0], best[at]) }
 }
 
 // What holds between any two steps of a search.
@@ -45,6 +46,7 @@ spec fn Search.is_sound(self) -> Bool {
       ladder.size > 0 and every effort in ladder { effort >= 0 }
     })
     and grows_with_rungs(@efforts)
+    and adds_up(@efforts, @costs)
     and are_ladders(@costs)
     and @costs.size == @efforts.size
     and (every at, ladder in @efforts { ladder.size == @costs[at].size })
@@ -105,6 +107,14 @@ spec fn Search.prefers(self, a: [Size], b: [Size]) -> Bool {
 // Whether this pass has yet to find the loosening.
 spec fn Search.is_missing(self, rungs: [Size]) -> Bool {
   is_on(@efforts, rungs) and is_tight(@groups, rungs, @wanted) and not @is_settled(rungs)
+}
+
+// Whether the loosening is at least as loose as the hope, and does no better.
+spec fn Search.is_bound(self, hope: Loosening, rungs: [Size]) -> Bool {
+  is_as_tight(hope.rungs, rungs)
+    and hope.effort <= total_effort(@efforts, rungs)
+    and (hope.effort < total_effort(@efforts, rungs)
+      or hope.count >= count_returned(@groups, rungs))
 }
 
 spec fn Search.may_add(self, added: Loosening) -> Bool {

@@ -36,6 +36,16 @@ spec fn grows_with_rungs(efforts: [List<Effort>]) -> Bool {
   }
 }
 
+spec fn adds_up(efforts: [List<Effort>], costs: [List<Cost>]) -> Bool {
+  opaque
+  every rungs: List<Size> {
+    if is_on(costs, rungs) {
+      total_effort(efforts, rungs) == total_cost(costs, rungs) * effort_per_cost + rungs.sum()
+        and 0 <= rungs.sum() < effort_per_cost
+    }
+  }
+}
+
 // Whether less effort means a lower cost, or the same cost and fewer rungs.
 spec fn orders_by_cost(efforts: [List<Effort>], costs: [List<Cost>]) -> Bool {
   every a: List<Size> {
@@ -56,7 +66,7 @@ proof fn looser_takes_more_effort(efforts: [List<Effort>], costs: [List<Cost>]) 
 
 proof fn cost_outweighs_rungs(efforts: [List<Effort>], costs: [List<Cost>]) {
   require are_efforts_of(efforts, costs), costs.sum(ladder => ladder.size) < effort_per_cost
-  claim orders_by_cost(efforts, costs)
+  claim adds_up(efforts, costs) and orders_by_cost(efforts, costs)
 
   prove every rungs: List<Size> {
     if is_on(costs, rungs) {

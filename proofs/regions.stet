@@ -2,9 +2,12 @@
 
 part of gentlest
 
-import ../ladders { is_on, looser_of }
+import ../ladders {
+  is_on, looser_of, total_cost, tighter_first_is_transitive, tighter_first_outlasts,
+}
 import ../limits { returned_can_be_reached, tighter_is_within }
 import ../needs { Group, count_returned }
+import ../outlook { Prospect }
 import ../search { is_as_tight, is_rising }
 import ../tally {
   admitted_by, candidates_count_once, demand_adds_up, has_all_returned, needing, records_in,
@@ -147,6 +150,90 @@ proof fn superseded_is_settled(state: Search, known: Loosening, whole: Region, r
       }
     }
   }
+}
+
+spec fn Search.bounds(self, hope: Loosening, region: Region) -> Bool {
+  every rungs: List<Size> {
+    if region.has(rungs) and @is_missing(rungs) { @is_bound(hope, rungs) }
+  }
+}
+
+spec fn Search.is_as_good(self, prospect: Prospect, rungs: [Size]) -> Bool {
+  prospect.is_as_gentle(total_cost(@costs, rungs), rungs.sum())
+    and prospect.count >= count_returned(@groups, rungs)
+}
+
+proof fn gentlest_prospect_bounds(
+  state: Search,
+  region: Region,
+  all: [Prospect],
+  best: Prospect,
+  hope: Loosening,
+) {
+  require state.is_sound(), hope.rungs == region.floor, hope.count == best.count
+  require hope.effort == best.cost * effort_per_cost + best.climbed
+  require every each in all {
+    best.is_as_gentle(each.cost, each.climbed)
+      and (best.cost != each.cost or best.climbed != each.climbed or best.count >= each.count)
+  }
+
+  require every rungs: List<Size> {
+    if region.has(rungs) and state.is_missing(rungs) {
+      any each in all { state.is_as_good(each, rungs) }
+    }
+  }
+
+  claim every rungs: List<Size> {
+    if region.has(rungs) and state.is_missing(rungs) { state.is_bound(hope, rungs) }
+  } by {
+    prove is_on(state.costs, rungs)
+    prove total_effort(state.efforts, rungs)
+      == total_cost(state.costs, rungs) * effort_per_cost + rungs.sum()
+    prove best.is_as_gentle(total_cost(state.costs, rungs), rungs.sum())
+    prove best.climbed < effort_per_cost or best.cost < total_cost(state.costs, rungs)
+  }
+}
+
+proof fn over_budget_is_settled(
+  before: Search,
+  after: Search,
+  others: [Region],
+  region: Region,
+  hope: Loosening,
+) {
+  require before.is_sound(), before.is_covered_by(others + [region])
+  require before.bounds(hope, region), hope.effort > before.budget
+  require identical(after, Search { ..before, least_refused: after.least_refused })
+  require after.least_refused is not none
+  claim after.is_sound() and after.is_covered_by(others)
+
+  prove after.follows(before)
+  prove every rungs: List<Size> {
+    if region.has(rungs) { not after.is_missing(rungs) }
+  }
+
+  narrowing_keeps_cover(before, after, others, region, [])
+}
+
+// If the worst of a full list is gentler than the hope, then all of them beat the whole region.
+proof fn beaten_is_settled(state: Search, region: Region, hope: Loosening) {
+  require state.is_sound(), state.bounds(hope, region), state.best.size == state.limit
+  require is_gentler(state.best.items()[0], hope)
+  claim every rungs: List<Size> {
+    if region.has(rungs) { not state.is_missing(rungs) }
+  } by {
+    if state.is_missing(rungs) {
+      spec worst = state.best.items()[0]
+      tighter_first_outlasts(worst.rungs, hope.rungs, rungs)
+      prove state.prefers(worst.rungs, rungs)
+      prove every known in state.best.items() { state.prefers(known.rungs, rungs) } by {
+        tighter_first_is_transitive(known.rungs, worst.rungs, rungs)
+      }
+    }
+  }
+
+  is_an_order(state.best.items())
+  top_is_worst(state.best.items())
 }
 
 // Counting just the candidates never gives too many. It's exact for an unsettled loosening in the
