@@ -44,21 +44,24 @@ pub fn is_worthwhile(
   kept_out: Int,
   work: Int,
 ) -> Bool {
-  // It takes about as long as trying every two steps, so there must be more combinations than that.
+  // Prospects are too hopeful to be of use if records often miss several ladders.
+  var misses = 0
+  for ladder, counts in demand { misses += counts[floor[ladder] + 1..].sum() }
+  if 8 * misses > 9 * kept_out { return false }
+
+  // Finding them takes about as long as trying every pair of steps, so there have to be more
+  // combinations than that. The numbers here come from timing bench/main.stet and test/ties.stet.
   if allowance.max_loosened is some(most) and most <= 2 { return false }
-  var steps = 0, combinations = 1.0, misses = 0
+  var steps = 0.0, combinations = 1.0
   for ladder, counts in demand {
-    above = counts[floor[ladder] + 1..]
-    needed = above.count(count => count > 0)
+    needed = F64(counts[floor[ladder] + 1..].count(count => count > 0))
     steps += needed
-    combinations *= F64(needed + 1)
-    misses += above.sum()
+    combinations *= needed + 1.0
   }
 
-  // It counts too many to be of use if records often miss several ladders. And it waits until a
-  // pass has proved slow, since many that have a great number of combinations end at once.
-  pairs = F64(steps) * F64(steps)
-  combinations > pairs and 2 * misses <= 3 * kept_out and F64(work) > 200.0 * pairs
+  // Even then a pass may end at once, so this waits until it has proved slow.
+  pairs = steps * steps
+  combinations > max(pairs, 4000.0) and F64(work) > 200.0 * pairs
 }
 
 // Returns prospects such that each loosening from the floor up, within the allowance, has one

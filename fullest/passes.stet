@@ -3,7 +3,8 @@
 // A group's leader is the first loosening, in the order of partial offers, that returns it. Going
 // down that order keeps just the leaders of near misses, so one branch and bound finds many offers.
 // A pass only looks for leaders that are within some slack of the fullest. The slack starts at
-// nothing, and grows until enough have been found.
+// nothing, and grows until enough have been found. If a pass is slow, it also works out the best
+// that a region could do, which lets it pass over those that only tie.
 
 part of fullest
 
@@ -11,8 +12,9 @@ import ../condition { Cost }
 import ../ladders { is_on, looser_of }
 import ../limits { Limits, can_reach, returned_can_be_reached }
 import ../needs { Group, count_returned }
+import ../outlook { Prospect }
 import ../search { is_as_tight }
-import ../tally { demand_of, first_with_enough, is_demand_of }
+import ../tally { count_within, demand_of, first_with_enough, is_demand_of }
 
 // The loosenings that are at least as loose as `floor`, and only return groups in `candidates`.
 type Region { floor: List<Size>, candidates: List<Size> }
@@ -122,15 +124,17 @@ fn Search.run_pass(edit self) {
     },
   ]
 
+  var work = 0
   while pending.pop() is some(region) {
     invariant @has_task_of(old self) and @is_sound() and @is_covered_by(pending)
 
-    @explore(region, edit pending)
+    work += region.candidates.size * @costs.size
+    @explore(region, edit pending, work)
   }
 }
 
 // Rules a region out, takes its best loosening, or adds smaller regions to `pending`.
-fn Search.explore(edit self, take region: Region, edit pending: List<Region>) {
+fn Search.explore(edit self, take region: Region, edit pending: List<Region>, work: Int) {
   proved require @is_sound(), @is_covered_by(pending + [region])
   claim @has_task_of(old self) and @is_sound() and @is_covered_by(pending)
 
@@ -159,10 +163,72 @@ fn Search.explore(edit self, take region: Region, edit pending: List<Region>) {
     return
   }
 
+  least = count_within(@groups, region.candidates, region.floor)
+  if outlook.is_worthwhile(@allowance, region.floor, demand, most - least, work) {
+    if not @may_lead(region) { return }
+
+    // Going in the order of the tie-break finds the winners of ties before the rest.
+    tighter = @split(edit region, demand, most, in_order: true)
+    pending.push(region)
+    pending.push(tighter)
+    return
+  }
+
   // The part that climbs is explored first, since it tends to raise the cutoff sooner.
-  stays = @split(edit region, demand, most)
+  stays = @split(edit region, demand, most, in_order: false)
   pending.push(stays)
   pending.push(region)
+}
+
+// Returns false if the region's prospects show that it has no better leader for any new group.
+fn Search.may_lead(self, region: Region) -> Bool {
+  proved require @is_sound(), @is_well_formed(region)
+  claim result or every rungs: List<Size> { not (@is_in(region, rungs) and @is_missing(rungs)) }
+
+  // The best prospect that returns a sought group may not return the others, which would then have
+  // to make do with less. So this asks again once it has given up on some.
+  var sought = region.candidates.filter(at => @is_new[at])
+  while sought.size > 0 {
+    invariant @has_all_unled(region, sought)
+
+    hope = @hope_for(region, sought) else return false
+    if hope.count < @cutoff { return false }
+    spec before = sought
+    sought_size = sought.size
+    sought.retain(at => not (@leaders[at] is some(known) and known.beats(hope, region.floor)))
+    proof beaten_are_led(self, region, hope, before, sought)
+    if sought.size == sought_size { return true }
+  }
+
+  false
+}
+
+// Returns the fullest of the region's prospects that could return one of the sought groups.
+fn Search.hope_for(self, region: Region, sought: [Size]) -> Prospect? {
+  proved require @is_sound(), @is_well_formed(region)
+  claim every rungs: List<Size> {
+    if @returns_sought(region, sought, rungs) { result is some(hope) and @is_bound(hope, rungs) }
+  }
+
+  all = outlook.prospects(@groups, @costs, @allowance, region.floor, region.candidates, sought)
+  hopes = all.filter(each => each.has_sought)
+  prove every rungs: List<Size> {
+    if @returns_sought(region, sought, rungs) {
+      any each in hopes { @is_bound(each, rungs) }
+    }
+  } by {
+    sought_is_counted(self, region, sought, rungs)
+  }
+
+  hopes.min_by(each => (-each.count, each.cost, each.climbed))
+}
+
+// Whether this goes no later than any loosening from the floor up that does no better than the
+// hope.
+fn Loosening.beats(self, hope: Prospect, floor: [Size]) -> Bool {
+  claim if @rungs.size == floor.size { result == @is_before(hope, floor) }
+
+  (-@count, @cost, @rungs.sum(), @rungs[..]) <= (-hope.count, hope.cost, hope.climbed, floor)
 }
 
 // Drops the groups that no loosening in the region can return within the allowance.
@@ -293,9 +359,16 @@ fn Search.nominate(edit self, region: Region, take loosening: Loosening) {
   }
 }
 
-// Splits on the ladder that keeps the most records out, at the rung that lets half of those in. The
-// region climbs to that rung, and the part that stays below it is returned.
-fn Search.split(self, edit region: Region, demand: [List<Size>], most: Size) -> Region {
+// Splits on the ladder that keeps the most records out, or with `in_order` the first that keeps any
+// out, at the rung that lets half of those in. The region climbs to that rung, and the part that
+// stays below it is returned.
+fn Search.split(
+  self,
+  edit region: Region,
+  demand: [List<Size>],
+  most: Size,
+  in_order: Bool,
+) -> Region {
   proved require @is_well_formed(region), is_demand_of(demand, @groups, @costs, region.candidates)
   claim @is_well_formed(region) and @is_well_formed(result)
   claim every rungs: List<Size> {
@@ -303,7 +376,8 @@ fn Search.split(self, edit region: Region, demand: [List<Size>], most: Size) -> 
   }
 
   kept_out = List.filled_by(demand.size, at => demand[at][region.floor[at] + 1..].sum())
-  ladder = kept_out.find_max_by(count => count) else panic("only a ladder can keep a record out")
+  ladder = kept_out.find_max_by(count => if in_order { Int(count > 0) } else { count })
+    else panic("only a ladder can keep a record out")
   rung = first_with_enough(demand[ladder], region.floor[ladder], Size(most - kept_out[ladder] / 2))
   stays = Region {
     floor: region.floor,

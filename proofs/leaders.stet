@@ -2,9 +2,10 @@
 
 part of fullest
 
-import ../ladders { are_ladders, is_on, total_cost }
+import ../ladders { are_ladders, is_on, is_tighter_first, tighter_first_outlasts, total_cost }
 import ../limits { is_within }
 import ../needs { Group, count_returned }
+import ../outlook { Prospect }
 import ../search { is_as_tight, is_rising }
 import ../tally {
   candidates_count_once, demand_adds_up, has_all_returned, is_demand_of, records_in, returned_from,
@@ -108,6 +109,84 @@ proof fn rung_admits(
 
   candidates_count_once(state.groups, region.candidates, rungs)
   demand_adds_up(state.groups, region.candidates, demand[ladder], ladder, end)
+}
+
+// Whether the loosening is in the region, is allowed, and returns one of the sought groups.
+spec fn Search.returns_sought(self, region: Region, sought: [Size], rungs: [Size]) -> Bool {
+  @allows(rungs)
+    and @is_in(region, rungs)
+    and any at in sought { at < @groups.size and is_as_tight(@groups[at].needs, rungs) }
+}
+
+// Whether each new group that the region could give a better leader is still sought.
+spec fn Search.has_all_unled(self, region: Region, sought: [Size]) -> Bool {
+  every rungs: List<Size> {
+    every at, group in @groups {
+      if @allows(rungs)
+          and @is_in(region, rungs)
+          and is_as_tight(group.needs, rungs)
+          and at < @is_new.size
+          and @is_new[at] {
+        @is_led(at, rungs) or any each in sought { each == at }
+      }
+    }
+  }
+}
+
+// Whether the loosening does no better than the hope.
+spec fn Search.is_bound(self, hope: Prospect, rungs: [Size]) -> Bool {
+  hope.count > count_returned(@groups, rungs)
+    or (hope.count == count_returned(@groups, rungs)
+      and hope.is_as_gentle(total_cost(@costs, rungs), rungs.sum()))
+}
+
+spec fn Loosening.is_before(self, hope: Prospect, floor: [Size]) -> Bool {
+  if @count != hope.count { return @count > hope.count }
+  if @cost != hope.cost { return @cost < hope.cost }
+  if @rungs.sum() != hope.climbed { return @rungs.sum() < hope.climbed }
+  @rungs == floor or is_tighter_first(@rungs, floor)
+}
+
+proof fn sought_is_counted(state: Search, region: Region, sought: [Size], rungs: [Size]) {
+  require state.is_sound(),
+    state.is_well_formed(region),
+    state.returns_sought(region, sought, rungs)
+  claim returned_from(state.groups, region.candidates, rungs) == count_returned(state.groups, rungs)
+  claim returned_from(state.groups, sought, rungs) > 0
+
+  candidates_count_once(state.groups, region.candidates, rungs)
+}
+
+proof fn beaten_are_led(
+  state: Search,
+  region: Region,
+  hope: Prospect,
+  before: [Size],
+  after: [Size],
+) {
+  require state.has_all_unled(region, before)
+  require every rungs: List<Size> {
+    if state.returns_sought(region, before, rungs) { state.is_bound(hope, rungs) }
+  }
+
+  require every at in before {
+    after.has(at)
+      or (state.leaders.get(at) is some(leader)
+        and leader is some(known)
+        and known.is_before(hope, region.floor))
+  }
+
+  claim state.has_all_unled(region, after)
+
+  prove every rungs: List<Size> {
+    every at in before {
+      if state.returns_sought(region, before, rungs) { after.has(at) or state.is_led(at, rungs) }
+    }
+  } by {
+    if state.leaders.get(at) is some(leader) and leader is some(known) {
+      tighter_first_outlasts(known.rungs, region.floor, rungs)
+    }
+  }
 }
 
 spec fn returns_all(groups: [Group], candidates: [Size], rungs: [Size]) -> Bool {
