@@ -41,17 +41,23 @@ pub proof fn tighter_first_is_transitive(a: [Size], b: [Size], c: [Size]) {
   claim if is_tighter_first(a, b) and is_tighter_first(b, c) { is_tighter_first(a, c) }
 }
 
+pub proof fn tighter_first_is_total(a: [Size], b: [Size]) {
+  require a.size == b.size
+  claim a == b or is_tighter_first(a, b) or is_tighter_first(b, a)
+
+  spec first = range_list(0, a.size).find_where(at => a.get(at) != b.get(at))
+  prove if first is some(at) {
+    a[at] != b[at] and every i in 0..at { a[i] == b[i] }
+  }
+}
+
 // What's first in that order stays so if the other is loosened.
 pub proof fn tighter_first_outlasts(a: [Size], floor: [Size], rungs: [Size]) {
   require is_as_tight(floor, rungs)
   claim floor == rungs or is_tighter_first(floor, rungs)
   claim if is_tighter_first(a, floor) { is_tighter_first(a, rungs) }
 
-  spec first = range_list(0, floor.size).find_where(at => floor.get(at) != rungs.get(at))
-  prove if first is some(at) {
-    floor[at] < rungs[at] and every i in 0..at { floor[i] == rungs[i] }
-  }
-
+  tighter_first_is_total(floor, rungs)
   tighter_first_is_transitive(a, floor, rungs)
 }
 

@@ -3,7 +3,7 @@
 part of outlook
 
 import ../condition { Cost }
-import ../ladders { cost_at }
+import ../ladders { cost_at, total_cost }
 import ../limits { Limits, count_loosened, is_within }
 
 // A prospect, with numbers of any size.
@@ -124,6 +124,23 @@ proof fn totals_grow(
   claim next == totals_up_to(costs, misses, sought, rungs, ladder)
     .plus(totals_of(costs[ladder], misses, sought, ladder, rungs[ladder]))
   claim allowance.allow(next.cost, next.loosened)
+
+  // These steps keep the proof short, since each caller with a claim has to find it again.
+  credits_grow(misses, rungs, ladder)
+  credits_grow(sought, rungs, ladder)
+  prove next.cost <= total_cost(costs, rungs)
+  prove next.loosened <= count_loosened(rungs)
+  spec so_far = totals_up_to(costs, misses, sought, rungs, ladder)
+  prove next.cost == so_far.cost + costs[ladder][rungs[ladder]]
+  prove next.climbed == so_far.climbed + rungs[ladder]
+  prove next.loosened == so_far.loosened + if rungs[ladder] > 0 { 1 } else { 0 }
+}
+
+proof fn credits_grow(misses: [Miss], rungs: [Size], ladder: Int) {
+  require 0 <= ladder < rungs.size
+  claim credited_before(misses, rungs, ladder + 1)
+    == credited_before(misses, rungs, ladder) + credited(misses, ladder, rungs[ladder])
+  claim credited_before(misses, rungs, ladder) >= 0 and credited(misses, ladder, rungs[ladder]) >= 0
 }
 
 proof fn sum_is_matched(

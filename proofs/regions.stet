@@ -3,7 +3,8 @@
 part of gentlest
 
 import ../ladders {
-  is_on, looser_of, total_cost, tighter_first_is_transitive, tighter_first_outlasts,
+  is_on, looser_of, total_cost, tighter_first_is_total, tighter_first_is_transitive,
+  tighter_first_outlasts,
 }
 import ../limits { returned_can_be_reached, tighter_is_within }
 import ../needs { Group, count_returned }
@@ -222,18 +223,28 @@ proof fn beaten_is_settled(state: Search, region: Region, hope: Loosening) {
   claim every rungs: List<Size> {
     if region.has(rungs) { not state.is_missing(rungs) }
   } by {
-    if state.is_missing(rungs) {
-      spec worst = state.best.items()[0]
-      tighter_first_outlasts(worst.rungs, hope.rungs, rungs)
-      prove state.prefers(worst.rungs, rungs)
-      prove every known in state.best.items() { state.prefers(known.rungs, rungs) } by {
-        tighter_first_is_transitive(known.rungs, worst.rungs, rungs)
-      }
-    }
+    if state.is_missing(rungs) { bound_is_beaten(state, hope, rungs) }
   }
+}
 
+proof fn bound_is_beaten(state: Search, hope: Loosening, rungs: [Size]) {
+  require state.is_sound(), state.is_bound(hope, rungs), is_on(state.efforts, rungs)
+  require state.best.size > 0, is_gentler(state.best.items()[0], hope)
+  claim every known in state.best.items() { state.prefers(known.rungs, rungs) }
+
+  // These steps keep the proof short, since each caller with a claim has to find it again.
+  spec worst = state.best.items()[0]
+  prove state.is_measured(worst) and worst.rungs.size == hope.rungs.size
+  tighter_first_outlasts(worst.rungs, hope.rungs, rungs)
+  prove state.prefers(worst.rungs, rungs)
   is_an_order(state.best.items())
   top_is_worst(state.best.items())
+  prove every known in state.best.items() { state.prefers(known.rungs, rungs) } by {
+    prove state.is_measured(known) and not is_gentler(worst, known)
+    tighter_first_is_total(known.rungs, worst.rungs)
+    prove known.rungs == worst.rungs or state.prefers(known.rungs, worst.rungs)
+    tighter_first_is_transitive(known.rungs, worst.rungs, rungs)
+  }
 }
 
 // Counting just the candidates never gives too many. It's exact for an unsettled loosening in the
