@@ -13,7 +13,7 @@ A full offer has as many records as I asked for, and a partial one has fewer. `s
 8. No cheaper full offer within my limits is kept from me while a dearer one is shown.
 9. I'm never offered more cost, or more loosened conditions, than I allowed.
 10. I only get partial offers when nothing within my limits has enough, and never beside full ones. The first has as many records as my limits allow, and each shows me something new.
-11. The package never blocks my release, whatever my records are, whatever my tests compute and whichever kinds of rung I use, unless my program says `must not panic`. If one of my tests stops the program, it stops with my own error.
+11. The package never blocks my release, whatever my records are, whatever my tests compute and whichever kinds of rung I use. If one of my tests stops the program, it stops with my own error. There are two exceptions. A program that says `must not panic` needn't release. And if one of my tests calls the package on the same type of record, the only rule of the package's that my claims are sure to be able to use is that I get at most `max_offers`. To use the others, I have that test call `condition.rungs[0].matches(record)`, or wrap the record in another type.
 12. The featured records that an offer lists are just those of its near misses that I featured, each once.
 13. If I feature nothing, I get the answer that I'd get if there were no featuring.
 14. No test of mine is given a record that an earlier mandatory condition rejects.

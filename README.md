@@ -251,11 +251,12 @@ Of the rest:
 - They take each rung's test, label and cost as given, so they can't tell whether a label describes its test.
 - They're checked for Int records with tests that may accept, reject or panic on any record (proved.stet), and for the programs in this folder. The code that picks the offers never sees a record, so its proofs hold for every type of record.
 - Your own `stet prove` or `stet release` proves none of them again, unless a claim or a `must` line of yours leads to the package. It then proves those that it needs with your records and tests, which takes about half a minute the first time.
-- They're about calls that return. That a call ends and doesn't panic is only tested, so a program that says `must not panic` can't be released if it asks for offers. One that says `must only panic explicitly` can.
+- If one of your tests calls the package on the same type of record, your program releases, and your claims can use the rule that there are at most `max_offers` offers. One that needs any other rule here may be refused, since Stet can't reason about a test's answers from inside a call that the test makes. To use them all, have the test run the other condition's rung itself, as in `budget.rungs[0].matches(shoe)`. Or make that a condition on another type, such as `data Inner { shoe: Shoe }`, and then it can make any call.
+- They're about calls that return. That a call ends and doesn't panic is only tested, so a program that says `must not panic` can't be released if it asks for offers. One that says `must only panic explicitly` can, though it has to prove its own indexes, or write `shoes.get(at) else panic("…")`.
 - Speed is only measured. A search with many offers of equal cost can take far longer than the times above, as REVIEWS.md shows.
 
 **Checked on every call:** `results` panics on rungs that are off their ladders or loosen a mandatory condition.
 
 **Only tested:** that no test is given a record that an earlier mandatory condition rejects, that `ranges` and `categories` build the rungs that you describe, the taxonomy, and which condition and rung a refusal names. Whole searches, with and without limits and featured records, and including ones made by those builders, are compared with a model that tries every combination of rungs. That moving several partial offers at once wouldn't get a featured one higher is also only tested.
 
-That your program releases is only tested too. The scripts test/release_*.py add the package to projects of their own, and prove, release and run them. They cover the three examples above, every mix of kinds of rung, five types of record, and tests that could panic or never end. `stet test --scripts` runs them, and needs Python 3. slow/release_shops_with_claims.py, which is run by hand, tries each mix again with claims that rest on the package's.
+That your program releases is only tested too. The scripts test/release_*.py add the package to projects of their own, and prove, release and run them. They cover the three examples above, every mix of kinds of rung, five types of record, tests that could panic, never end or call the package, and every call under `must only panic explicitly`. `stet test --scripts` runs them, and needs Python 3. The scripts in slow/, which are run by hand, try each mix again with claims that rest on the package's, and each call from inside a test.

@@ -87,10 +87,9 @@ internal fn order_partial(
   featured: [Size],
   record_count: Size,
 ) -> List<Offer> {
-  proved require each_adds_a_near_miss(offers), every each in offers { is_rising(each.near_misses) }
   claim keeps_each_order(result, old offers, featured)
   claim have_same_offers(result, old offers)
-  claim each_adds_a_near_miss(result)
+  claim if each_adds_a_near_miss(old offers) { each_adds_a_near_miss(result) }
   claim if result.size > 0 { result[0].count >= (old offers)[0].count }
   claim are_as_far_up(result, featured)
   claim if every each in result { not shows_featured(each, featured) } { result == old offers }
@@ -104,6 +103,7 @@ internal fn order_partial(
   for at in reverse 0..offers.size {
     invariant at <= end <= offers.size and have_same_offers(offers, old offers)
     invariant is_settled(offers, featured, at, end)
+    invariant if each_adds_a_near_miss(old offers) { each_adds_a_near_miss(offers) }
 
     if is_featured(offers[at], featured) { continue }
     while end > at + 1 and not can_go_last(offers[..end], at, times_shown) {
@@ -141,7 +141,6 @@ fn can_go_last(offers: [Offer], at: Size, times_shown: [Int]) -> Bool {
 }
 
 fn count_showings(offers: [Offer], record_count: Size) -> List<Int> {
-  proved require every each in offers { is_rising(each.near_misses) }
   claim are_showings(result, offers)
 
   var times_shown = List.filled(record_count, 0)
@@ -151,10 +150,14 @@ fn count_showings(offers: [Offer], record_count: Size) -> List<Int> {
 }
 
 fn add_showings(edit times_shown: List<Int>, offer: Offer, change: Int) {
-  proved require is_rising(offer.near_misses)
+  require every at in 1..offer.near_misses.size {
+    offer.near_misses[at - 1] < offer.near_misses[at]
+  }
+
   claim times_shown.size == (old times_shown).size and every position, times in times_shown {
     times == (old times_shown)[position] + if offer.near_misses.has(position) { change } else { 0 }
   }
 
+  prove is_rising(offer.near_misses)
   for position in offer.near_misses { times_shown[position] += change }
 }

@@ -87,7 +87,8 @@ internal fn find(
   allowance: Limits,
   max_cells: Size,
 ) -> List<List<Size>> {
-  proved require is_task(groups, costs)
+  require needs.are_on(groups, costs)
+  proved require are_ladders(costs)
   claim result.size <= limit and are_kept(groups, costs, allowance, result)
   claim result.size == limit or shows_all(groups, costs, allowance, result)
 

@@ -79,8 +79,8 @@ internal fn find(
   limit: Size,
   allowance: Limits = Limits {},
 ) -> List<List<Size>> {
-  require wanted > 0, limit > 0
-  proved require are_ladders(costs), every group in groups { is_on(costs, group.needs) }
+  require wanted > 0, limit > 0, needs.are_on(groups, costs)
+  proved require are_ladders(costs)
   claim result.size <= limit
   claim every rungs in result {
     is_within(allowance, costs, rungs) and is_tight(groups, rungs, wanted)

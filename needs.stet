@@ -1,6 +1,7 @@
 // Works out the rung that each record needs on each ladder.
 
-import ./condition { Condition, NotLooser }
+import ./condition { Condition, Cost, NotLooser }
+import ./ladders { is_on }
 import ./search { count_passing, is_allowed, is_as_tight, is_never_lost, passes }
 
 // Some records that need the same rungs, so that any search returns all of them or none.
@@ -13,6 +14,17 @@ pub spec fn Group.returned_by(self, rungs: [Size]) -> Int {
 
 pub spec fn count_returned(all: [Group], rungs: [Size]) -> Int {
   all.sum(group => group.returned_by(rungs))
+}
+
+// Whether each group has a record, and needs a rung of each of these ladders.
+pub fn are_on(all: [Group], costs: [List<Cost>]) -> Bool {
+  claim result == every group in all { is_on(costs, group.needs) and group.count > 0 }
+
+  all.all(group => {
+    group.count > 0
+      and group.needs.size == costs.size
+      and every at, rung in group.needs { rung < costs[at].size }
+  })
 }
 
 // The searches that return the record are just those that are at least as loose as `needs`, which

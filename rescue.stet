@@ -129,9 +129,13 @@ pub fn suggest<R>(
     every each in offers { is_just_enough(records, conditions, each.rungs, wanted) }
   }
 
-  // There's at least one offer and no more than were asked for. They're in order, and none repeats.
+  // There are no more offers than were asked for. This says nothing of the tests, and stands alone
+  // so that a caller can use it even if one of those calls this package (AGENTS.md).
+  claim if succeeds and result is :offers(offers) { offers.size <= max_offers }
+
+  // There's at least one offer. They're in order, and none repeats.
   claim if succeeds and result is :offers(offers) {
-    1 <= offers.size <= max_offers and every later in 0..offers.size {
+    offers.size >= 1 and every later in 0..offers.size {
       every earlier in 0..later {
         offers[earlier].rungs != offers[later].rungs
           and is_listed_before(records, conditions, featured, offers[earlier], offers[later])
@@ -268,10 +272,14 @@ pub fn suggest_within<R>(
   claim (succeeds and result is :enough(_)) == (exact >= wanted)
   claim if succeeds and result is :enough(count) { count == exact }
 
-  // An offer of either kind is true to its word, and there are from one to as many as were asked
-  // for.
+  // There are no more offers than were asked for. This stands alone, as it does for `suggest`.
   claim if succeeds and result is :full_offers(offers) | :partial_offers(offers, _) {
-    1 <= offers.size <= max_offers and every each in offers { is_true(each, records, conditions) }
+    offers.size <= max_offers
+  }
+
+  // There's at least one offer, and each is true to its word.
+  claim if succeeds and result is :full_offers(offers) | :partial_offers(offers, _) {
+    offers.size >= 1 and every each in offers { is_true(each, records, conditions) }
   }
 
   // It never asks the shopper for more than they allowed.
@@ -393,8 +401,7 @@ fn offer_full<R>(
   chosen: [List<Size>],
   featured: [Size],
 ) -> List<Offer> {
-  proved require every rungs in chosen { is_allowed(conditions, rungs) }
-  proved require every later in 0..chosen.size {
+  spec is_in_order = every later in 0..chosen.size {
     every earlier in 0..later {
       goes_before(records, conditions, chosen[earlier], chosen[later])
     }
@@ -409,10 +416,12 @@ fn offer_full<R>(
     any each in result { each.rungs == rungs }
   }
 
-  claim every later, each in result {
-    every earlier in 0..later {
-      result[earlier].rungs != each.rungs
-        and is_listed_before(records, conditions, featured, result[earlier], each)
+  claim if is_in_order {
+    every later, each in result {
+      every earlier in 0..later {
+        result[earlier].rungs != each.rungs
+          and is_listed_before(records, conditions, featured, result[earlier], each)
+      }
     }
   }
 
@@ -427,15 +436,24 @@ fn offer_partial<R>(
   limit: OfferLimit,
   allowance: Limits,
 ) -> List<Offer> {
-  proved require stand_for(groups, records, conditions), needs.sort_out(groups, records, conditions)
-  claim are_partial_offers(result, records, conditions, allowance, limit)
+  spec groups_are_true =
+    stand_for(groups, records, conditions) and needs.sort_out(groups, records, conditions)
+
+  claim result.size <= limit
+  claim if groups_are_true {
+    are_partial_offers(result, records, conditions, allowance, limit)
+  }
+
   claim every each in result {
     is_true(each, records, conditions) and is_within(allowance, conditions, each.rungs)
   }
 
-  claim every each in result { is_just_enough(records, conditions, each.rungs, each.count) }
-  claim each_adds_a_near_miss(result)
-  claim if result.size > 0 {
+  claim if groups_are_true {
+    every each in result { is_just_enough(records, conditions, each.rungs, each.count) }
+  }
+
+  claim if groups_are_true { each_adds_a_near_miss(result) }
+  claim if groups_are_true and result.size > 0 {
     none_has_more(records, conditions, allowance, result[0].count)
   }
 
@@ -445,16 +463,16 @@ fn offer_partial<R>(
   // A grid with a few cells for each record takes less time to fill than the records did to group.
   chosen = fullest.find(groups, costs, limit, allowance, max_cells: 4 * records.size)
   offers = describe_all(records, conditions, chosen)
-  proof kept_are_partial_offers(
-    groups, records, conditions, costs, allowance, limit, chosen, offers,
-  )
-  proof kept_are_tight_and_fullest(groups, records, conditions, costs, allowance, chosen)
-  proof new_records_are_near_misses(records, conditions, offers)
+  proof if groups_are_true {
+    kept_are_partial_offers(groups, records, conditions, costs, allowance, limit, chosen, offers)
+    kept_are_tight_and_fullest(groups, records, conditions, costs, allowance, chosen)
+    new_records_are_near_misses(records, conditions, offers)
+  }
+
   offers
 }
 
 fn describe_all<R>(records: [R], conditions: [Condition<R>], chosen: [List<Size>]) -> List<Offer> {
-  proved require every rungs in chosen { is_allowed(conditions, rungs) }
   claim result.size == chosen.size
   claim every at, each in result {
     each.rungs == chosen[at] and is_true(each, records, conditions)
@@ -481,24 +499,30 @@ fn choose<R>(
   limit: OfferLimit,
   allowance: Limits,
 ) -> List<List<Size>> {
-  proved require stand_for(groups, _records, conditions)
+  spec groups_are_true = stand_for(groups, _records, conditions)
+
   claim result.size <= limit
-  claim every rungs in result {
-    is_within(allowance, conditions, rungs) and is_just_enough(_records, conditions, rungs, wanted)
+  claim every rungs in result { is_within(allowance, conditions, rungs) }
+  claim if groups_are_true {
+    every rungs in result { is_just_enough(_records, conditions, rungs, wanted) }
   }
 
-  claim every later in 0..result.size {
-    every earlier in 0..later {
-      goes_before(_records, conditions, result[earlier], result[later])
+  claim if groups_are_true {
+    every later in 0..result.size {
+      every earlier in 0..later {
+        goes_before(_records, conditions, result[earlier], result[later])
+      }
     }
   }
 
-  claim every other: List<Size> {
-    if is_within(allowance, conditions, other)
-        and is_just_enough(_records, conditions, other, wanted) {
-      result.has(other)
-        or (result.size == limit
-          and every rungs in result { goes_before(_records, conditions, rungs, other) })
+  claim if groups_are_true {
+    every other: List<Size> {
+      if is_within(allowance, conditions, other)
+          and is_just_enough(_records, conditions, other, wanted) {
+        result.has(other)
+          or (result.size == limit
+            and every rungs in result { goes_before(_records, conditions, rungs, other) })
+      }
     }
   }
 

@@ -120,9 +120,9 @@ proof fn showings_join(a: [Offer], b: [Offer], position: Size) {
 }
 
 proof fn moving_keeps_novelty(before: [Offer], after: [Offer], from: Int, to: Int) {
-  require is_moved(before, after, from, to), each_adds_a_near_miss(before)
+  require is_moved(before, after, from, to)
   require from == to or may_go_last(before[..to + 1], from)
-  claim each_adds_a_near_miss(after)
+  claim if each_adds_a_near_miss(before) { each_adds_a_near_miss(after) }
   claim after[0].count >= before[0].count
 }
 
