@@ -7,6 +7,7 @@ import re
 import subprocess
 import sys
 import tempfile
+from contextlib import contextmanager
 from pathlib import Path
 
 PACKAGE = Path(__file__).resolve().parent.parent
@@ -26,8 +27,12 @@ def stet(folder, *arguments):
     return ran.stdout
 
 
-def release_and_run(source, has_claims=False):
-    """The program has to prove some of the package's claims just when it has claims of its own."""
+@contextmanager
+def released(source, has_claims=False):
+    """Gives the program's path.
+
+    It has to prove some of the package's claims just when it has claims of its own.
+    """
     with tempfile.TemporaryDirectory() as name:
         folder = Path(name)
         (folder / "package.stet").write_text((PACKAGE / "package.stet").read_text())
@@ -38,7 +43,12 @@ def release_and_run(source, has_claims=False):
         ours = [claim for claim in claims if claim["file"].startswith("deps/")]
         assert bool(ours) == has_claims, f"of the package's claims, it proved {ours}"
         stet(folder, "release")
-        return run(folder, folder / "out/main")
+        yield folder / "out/main"
+
+
+def release_and_run(source, has_claims=False):
+    with released(source, has_claims) as program:
+        return run(program.parent, program)
 
 
 def expect_output(source, expected, has_claims=False):
