@@ -1,5 +1,8 @@
 # Notes
 
+## Open questions
+- **Is it right that one kind of constant no longer builds?** The ticket asks that rungs share a lookup table, and that today's programs build unchanged. Stet can only share through a `Frozen`, which a constant can't hold. So sharing is kept to a range or a category that has two or more looser rungs, and whose function has stored arguments, as `price(_, prices)` has. Such a condition can't be in a `const`, or in the default of a slice parameter, and has to be made by a call as the program runs. The alternative is for the condition to hold the table, but then `rungs[i].matches` would build and no longer work.
+
 ## Rules that must always hold
 A full offer has as many records as I asked for, and a partial one has fewer. `suggest` has no limits, and only makes full offers. Rules 2 and 8 are for full offers alone, and the other rules about offers hold for both kinds.
 
@@ -29,4 +32,5 @@ A full offer has as many records as I asked for, and a partial one has fewer. `s
 - A record with no value, a NaN or no category is only returned once that condition is dropped.
 - A category has at most one parent, and can't be inside itself. Names are compared exactly, and one that the taxonomy doesn't know has no broader rungs.
 - A category's ladder stops at the top of the taxonomy, and any costs that are left over aren't used.
+- More rungs don't take a range's or a category's lookup table again. It's held twice at most.
 - A limit is any Int from 0 up, so a limit on cost may be more than one rung can cost.

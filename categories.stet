@@ -2,6 +2,7 @@
 
 pub module
 
+import ./lookup
 import ./rescue { CheaperRung, Condition, Cost }
 
 // Says which broader category each one belongs to. Names are compared exactly.
@@ -56,6 +57,16 @@ fn Taxonomy.members(self, category: Str) -> Set<Text> {
   members
 }
 
+// Returns the position of the first of these categories that each one is, or is inside.
+fn Taxonomy.rungs_needed(self, ladder: [Text]) -> Map<Text, Size> {
+  var needed = Map<Text, Size>()
+  for rung, category in reverse ladder {
+    for member in @members(category) { needed[member] = rung }
+  }
+
+  needed
+}
+
 // Makes a condition that a record's category is `asked`, or is inside it. Each cost adds a rung
 // for the next broader category, for as long as there is one, so the same costs can be used
 // wherever in the taxonomy a search starts. A record with no category is on none of these rungs.
@@ -66,16 +77,32 @@ pub fn under<R>(
   asked: Str,
   costs: [Cost],
 ) -> Condition<R> fails CheaperRung {
-  var ladder = Condition<R>.new(name, asked, is_among(_, category_of, taxonomy.members(asked)))
   lineage = taxonomy.lineage(asked)
-  for at, broader in lineage[1..].first_items(costs.size) {
-    members = taxonomy.members(broader)
-    ladder = ladder.or_else(broader, is_among(_, category_of, members), costs[at])
+  labels = lineage.first_items(costs.size + 1)
+  var tests = match lookup.of(category_of, labels.size - 1) {
+    :copied(copied) => labels.map(label => is_among(_, copied, taxonomy.members(label)))
+    :shared(shared) => {
+      needed = Frozen.of(taxonomy.rungs_needed(labels))
+      List.filled_by(labels.size, rung => is_reached(_, shared, needed, rung))
+    }
   }
 
+  var ladder = Condition<R>.new(name, asked, tests.remove(0))
+  for at, matches in take tests { ladder = ladder.or_else(labels[at + 1], matches, costs[at]) }
   ladder
 }
 
 fn is_among<R>(record: R, category_of: fn(R) -> Str?, members: Set<Text>) -> Bool {
   category_of(record) is some(category) and members.has(category)
+}
+
+fn is_reached<R>(
+  record: R,
+  shared: Frozen<fn(R) -> Str?>,
+  needed: Frozen<Map<Text, Size>>,
+  rung: Size,
+) -> Bool {
+  shared.read(category_of => {
+    category_of(record) is some(category) and needed.get(category) is some(first) and first <= rung
+  })
 }

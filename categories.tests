@@ -109,3 +109,18 @@ test "a ladder has each broader category and its own cost, at any depth" (seed: 
       == labels.find_where(label => path.starts_with(label))
   }
 }
+
+fn kind_in(product: Product, aliases: Map<Text, Text>) -> Str? { aliases.get(try product.kind) }
+
+test "rungs that share a table accept what those of a plain function do" {
+  names: List<Text> = ["fell", "trail", "road", "running", "boots", "footwear", "tents", "hats"]
+  aliases = Map.of(names, name => (name, name))
+  asked = names[each(0..8)]
+  plain = under("kind", kind, kinds(), asked, [1, 4, 9])
+  shared = under("kind", kind_in(_, aliases), kinds(), asked, [1, 4, 9])
+  expect steps(shared) == steps(plain)
+  for product in names.map(name => Product { kind: name }) + [Product { kind: none }] {
+    expect shared.rungs.map(rung => rung.matches(product))
+      == plain.rungs.map(rung => rung.matches(product))
+  }
+}

@@ -2,6 +2,7 @@
 
 pub module
 
+import ./lookup { Lookup }
 import ./rescue { CheaperRung, Condition, Cost, NotLooser }
 
 // A range includes its ends.
@@ -16,17 +17,27 @@ pub fn within<R, V: Ordered + Owned + Copy + Shown>(
   asked: Range<V>,
   wider: [(Range<V>, Cost)],
 ) -> Condition<R> fails CheaperRung | NotLooser {
-  var ladder = Condition<R>.new(name, label(asked), is_within(_, value_of, asked))
+  values = lookup.of(value_of, wider.size)
+  var ladder = Condition<R>.new(name, label(asked), is_within(_, values, asked))
   for at, (range, cost) in wider {
     narrower = if at == 0 { asked } else { wider[at - 1].0 }
     if not covers(range, narrower) { fail NotLooser { condition: name, label: label(range) } }
-    ladder = ladder.or_else(label(range), is_within(_, value_of, range), cost)
+    ladder = ladder.or_else(label(range), is_within(_, values, range), cost)
   }
 
   ladder
 }
 
-fn is_within<R, V: Ordered + Owned>(record: R, value_of: fn(R) -> V?, range: Range<V>) -> Bool {
+fn is_within<R, V: Ordered + Owned>(
+  record: R,
+  values: Lookup<fn(R) -> V?>,
+  range: Range<V>,
+) -> Bool {
+  value_of = match values {
+    :copied(function) => function
+    :shared(function) => function.value
+  }
+
   value_of(record) is some(value) and has(range, value)
 }
 

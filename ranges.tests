@@ -109,3 +109,26 @@ test "an open end has to stay open, even if the next range goes as far as its ty
   from_zero = Range<u32>.between(0, 100)
   expect within<u32, u32>("price", itself, :at_most(80), [(from_zero, 1)]) fails NotLooser { .. }
 }
+
+fn rent_in(flat: Flat, rates: Map<Int, Int>) -> Int? { rates.get(try flat.rent) }
+
+fn converted_ladder(wider: [(Range<Int>, Cost)]) -> Condition<Flat> {
+  rates = Map.of_pairs([(1, 80), (2, 100), (3, 150), (4, 151)])
+  within("rent", rent_in(_, rates), :at_most(80), wider) catch _ { panic("a bad ladder") }
+}
+
+test "rungs that share a table can each still be run alone" {
+  ladder = converted_ladder([(:at_most(100), 1), (:at_most(150), 2)])
+  expect [1, 2, 3, 4, 5].map(code => ladder.rung_needed(Flat { rent: code }))
+    == [0, 1, 2, none, none]
+  expect ladder.rungs.map(rung => rung.matches(Flat { rent: 2 })) == [false, true, true]
+}
+
+const kept: List<Condition<Flat>> = [
+  rent_ladder() catch _ { panic("a bad ladder") },
+  converted_ladder([(:at_most(100), 1)]),
+]
+
+test "a constant can hold a ladder that has no table, or only one wider range" {
+  expect kept.map(ladder => ladder.rung_needed(Flat { rent: 2 })) == [2, 1]
+}
