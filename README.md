@@ -63,7 +63,7 @@ demo/main.stet is a longer program, with five conditions and a taxonomy.
 - Once a mandatory condition rejects a record, no later condition's test is given it. So put one such as "has a color" ahead of the tests that rely on it.
 - Offers of equal cost go by fewest rungs climbed, then by most records, and then by keeping earlier conditions tighter.
 - The function that you give `ranges.within` or `categories.under` may have a table stored with it, as `price(_, prices)` has. With two or more looser rungs they all share one copy, so that condition can't be kept in a `const`. A test that you give `or_else` holds its own arguments, so pass a large one as `Frozen.of(prices)`.
-- Your tests may compute anything, and needn't be proved safe for your program to release. If one panics, the program stops with that test's own error.
+- Your tests may compute anything, and needn't be proved safe for your program to release. One that calls this package limits what your own claims can use, as [What's proved](#whats-proved) says. If one panics, the program stops with that test's own error.
 
 ## Limits
 `suggest` reaches the wanted count at any sacrifice, or makes no offer. `suggest_within` takes `Limits`, and makes the best offers within them, even if they fall short.
@@ -187,7 +187,7 @@ These times are from bench/main.stet, on random records, which are a hard case.
 | 10,000 | 5 | 5 | 20 | 3 | 2 ms |
 | 1,000,000 | 5 | 5 | 1,000 | 3 | 0.2 s |
 | 10,000 | 5 | 1,000 | 100 | 3 | 0.3 s |
-| 10,000 | 5 | 100 | 1,000 | 3 | 1.7 s |
+| 10,000 | 5 | 100 | 1,000 | 3 | 1.4 s |
 | 10,000 | 8 | 30 | 100 | 3 | 5 s |
 | 1,000,000 | 10 | 4 | 20 | 3 | 0.5 s |
 | 10,000 | 10 | 4 | 20 | 1,000 | 3 s |
@@ -208,6 +208,29 @@ These are for `suggest_within`, beside the time that `suggest` took for the same
 | 10,000 | 5 | 1,000 | 100 | cost just too low | 100 partial | 1.6 s | 2.5 s |
 
 Partial offers are exact too. If there are at most four combinations of rungs for each record, they're all counted, and the limits hardly affect the time. Otherwise it can be exponential, and grows with the number of records that the limits allow, even for a count that `suggest` would at once call out of reach. Records that are close on one ladder just when they're far on the others are harder than random ones. The worst that was found for five ladders of 1,000 rungs, 10,000 records and 100 wanted took 20 s, where `suggest` took 10 s.
+
+Where each near miss fails just one condition and each rung costs 1 more than the last, millions of offers tie. These are from test/ties.stet.
+
+| Records | Conditions | Rungs each | Wanted | Limit | Offers | Time |
+|-:|-:|-:|-:|-|-|-:|
+| 10,000 | 5 | 1,000 | 100 | none | 3 full | 0.2 s |
+| 10,000 | 5 | 1,000 | 100 | cost just too low | 3 partial | 2.5 s |
+| 200 | 10 | 21 | 20 | none | 3 full | 0.05 s |
+| 30 | 30 | 2 | 10 | none | 3 full | 0.01 s |
+| 30 | 30 | 2 | 11 | 10 conditions | 3 partial | 0.5 s |
+
+**The worst times known** are these, for three offers. A search stays exact however long it takes, and larger ones take longer still.
+
+| Records | Conditions | Rungs each | Wanted | Limit | Time |
+|-|-:|-:|-:|-|-:|
+| 10,000 random | 5 | 1,000 | 1,000 | none | 14 s |
+| 10,000 random | 5 | 1,000 | 5,000 | none | 16 s |
+| 10,000 random | 5 | 1,000 | 10,001 | a cost that allows about half of them | 28 s |
+| 1,000,000 random | 6 | 13 | 2,000,000 | a cost that allows 40,000 | 38 s |
+| 10,000 random | 100 | 2 | 2 | none | over 4 minutes |
+| 30 that miss one condition, and 200 that miss one or two | 30 | 2 | 300 | 10 conditions | 40 s |
+| 4,995 that tie as above | 5 | 1,000 | 300 | cost just too low | 36 s |
+| 4,995 that tie as above | 5 | 1,000 | 1,000 | cost just too low | stopped after 280 s |
 
 Featuring adds a pass over the featured positions and a few over the near misses, for each offer. These are for 1,000,000 records and 6 conditions of 5 rungs, and include listing each offer's featured records.
 
@@ -254,7 +277,7 @@ Of the rest:
 - Your own `stet prove` or `stet release` proves none of them again, unless a claim or a `must` line of yours leads to the package. It then proves those that it needs with your records and tests, which takes about half a minute the first time.
 - If one of your tests calls the package on the same type of record, your program releases, and your claims can use the rule that there are at most `max_offers` offers. One that needs any other rule here may be refused, since Stet can't reason about a test's answers from inside a call that the test makes. To use them all, have the test run the other condition's rung itself, as in `budget.rungs[0].matches(shoe)`. Or make that a condition on another type, such as `data Inner { shoe: Shoe }`, and then it can make any call.
 - They're about calls that return. That a call ends and doesn't panic is only tested, so a program that says `must not panic` can't be released if it asks for offers. One that says `must only panic explicitly` can, though it has to prove its own indexes, or write `shoes.get(at) else panic("…")`.
-- Speed is only measured. A search with many offers of equal cost can take far longer than the times above, as REVIEWS.md shows.
+- Speed and memory are only measured. test/ties.stet gives searches with many ties 10 s each, and test/memory.py checks that rungs share a table.
 
 **Checked on every call:** `results` panics on rungs that are off their ladders or loosen a mandatory condition.
 
