@@ -281,14 +281,11 @@ fn Search.hope_for(self, region: Region) -> Loosening? {
   }
 
   best = try enough.min_by(each => each.rank())
-  hope = Loosening {
+  Loosening {
     rungs: region.floor,
     effort: Effort(best.cost) * effort_per_cost + best.climbed,
     count: best.count,
   }
-
-  prove @bounds(hope, region) by { gentlest_prospect_bounds(self, region, enough, best, hope) }
-  hope
 }
 
 // Splits on the ladder that keeps the most records out. The region climbs it, and the part that

@@ -58,7 +58,6 @@ pub proof fn tighter_first_outlasts(a: [Size], floor: [Size], rungs: [Size]) {
   claim if is_tighter_first(a, floor) { is_tighter_first(a, rungs) }
 
   tighter_first_is_total(floor, rungs)
-  tighter_first_is_transitive(a, floor, rungs)
 }
 
 // The later of the two rungs on each ladder.

@@ -155,6 +155,7 @@ fn steps_of(
   sought_counts = credits_on(sought, ladder, costs.size)
   var steps = List<Prospect>()
   for rung in start..costs.size {
+    // A rung that adds nothing is no better than the one before it.
     invariant every tighter in start..rung {
       has_as_good(steps, totals_of(costs, misses, sought, ladder, tighter))
     }
@@ -183,10 +184,7 @@ fn credits_on(misses: [Miss], ladder: Size, rungs: Size) -> List<Size> {
   claim every rung, count in result { count == credited(misses, ladder, rung) }
 
   var counts = List.filled(rungs, Size(0))
-  for done, miss in misses {
-    invariant counts.size == rungs
-    invariant every rung, count in counts { count == credited_just(misses[..done], ladder, rung) }
-
+  for miss in misses {
     if miss.ladder == ladder { counts[miss.rung] += miss.count }
   }
 

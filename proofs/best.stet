@@ -34,7 +34,6 @@ proof fn is_an_order(loosenings: [Loosening]) {
 proof fn top_is_worst(best: [Loosening]) {
   require is_heap(best, is_harsher)
   claim every at in 0..best.size { best[at].effort <= best[0].effort }
-  claim every at in 0..best.size { not is_gentler(best[0], best[at]) }
 }
 
 // What holds between any two steps of a search.

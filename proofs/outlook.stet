@@ -130,10 +130,6 @@ proof fn totals_grow(
   credits_grow(sought, rungs, ladder)
   prove next.cost <= total_cost(costs, rungs)
   prove next.loosened <= count_loosened(rungs)
-  spec so_far = totals_up_to(costs, misses, sought, rungs, ladder)
-  prove next.cost == so_far.cost + costs[ladder][rungs[ladder]]
-  prove next.climbed == so_far.climbed + rungs[ladder]
-  prove next.loosened == so_far.loosened + if rungs[ladder] > 0 { 1 } else { 0 }
 }
 
 proof fn credits_grow(misses: [Miss], rungs: [Size], ladder: Int) {

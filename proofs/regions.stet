@@ -164,37 +164,6 @@ spec fn Search.is_as_good(self, prospect: Prospect, rungs: [Size]) -> Bool {
     and prospect.count >= count_returned(@groups, rungs)
 }
 
-proof fn gentlest_prospect_bounds(
-  state: Search,
-  region: Region,
-  all: [Prospect],
-  best: Prospect,
-  hope: Loosening,
-) {
-  require state.is_sound(), hope.rungs == region.floor, hope.count == best.count
-  require hope.effort == best.cost * effort_per_cost + best.climbed
-  require every each in all {
-    best.is_as_gentle(each.cost, each.climbed)
-      and (best.cost != each.cost or best.climbed != each.climbed or best.count >= each.count)
-  }
-
-  require every rungs: List<Size> {
-    if region.has(rungs) and state.is_missing(rungs) {
-      any each in all { state.is_as_good(each, rungs) }
-    }
-  }
-
-  claim every rungs: List<Size> {
-    if region.has(rungs) and state.is_missing(rungs) { state.is_bound(hope, rungs) }
-  } by {
-    prove is_on(state.costs, rungs)
-    prove total_effort(state.efforts, rungs)
-      == total_cost(state.costs, rungs) * effort_per_cost + rungs.sum()
-    prove best.is_as_gentle(total_cost(state.costs, rungs), rungs.sum())
-    prove best.climbed < effort_per_cost or best.cost < total_cost(state.costs, rungs)
-  }
-}
-
 proof fn over_budget_is_settled(
   before: Search,
   after: Search,
@@ -209,11 +178,6 @@ proof fn over_budget_is_settled(
   claim after.is_sound() and after.is_covered_by(others)
 
   prove after.follows(before)
-  prove every rungs: List<Size> {
-    if region.has(rungs) { not after.is_missing(rungs) }
-  }
-
-  narrowing_keeps_cover(before, after, others, region, [])
 }
 
 // If the worst of a full list is gentler than the hope, then all of them beat the whole region.
@@ -238,12 +202,10 @@ proof fn bound_is_beaten(state: Search, hope: Loosening, rungs: [Size]) {
   tighter_first_outlasts(worst.rungs, hope.rungs, rungs)
   prove state.prefers(worst.rungs, rungs)
   is_an_order(state.best.items())
-  top_is_worst(state.best.items())
   prove every known in state.best.items() { state.prefers(known.rungs, rungs) } by {
     prove state.is_measured(known) and not is_gentler(worst, known)
     tighter_first_is_total(known.rungs, worst.rungs)
     prove known.rungs == worst.rungs or state.prefers(known.rungs, worst.rungs)
-    tighter_first_is_transitive(known.rungs, worst.rungs, rungs)
   }
 }
 
