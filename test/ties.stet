@@ -29,12 +29,19 @@ fn near_misses(ladders: Size, top: Size) -> List<List<Int>> {
   records
 }
 
+// This counts processor time, since other scripts run beside this one.
+const ten_seconds = tasks.Limits { cpu: :total(10s) }
+
 // Each offer's cost and count are both `total`, and its rungs are 0 up to those that are given.
-fn expect_soon(name: Str, total: Int, last_rungs: [List<Size>], search: fn() -> List<Offer>) {
+fn expect_soon(
+  name: Str,
+  total: Int,
+  last_rungs: [List<Size>],
+  search: concurrent fn() -> List<Offer>,
+) {
   start = Clock.monotonic()
-  offers = search()
-  elapsed = Clock.monotonic() - start
-  Console.print("{name}: {elapsed.ms()} ms")
+  offers = tasks.isolated(limits: ten_seconds, search) catch _ { panic("{name} didn't finish") }
+  Console.print("{name}: {(Clock.monotonic() - start).ms()} ms")
   is_right = offers.size == last_rungs.size and every at, offer in offers {
     offer.cost == total
       and offer.count == total
@@ -43,7 +50,6 @@ fn expect_soon(name: Str, total: Int, last_rungs: [List<Size>], search: fn() -> 
   }
 
   if not is_right { panic("wrong offers for {name}") }
-  if elapsed > 10s { panic("{name} took {elapsed}") }
 }
 
 fn full(records: [List<Int>], conditions: [Condition<List<Int>>], wanted: Size) -> List<Offer> {
@@ -130,7 +136,7 @@ fn drawn_search(seed: u64, ladders: Size, top: Size, reach: Size) {
     max_loosened: if rng.below(2) > 0 { ladders / 3 + rng.below(3) } else { none },
   }
 
-  tasks.isolated(limits: tasks.Limits { cpu: :total(10s) }, () => {
+  tasks.isolated(limits: ten_seconds, () => {
     _ = rescue.suggest_within(records, conditions, limits, wanted)
   }) catch _ {
     panic("a drawn search didn't finish")
