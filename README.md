@@ -187,7 +187,7 @@ These times are from bench/main.stet, on random records, which are a hard case.
 | 10,000 | 5 | 5 | 20 | 3 | 2 ms |
 | 1,000,000 | 5 | 5 | 1,000 | 3 | 0.2 s |
 | 10,000 | 5 | 1,000 | 100 | 3 | 0.3 s |
-| 10,000 | 5 | 100 | 1,000 | 3 | 1.4 s |
+| 10,000 | 5 | 100 | 1,000 | 3 | 1.7 s |
 | 10,000 | 8 | 30 | 100 | 3 | 5 s |
 | 1,000,000 | 10 | 4 | 20 | 3 | 0.5 s |
 | 10,000 | 10 | 4 | 20 | 1,000 | 3 s |
@@ -223,9 +223,9 @@ Where each near miss fails just one condition and each rung costs 1 more than th
 
 | Records | Conditions | Rungs each | Wanted | Limit | Time |
 |-|-:|-:|-:|-|-:|
-| 10,000 random | 5 | 1,000 | 1,000 | none | 14 s |
-| 10,000 random | 5 | 1,000 | 5,000 | none | 16 s |
-| 10,000 random | 5 | 1,000 | 10,001 | a cost that allows about half of them | 28 s |
+| 10,000 random | 5 | 1,000 | 1,000 | none | 16 s |
+| 10,000 random | 5 | 1,000 | 5,000 | none | 29 s |
+| 10,000 random | 5 | 1,000 | 10,001 | a cost that allows about half of them | 31 s |
 | 1,000,000 random | 6 | 13 | 2,000,000 | a cost that allows 40,000 | 38 s |
 | 10,000 random | 100 | 2 | 2 | none | over 4 minutes |
 | 30 that miss one condition, and 200 that miss one or two | 30 | 2 | 300 | 10 conditions | 40 s |

@@ -47,7 +47,7 @@ pub fn is_worthwhile(
   // Prospects are too hopeful to be of use if records often miss several ladders.
   var misses = 0
   for ladder, counts in demand { misses += counts[floor[ladder] + 1..].sum() }
-  if 8 * misses > 9 * kept_out { return false }
+  if 16 * misses > 17 * kept_out { return false }
 
   // Finding them takes about as long as trying every pair of steps, so there have to be more
   // combinations than that. The numbers here come from timing bench/main.stet and test/ties.stet.
