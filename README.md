@@ -62,7 +62,7 @@ demo/main.stet is a longer program, with five conditions and a taxonomy.
 - Each rung has to accept all that the one before it does. If one loses any of your records, `suggest` fails with `NotLooser` when it has to loosen the search. A record that a mandatory condition rejects doesn't count, wherever that condition is in the list. `ranges.within` fails at once if a range narrows, or closes an end that was open.
 - Once a mandatory condition rejects a record, no later condition's test is given it. So put one such as "has a color" ahead of the tests that rely on it.
 - Offers of equal cost go by fewest rungs climbed, then by most records, and then by keeping earlier conditions tighter.
-- The function that you give `ranges.within` or `categories.under` may have a table stored with it, as `price(_, prices)` has. With two or more looser rungs they all share one copy, so that condition can't be kept in a `const`. A test that you give `or_else` holds its own arguments, so pass a large one as `Frozen.of(prices)`.
+- The function that you give `ranges.within` or `categories.under` may have a table stored with it, as `price(_, prices)` has. With two or more looser rungs they all share one copy, so that condition can't be kept in a `const`, or in the default of a slice parameter. Make it by a call as the program runs instead. A test that you give `or_else` holds its own arguments, so pass a large one as `Frozen.of(prices)`.
 - Your tests may compute anything, and needn't be proved safe for your program to release. One that calls this package limits what your own claims can use, as [What's proved](#whats-proved) says. If one panics, the program stops with that test's own error.
 
 ## Limits

@@ -101,7 +101,6 @@ test "a range that narrows is refused wherever it is on a long ladder" {
   expect within("rent", rent, :at_most(0), wider) fails NotLooser { condition: "rent", .. }
 }
 
-// See the open question in NOTES.md.
 test "an open end has to stay open, even if the next range goes as far as its type does" {
   endless = Range<F64>.between(3.0, F64.infinity())
   expect within("area", area, :at_least(4.0), [(endless, 1)]) fails NotLooser { .. }
