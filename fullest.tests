@@ -1,7 +1,6 @@
 import random
 import ./gentlest
-
-fn group(needs: [Size], count: Size = 1) -> Group { Group { needs, count } }
+import ./groups { group, records_returned }
 
 // Finds them by passes and on a grid, which have to agree.
 fn found(groups: [Group], costs: [List<Cost>], limit: Size, allowance: Limits) -> List<List<Size>> {
@@ -64,10 +63,6 @@ test "the passes find what the grid does, however many are asked for" (seed: u64
   })
 }
 
-fn returned(groups: [Group], rungs: [Size]) -> List<Group> {
-  groups.filter(each => every at, need in each.needs { need <= rungs[at] })
-}
-
 // These are too large for the model, so the search for full offers says what the limits allow. A
 // search that's too slow runs into stet's limit on steps.
 test "on long ladders, the first is the gentlest that has as many records as any does" (seed: u64) {
@@ -81,7 +76,7 @@ test "on long ladders, the first is the gentlest that has as many records as any
     List.filled_by(5, _ => List.filled_by(rungs, rung => Cost(rng.below(rung * 4 + 1))).sorted())
   allowance = Limits { max_cost: rng.between(rungs / 2, rungs), max_loosened: rng.between(3, 5) }
   first = find(groups, costs, 3, allowance, max_cells: 0)[0]
-  most = returned(groups, first).size
+  most = records_returned(groups, first)
   expect gentlest.find(groups, costs, most, 1, allowance) == [first]
   expect gentlest.find(groups, costs, most + 1, 1, allowance).is_empty()
 }

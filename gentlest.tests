@@ -1,6 +1,5 @@
 import random
-
-fn group(needs: [Size], count: Size = 1) -> Group { Group { needs, count } }
+import ./groups { group, records_returned }
 
 test "the cheapest loosenings come first, and only as many as were asked for" {
   groups = [group([1, 0, 0]), group([0, 1, 0]), group([0, 0, 1])]
@@ -100,10 +99,6 @@ test "five ladders of a thousand rungs aren't climbed a rung at a time" {
   expect find(groups, costs, wanted: 100, limit: 1) == [[359, 452, 273, 427, 365]]
 }
 
-fn records_within(groups: [Group], rungs: [Size]) -> Int {
-  groups.count(each => every at, need in each.needs { need <= rungs[at] })
-}
-
 // These are too large for the model. A search that's too slow runs into stet's limit on steps.
 test "a few ladders are searched in time, however long they are and whatever they cost" (
   seed: u64,
@@ -121,12 +116,12 @@ test "a few ladders are searched in time, however long they are and whatever the
   found = find(groups, costs, wanted, limit: 3)
   expect found.size == 3
   for offer in found {
-    expect records_within(groups, offer) >= wanted
+    expect records_returned(groups, offer) >= wanted
     for at, rung in offer {
       if rung == 0 { continue }
       var tighter = copy offer
       tighter[at] = rung - 1
-      expect records_within(groups, tighter) < wanted
+      expect records_returned(groups, tighter) < wanted
     }
   }
 }

@@ -1,6 +1,5 @@
 import random
-
-fn group(needs: [Size], count: Size = 1) -> Group { Group { needs, count } }
+import ./groups { group }
 
 fn summaries(all: [Prospect]) -> List<(Int, Int)> { all.map(each => (each.cost, Int(each.count))) }
 
