@@ -3,8 +3,7 @@
 // out.
 import random
 import rescue { Condition, Cost, Limits, Offer }
-
-data Item { distances: List<u16> }
+import ../test/distances { Distances }
 
 data Load {
   records: Size,
@@ -16,10 +15,6 @@ data Load {
   featured: Size = 0,
 }
 
-fn is_within(item: Item, attribute: Size, reach: Size) -> Bool {
-  item.distances.get(attribute) is some(distance) and distance <= reach
-}
-
 fn count_featured(offers: [Offer], featured: [Size]) -> Int {
   offers.sum(offer => offer.featured_near_misses(featured).size)
 }
@@ -28,22 +23,15 @@ fn count_featured(offers: [Offer], featured: [Size]) -> Int {
 // offer's featured records.
 fn time(load: Load, limited: [Limits] = []) {
   var rng = random.new(1)
-  items = List.filled_by(load.records, _ => {
-    Item { distances: List.filled_by(load.conditions, _ => u16(rng.below(load.rungs))) }
-  })
-
+  items = distances.scattered(edit rng, load.records, load.conditions, load.rungs)
   conditions = List.filled_by(load.conditions, at => {
-    var condition = Condition<Item>.new("{at}", "0", is_within(_, at, 0)), cost: Cost = 0
-    for rung in 1..load.rungs {
-      cost += Cost(1 + rng.below(load.cost_spread))
-      condition = if rung == load.rungs - 1 {
-        condition.or_drop(cost)
-      } else {
-        condition.or_else("{rung}", is_within(_, at, rung), cost)
-      }
+    var costs = List<Cost>()
+    for _ in 1..load.rungs {
+      costs.push((costs.last() else 0) + Cost(1 + rng.below(load.cost_spread)))
     }
 
-    condition
+    dearest = costs.pop() else panic("every load has a looser rung")
+    distances.ladder(at, costs).or_drop(dearest)
   })
 
   featured = List.filled_by(load.featured, _ => Size(rng.below(load.records)))
@@ -60,8 +48,8 @@ fn time(load: Load, limited: [Limits] = []) {
 
 fn time_within(
   load: Load,
-  items: [Item],
-  conditions: [Condition<Item>],
+  items: [Distances],
+  conditions: [Condition<Distances>],
   limits: Limits,
   featured: [Size],
 ) {

@@ -2,32 +2,18 @@
 // low for a full one. That's too large for the model, so they're checked against what `suggest`
 // finds.
 import random
-import rescue { Condition, Cost, Limits }
+import rescue { Condition, Limits, Offer }
+import ./distances { Distances, even_costs }
 
-data Item { distances: List<Int> }
-
-fn is_within(item: Item, ladder: Size, reach: Int) -> Bool {
-  item.distances.get(ladder) is some(distance) and distance <= reach
-}
-
-fn long_ladder(at: Size) -> Condition<Item> {
-  var ladder = Condition<Item>.new("{at}", "0", is_within(_, at, 0))
-  for reach in 1..999 {
-    ladder = ladder.or_else("{reach}", is_within(_, at, reach), Cost(reach))
-  }
-
-  ladder.or_drop(cost: 999)
-}
-
-fn gentlest_offer(items: [Item], conditions: [Condition<Item>], wanted: Size) -> rescue.Offer {
+fn gentlest_offer(items: [Distances], conditions: [Condition<Distances>], wanted: Size) -> Offer {
   :offers(offers) = rescue.suggest(items, conditions, wanted, max_offers: 1) else panic("no offers")
   offers[0]
 }
 
 fn main() {
   var rng = random.new(1)
-  items = List.filled_by(10_000, _ => Item { distances: List.filled_by(5, _ => rng.below(1000)) })
-  conditions = List.filled_by(5, at => long_ladder(at))
+  items = distances.scattered(edit rng, records: 10_000, ladders: 5, rungs: 1000)
+  conditions = List.filled_by(5, at => distances.ladder(at, even_costs(998)).or_drop(cost: 999))
   max_cost = gentlest_offer(items, conditions, wanted: 100).cost - 1
   outcome =
     rescue.suggest_within(items, conditions, Limits { max_cost }, wanted: 100, max_offers: 100)

@@ -1,32 +1,12 @@
 // Times searches in which a great many offers tie, because each near miss fails just one condition
 // and each rung costs 1 more than the last.
 import random
-import rescue { Condition, Cost, Limits, Offer }
+import rescue { Condition, Limits, Offer }
 import tasks
+import ./distances { Distances, even_costs, single_misses }
 
-fn is_within(distances: List<Int>, ladder: Size, reach: Int) -> Bool { distances[ladder] <= reach }
-
-fn conditions_of(ladders: Size, top: Size, step: Int = 1) -> List<Condition<List<Int>>> {
-  List.filled_by(ladders, at => {
-    var condition = Condition<List<Int>>.new("{at}", "0", is_within(_, at, 0))
-    for rung in 1..=top {
-      condition = condition.or_else("{rung}", is_within(_, at, rung), Cost(rung * step))
-    }
-
-    condition
-  })
-}
-
-// There's one for each looser rung of each ladder.
-fn near_misses(ladders: Size, top: Size) -> List<List<Int>> {
-  var records = List<List<Int>>()
-  for missed in 0..ladders {
-    for rung in 1..=top {
-      records.push(List.filled_by(ladders, at => if at == missed { rung } else { 0 }))
-    }
-  }
-
-  records
+fn conditions_of(ladders: Size, top: Size, step: Int = 1) -> List<Condition<Distances>> {
+  List.filled_by(ladders, at => distances.ladder(at, even_costs(top, step)))
 }
 
 // This counts processor time, since other scripts run beside this one.
@@ -52,15 +32,15 @@ fn expect_soon(
   if not is_right { panic("wrong offers for {name}") }
 }
 
-fn full(records: [List<Int>], conditions: [Condition<List<Int>>], wanted: Size) -> List<Offer> {
+fn full(records: [Distances], conditions: [Condition<Distances>], wanted: Size) -> List<Offer> {
   outcome = rescue.suggest(records, conditions, wanted) catch _ { panic("a bad ladder") }
   :offers(offers) = outcome else panic("no offers")
   offers
 }
 
 fn partial(
-  records: [List<Int>],
-  conditions: [Condition<List<Int>>],
+  records: [Distances],
+  conditions: [Condition<Distances>],
   limits: Limits,
   wanted: Size,
 ) -> List<Offer> {
@@ -73,7 +53,7 @@ fn partial(
 }
 
 fn five_long_ladders() {
-  records = near_misses(5, 999) + List.filled(5005, List.filled(5, 999))
+  records = single_misses(5, 999) + List.filled(5005, List.filled(5, u16(999)))
   conditions = conditions_of(5, 999)
   expect_soon(
     "five ladders",
@@ -87,7 +67,7 @@ fn five_long_ladders() {
 }
 
 fn ten_ladders() {
-  records = near_misses(10, 20)
+  records = single_misses(10, 20)
   conditions = conditions_of(10, 20)
   expect_soon("ten ladders", 20, [[0, 20], [1, 19], [2, 18]], () => full(records, conditions, 20))
 }
@@ -96,10 +76,8 @@ fn ten_ladders() {
 fn dropping(numbers: [Int]) -> List<Size> { List.filled_by(12, at => Size(numbers.has(19 + at))) }
 
 fn thirty_drops() {
-  records = near_misses(30, 1)
-  conditions = List.filled_by(30, at => {
-    Condition<List<Int>>.new("{at}", "0", is_within(_, at, 0)).or_drop(cost: 1)
-  })
+  records = single_misses(30, 1)
+  conditions = List.filled_by(30, at => distances.ladder(at, []).or_drop(cost: 1))
 
   first = dropping([21, 22, 23, 24, 25, 26, 27, 28, 29, 30])
   second = dropping([20, 22, 23, 24, 25, 26, 27, 28, 29, 30])
@@ -120,13 +98,16 @@ fn drawn_search(seed: u64, ladders: Size, top: Size, reach: Size) {
   conditions = conditions_of(ladders, top, step)
   copies = rng.between(1, 2)
   odd_in_100 = rng.choice([0, 0, 3, 50]) else panic("there are choices")
-  var records = near_misses(ladders, top).flat_map(record => {
+  var records = single_misses(ladders, top).flat_map(record => {
     List.filled(if rng.below(100) < odd_in_100 { rng.below(3) } else { copies }, record)
   })
 
   for _ in 0..(rng.choice([0, 0, 1, 10]) else panic("there are choices")) {
-    var record = List.filled(ladders, 0)
-    for _ in 0..2 { record[rng.below(ladders)] = rng.between(1, min(top, reach)) }
+    var record = List.filled(ladders, u16(0))
+    for _ in 0..2 {
+      record[rng.below(ladders)] = u16(rng.between(1, min(top, reach)))
+    }
+
     records.push(record)
   }
 
