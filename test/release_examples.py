@@ -1,6 +1,7 @@
 #!/usr/bin/env python3
 """Releases README.md's examples, as they are and with everyday changes to their tests."""
 from callers import check_all, expect_output, readme_blocks, release_and_run
+from shops import SMALLEST_SHOP
 
 FIRST, WITH_LIMITS, WITH_FEATURED = readme_blocks("stet")
 FIRST_OUTPUT, WITH_LIMITS_OUTPUT, WITH_FEATURED_OUTPUT = readme_blocks("text")
@@ -65,18 +66,7 @@ def first_of_a_list():
 
 
 def plain_tests_and_no_drop():
-    source = """\
-import shop/rescue { Condition }
-
-fn is_at_most(price: Int, most: Int) -> Bool { price <= most }
-
-fn main() {
-  prices = [95, 140]
-  conditions = [
-    Condition<Int>.new("price", "at most 80", is_at_most(_, 80))
-      .or_else("at most 100", is_at_most(_, 100), cost: 2),
-  ]
-
+    source = SMALLEST_SHOP % """\
   :offers(offers) = rescue.suggest(prices, conditions, wanted: 1) else panic("no offers")
   for offer in offers {
     taken = rescue.results(prices, conditions, offer.rungs)
@@ -89,7 +79,6 @@ fn main() {
       none => Console.print("No loosening returns {price}.")
     }
   }
-}
 """
     expect_output(source, "Cost 2 and count 1, at [0].\n95 needs [1].\nNo loosening returns 140.\n")
 

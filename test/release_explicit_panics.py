@@ -3,23 +3,9 @@
 import re
 
 from callers import PACKAGE, check_all, expect_output, release_and_run, stet
+from shops import SMALLEST_SHOP
 
-PROGRAM = """\
-must only panic explicitly
-
-import shop/rescue { Condition }
-
-fn is_at_most(price: Int, most: Int) -> Bool { price <= most }
-
-fn main() {
-  prices = [95, 140]
-  conditions = [
-    Condition<Int>.new("price", "at most 80", is_at_most(_, 80))
-      .or_else("at most 100", is_at_most(_, 100), cost: 2),
-  ]
-
-%s}
-"""
+PROGRAM = "must only panic explicitly\n\n" + SMALLEST_SHOP
 
 TAKE_EACH = """\
   for offer in offers { Console.print("{rescue.results(prices, conditions, offer.rungs)}") }

@@ -5,6 +5,22 @@ accepts 95. It only accepts 140 if it drops the condition.
 """
 from itertools import combinations, cycle
 
+# It has one condition, made of two plain tests. The rest of main goes in place of the %s.
+SMALLEST_SHOP = """\
+import shop/rescue { Condition }
+
+fn is_at_most(price: Int, most: Int) -> Bool { price <= most }
+
+fn main() {
+  prices = [95, 140]
+  conditions = [
+    Condition<Int>.new("price", "at most 80", is_at_most(_, 80))
+      .or_else("at most 100", is_at_most(_, 100), cost: 2),
+  ]
+
+%s}
+"""
+
 # Each declares Record, and says how to make one from `price` and get the price back from `record`.
 RECORDS = {
     "numbers": ("type Record = Int", "price", "record"),
