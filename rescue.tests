@@ -109,3 +109,30 @@ test "a ladder may lose a record that a mandatory condition rejects, but no othe
     label: "90 to 100",
   }
 }
+
+data Colored { dollars: Int, colors: List<Text> }
+
+fn is_priced(shoe: Colored, low: Int, high: Int) -> Bool { is_between(shoe.dollars, low, high) }
+fn is_colored(shoe: Colored) -> Bool { has_a_color(shoe.colors) }
+fn is_red(shoe: Colored) -> Bool { is_red_first(shoe.colors) }
+
+test "a record that a ladder loses meets the later mandatory conditions in their order" {
+  records = [
+    Colored { dollars: 50, colors: [] },
+    Colored { dollars: 50, colors: ["blue"] },
+    Colored { dollars: 95, colors: ["red"] },
+  ]
+
+  conditions = [
+    Condition<Colored>.new("price", "at most 80", is_priced(_, 0, 80))
+      .or_else("90 to 100", is_priced(_, 90, 100), cost: 2),
+    Condition<Colored>.new("colors", "some", is_colored).mandatory(),
+    Condition<Colored>.new("color", "red", is_red).mandatory(),
+  ]
+
+  offers = offers_of(suggest(records, conditions))
+  expect offers.map(each => (each.cost, each.count)) == [(2, 1)] and offers[0].near_misses == [2]
+  expect rungs_needed(records[0], conditions) is none
+  expect rungs_needed(records[1], conditions) is none
+  expect rungs_needed(records[2], conditions) is some(rungs) and rungs == [1, 0, 0]
+}

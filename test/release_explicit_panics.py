@@ -16,6 +16,33 @@ TAKE_BAD = """\
   Console.print("{rescue.results(prices, both, %s)}")
 """
 
+PAST_THE_TOP = """\
+import shop/rescue { Condition }
+
+data Shoe { dollars: Int, colors: List<Text> }
+
+fn is_priced(shoe: Shoe, low: Int, high: Int) -> Bool { low <= shoe.dollars <= high }
+fn has_a_color(shoe: Shoe) -> Bool { shoe.colors.size > 0 }
+fn is_red(shoe: Shoe) -> Bool { shoe.colors[0] == "red" }
+
+fn main() {
+  shoes = [
+    Shoe { dollars: 50, colors: [] },
+    Shoe { dollars: 50, colors: ["blue"] },
+    Shoe { dollars: 95, colors: ["red"] },
+  ]
+
+  conditions = [
+    Condition<Shoe>.new("price", "at most 80", is_priced(_, 0, 80))
+      .or_else("90 to 100", is_priced(_, 90, 100), cost: 2),
+    Condition<Shoe>.new("colors", "some", has_a_color).mandatory(),
+    Condition<Shoe>.new("color", "red", is_red).mandatory(),
+  ]
+
+  Console.print("{rescue.results(shoes, conditions, [2, 0, 0])}")
+}
+"""
+
 # Nothing is known of what's in an Anything but its types, so a `require` on any call is refused.
 EVERY_CALL = """\
 must only panic explicitly
@@ -93,10 +120,20 @@ def any_arguments_for_any_call():
     expect_output(EVERY_CALL, "")
 
 
+def expect_refused(source):
+    ran = release_and_run(source)
+    assert (ran.returncode, ran.stdout) == (101, ""), f"{source}gave {ran}"
+    reason = "each condition needs a rung on its ladder, and a mandatory one needs rung 0"
+    assert reason in ran.stderr, f"{source}gave {ran}"
+
+
 def bad_rungs_taken():
     for rungs in ["[2, 0]", "[0, 1]", "[0]", "[0, 0, 0]"]:
-        ran = release_and_run(PROGRAM % (TAKE_BAD % rungs))
-        assert (ran.returncode, ran.stdout) == (101, ""), f"{rungs} gave {ran}"
+        expect_refused(PROGRAM % (TAKE_BAD % rungs))
+
+
+def bad_rung_before_mandatory_ones():
+    expect_refused(PAST_THE_TOP)
 
 
 check_all(
@@ -107,5 +144,6 @@ check_all(
         partial_offer_taken,
         any_arguments_for_any_call,
         bad_rungs_taken,
+        bad_rung_before_mandatory_ones,
     ]
 )
