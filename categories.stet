@@ -2,7 +2,8 @@
 
 pub module
 
-import ./lookup
+import hint
+import ./lookup { Lookup }
 import ./rescue { CheaperRung, Condition, Cost }
 
 // Says which broader category each one belongs to. Names are compared exactly.
@@ -57,16 +58,6 @@ fn Taxonomy.members(self, category: Str) -> Set<Text> {
   members
 }
 
-// Returns the position of the first of these categories that each one is, or is inside.
-fn Taxonomy.rungs_needed(self, ladder: [Text]) -> Map<Text, Size> {
-  var needed = Map<Text, Size>()
-  for rung, category in reverse ladder {
-    for member in @members(category) { needed[member] = rung }
-  }
-
-  needed
-}
-
 // Makes a condition that a record's category is `asked`, or is inside it. Each cost adds a rung
 // for the next broader category, for as long as there is one, so the same costs can be used
 // wherever in the taxonomy a search starts. A record with no category is on none of these rungs.
@@ -79,30 +70,52 @@ pub fn under<R>(
 ) -> Condition<R> fails CheaperRung {
   lineage = taxonomy.lineage(asked)
   labels = lineage.first_items(costs.size + 1)
-  var tests = match lookup.of(category_of, labels.size - 1) {
-    :copied(copied) => labels.map(label => is_among(_, copied, taxonomy.members(label)))
-    :shared(shared) => {
-      needed = Frozen.of(taxonomy.rungs_needed(labels))
-      List.filled_by(labels.size, rung => is_reached(_, shared, needed, rung))
-    }
+  values = lookup.of(category_of, labels.size - 1)
+  var accepted = taxonomy.accepted_by(labels, is_shared: values is :shared(_))
+  var ladder = Condition<R>.new(name, asked, is_among(_, values, accepted.remove(0)))
+  for at, names in take accepted {
+    ladder = ladder.or_else(labels[at + 1], is_among(_, values, names), costs[at])
   }
 
-  var ladder = Condition<R>.new(name, asked, tests.remove(0))
-  for at, matches in take tests { ladder = ladder.or_else(labels[at + 1], matches, costs[at]) }
   ladder
 }
 
-fn is_among<R>(record: R, category_of: fn(R) -> Str?, members: Set<Text>) -> Bool {
-  category_of(record) is some(category) and members.has(category)
+fn is_among<R>(record: R, values: Lookup<fn(R) -> Str?>, accepted: Accepted) -> Bool {
+  category_of = values.function()
+  category_of(record) is some(category) and accepted.has(category)
 }
 
-fn is_reached<R>(
-  record: R,
-  shared: Frozen<fn(R) -> Str?>,
-  needed: Frozen<Map<Text, Size>>,
-  rung: Size,
-) -> Bool {
-  shared.read(category_of => {
-    category_of(record) is some(category) and needed.get(category) is some(first) and first <= rung
-  })
+// The categories that one rung accepts. A set for each rung repeats the names on those before it,
+// which is too much for a long ladder, but it's all that a constant can hold. So the rungs share
+// their names just when they share their lookup, which already keeps them out of a constant.
+type Accepted = up_to(Size, Frozen<FirstRungs>) | listed(Set<Text>)
+
+// The first rung that accepts each category.
+type FirstRungs = Map<Text, Size>
+
+// Returns what each rung accepts, on a ladder of these ever broader categories.
+fn Taxonomy.accepted_by(self, ladder: [Text], is_shared: Bool) -> List<Accepted> {
+  if not is_shared { return ladder.map(category => :listed(@members(category))) }
+
+  var first_rungs = FirstRungs()
+  for rung, category in reverse ladder {
+    for member in @members(category) { first_rungs[member] = rung }
+  }
+
+  shared = Frozen.of(first_rungs)
+  List.filled_by(ladder.size, rung => :up_to(rung, shared))
+}
+
+fn Accepted.has(self, category: Str) -> Bool {
+  match self {
+    :up_to(rung, first_rungs) => is_accepted_by(rung, category, first_rungs)
+    :listed(names) => names.has(category)
+  }
+}
+
+// A search's loops inline the tests of all a program's rungs, but only while those are small. With
+// this inside them, every rung cost a call, and bench/shoes.stet took a fifth longer.
+fn is_accepted_by(rung: Size, category: Str, first_rungs: FirstRungs) -> Bool {
+  hint.no_inline()
+  first_rungs.get(category) is some(first) and first <= rung
 }

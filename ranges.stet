@@ -18,26 +18,22 @@ pub fn within<R, V: Ordered + Owned + Copy + Shown>(
   wider: [(Range<V>, Cost)],
 ) -> Condition<R> fails CheaperRung | NotLooser {
   values = lookup.of(value_of, wider.size)
-  var ladder = Condition<R>.new(name, label(asked), is_within(_, values, asked))
+  var ladder = Condition<R>.new(name, label(asked), is_in_range(_, values, asked))
   for at, (range, cost) in wider {
     narrower = if at == 0 { asked } else { wider[at - 1].0 }
     if not covers(range, narrower) { fail NotLooser { condition: name, label: label(range) } }
-    ladder = ladder.or_else(label(range), is_within(_, values, range), cost)
+    ladder = ladder.or_else(label(range), is_in_range(_, values, range), cost)
   }
 
   ladder
 }
 
-fn is_within<R, V: Ordered + Owned>(
+fn is_in_range<R, V: Ordered + Owned>(
   record: R,
   values: Lookup<fn(R) -> V?>,
   range: Range<V>,
 ) -> Bool {
-  value_of = match values {
-    :copied(function) => function
-    :shared(function) => function.value
-  }
-
+  value_of = values.function()
   value_of(record) is some(value) and has(range, value)
 }
 
