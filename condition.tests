@@ -1,4 +1,4 @@
-fn is_at_most(price: Int, limit: Int) -> Bool { price <= limit }
+fn is_at_most(price: Int, most: Int) -> Bool { price <= most }
 
 fn price_ladder() -> Condition<Int> {
   Condition<Int>.new("price", "up to 80", is_at_most(_, 80))

@@ -22,7 +22,7 @@ pub spec fn is_task(groups: [Group], costs: [List<Cost>]) -> Bool {
 
 // Whether `a` is `b`, or goes before it: by most records, then lowest cost, then fewest rungs, then
 // earlier ladders.
-pub spec fn goes_first(groups: [Group], costs: [List<Cost>], a: [Size], b: [Size]) -> Bool {
+pub spec fn is_as_full(groups: [Group], costs: [List<Cost>], a: [Size], b: [Size]) -> Bool {
   gain = count_returned(groups, a) - count_returned(groups, b)
   if gain != 0 { return gain > 0 }
   saving = total_cost(costs, b) - total_cost(costs, a)
@@ -40,61 +40,60 @@ pub spec fn shows_new(groups: [Group], kept: [List<Size>], rungs: [Size]) -> Boo
   any group in groups { is_as_tight(group.needs, rungs) and is_unseen(group, kept) }
 }
 
-// Whether this is the first loosening within the allowance that shows something new.
+// Whether this is the first loosening within the limits that shows something new.
 pub spec fn is_next(
   groups: [Group],
   costs: [List<Cost>],
-  allowance: Limits,
+  limits: Limits,
   kept: [List<Size>],
   rungs: [Size],
 ) -> Bool {
-  is_within(allowance, costs, rungs)
-    and shows_new(groups, kept, rungs)
-    and every other: List<Size> {
-      if is_within(allowance, costs, other) and shows_new(groups, kept, other) {
-        goes_first(groups, costs, rungs, other)
-      }
+  is_within(limits, costs, rungs) and shows_new(groups, kept, rungs) and every other: List<Size> {
+    if is_within(limits, costs, other) and shows_new(groups, kept, other) {
+      is_as_full(groups, costs, rungs, other)
     }
+  }
 }
 
 pub spec fn are_kept(
   groups: [Group],
   costs: [List<Cost>],
-  allowance: Limits,
+  limits: Limits,
   kept: [List<Size>],
 ) -> Bool {
-  every at, rungs in kept { is_next(groups, costs, allowance, kept[..at], rungs) }
+  every at, rungs in kept { is_next(groups, costs, limits, kept[..at], rungs) }
 }
 
 pub spec fn shows_all(
   groups: [Group],
   costs: [List<Cost>],
-  allowance: Limits,
+  limits: Limits,
   kept: [List<Size>],
 ) -> Bool {
   every rungs: List<Size> {
-    not (is_within(allowance, costs, rungs) and shows_new(groups, kept, rungs))
+    not (is_within(limits, costs, rungs) and shows_new(groups, kept, rungs))
   }
 }
 
-// Goes down the loosenings within the allowance, by most records, then lowest cost, then fewest
-// rungs, then earlier ladders. Returns the rungs of the first `limit` that have a near miss which
-// none of those already kept has. `max_cells` only affects the time and memory that this takes.
+// Goes down the loosenings within the limits, by most records, then lowest cost, then fewest
+// rungs, then earlier ladders. Returns the rungs of the first `max_offers` that have a near miss
+// which none of those already kept has. `max_cells` only affects the time and memory that this
+// takes.
 internal fn find(
   groups: [Group],
   costs: [List<Cost>],
-  limit: Size,
-  allowance: Limits,
+  max_offers: Size,
+  limits: Limits,
   max_cells: Size,
 ) -> List<List<Size>> {
   require needs.are_on(groups, costs)
   proved require are_ladders(costs)
-  claim result.size <= limit and are_kept(groups, costs, allowance, result)
-  claim result.size == limit or shows_all(groups, costs, allowance, result)
+  claim result.size <= max_offers and are_kept(groups, costs, limits, result)
+  claim result.size == max_offers or shows_all(groups, costs, limits, result)
 
   match Grid.of(costs, max_cells) {
-    some(grid) => find_on_grid(groups, costs, limit, allowance, grid)
-    none => find_by_passes(groups, costs, limit, allowance)
+    some(grid) => find_on_grid(groups, costs, max_offers, limits, grid)
+    none => find_by_passes(groups, costs, max_offers, limits)
   }
 }
 

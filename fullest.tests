@@ -3,9 +3,14 @@ import ./gentlest
 import ./groups { group, records_returned }
 
 // Finds them by passes and on a grid, which have to agree.
-fn found(groups: [Group], costs: [List<Cost>], limit: Size, allowance: Limits) -> List<List<Size>> {
-  by_passes = find(groups, costs, limit, allowance, max_cells: 0)
-  expect find(groups, costs, limit, allowance, max_cells: 100_000) == by_passes
+fn found(
+  groups: [Group],
+  costs: [List<Cost>],
+  max_offers: Size,
+  limits: Limits,
+) -> List<List<Size>> {
+  by_passes = find(groups, costs, max_offers, limits, max_cells: 0)
+  expect find(groups, costs, max_offers, limits, max_cells: 100_000) == by_passes
   by_passes
 }
 
@@ -74,9 +79,9 @@ test "on long ladders, the first is the gentlest that has as many records as any
   )
   costs =
     List.filled_by(5, _ => List.filled_by(rungs, rung => Cost(rng.below(rung * 4 + 1))).sorted())
-  allowance = Limits { max_cost: rng.between(rungs / 2, rungs), max_loosened: rng.between(3, 5) }
-  first = find(groups, costs, 3, allowance, max_cells: 0)[0]
+  limits = Limits { max_cost: rng.between(rungs / 2, rungs), max_loosened: rng.between(3, 5) }
+  first = find(groups, costs, 3, limits, max_cells: 0)[0]
   most = records_returned(groups, first)
-  expect gentlest.find(groups, costs, most, 1, allowance) == [first]
-  expect gentlest.find(groups, costs, most + 1, 1, allowance).is_empty()
+  expect gentlest.find(groups, costs, most, 1, limits) == [first]
+  expect gentlest.find(groups, costs, most + 1, 1, limits).is_empty()
 }

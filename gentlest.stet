@@ -15,7 +15,8 @@ import ./needs { Group, count_returned }
 import ./outlook
 import ./search { is_as_tight }
 import ./tally {
-  count_within, demand_of, first_with_enough, is_demand_of, needing, records_in, returned_from,
+  count_returned_from, demand_of, first_with_enough, is_demand_of, needing, records_in,
+  returned_from,
 }
 
 // Orders loosenings by their cost, and then by how many rungs they climb, in one number that can be
@@ -34,12 +35,12 @@ type Region { floor: List<Size>, ceiling: ProofOnly<List<Size>>, candidates: Lis
 type Search {
   groups: [Group],
   costs: [List<Cost>],
-  // What the shopper allows. Unlike the budget, it never grows.
-  allowance: Limits,
+  // What the shopper allows. Unlike the budget, these never grow.
+  limits: Limits,
   // The effort of each rung of each ladder.
   efforts: List<List<Effort>>,
   wanted: Size,
-  limit: Size,
+  max_offers: Size,
   budget: Effort = 0,
   // The least effort that this pass has turned down, or none if the budget has hidden nothing.
   least_refused: Effort? = none,
@@ -63,27 +64,27 @@ spec fn wins_tie(groups: [Group], a: [Size], b: [Size]) -> Bool {
 }
 
 // Whether the loosening has enough records, and wouldn't if any one ladder went back a rung.
-pub spec fn is_tight(groups: [Group], rungs: [Size], wanted: Size) -> Bool {
+pub spec fn is_just_enough(groups: [Group], rungs: [Size], wanted: Size) -> Bool {
   count_returned(groups, rungs) >= wanted and every at, rung in rungs {
     rung == 0 or count_returned(groups, rungs.with_item_at(at, rung - 1)) < wanted
   }
 }
 
-// Returns the rungs of up to `limit` loosenings that are within the allowance, have `wanted`
+// Returns the rungs of up to `max_offers` loosenings that are within the limits, have `wanted`
 // records and can't be tightened, gentlest first. `costs` has the cost of each rung of each ladder,
 // and they mustn't fall.
 internal fn find(
   groups: [Group],
   costs: [List<Cost>],
   wanted: Size,
-  limit: Size,
-  allowance: Limits = Limits {},
+  max_offers: Size,
+  limits: Limits = Limits {},
 ) -> List<List<Size>> {
-  require wanted > 0, limit > 0, needs.are_on(groups, costs)
+  require wanted > 0, max_offers > 0, needs.are_on(groups, costs)
   proved require are_ladders(costs)
-  claim result.size <= limit
+  claim result.size <= max_offers
   claim every rungs in result {
-    is_within(allowance, costs, rungs) and is_tight(groups, rungs, wanted)
+    is_within(limits, costs, rungs) and is_just_enough(groups, rungs, wanted)
   }
 
   claim every later in 0..result.size {
@@ -92,18 +93,19 @@ internal fn find(
 
   // One is only left out if the list is full of gentler ones.
   claim every other: List<Size> {
-    if is_within(allowance, costs, other)
-        and is_tight(groups, other, wanted)
+    if is_within(limits, costs, other)
+        and is_just_enough(groups, other, wanted)
         and not result.has(other) {
-      result.size == limit and every rungs in result { goes_before(groups, costs, rungs, other) }
+      result.size == max_offers
+        and every rungs in result { goes_before(groups, costs, rungs, other) }
     }
   }
 
-  var state = Search { groups, costs, allowance, efforts: efforts_of(costs), wanted, limit }
+  var state = Search { groups, costs, limits, efforts: efforts_of(costs), wanted, max_offers }
   state.run_pass()
-  while state.best.size < limit and state.least_refused is some(refused) {
-    // After a pass, every tight loosening is among the best, beaten by them, or over a limit or
-    // the budget.
+  while state.best.size < max_offers and state.least_refused is some(refused) {
+    // After a pass, each loosening that's just enough is among the best, beaten by them, or over a
+    // limit or the budget.
     invariant state.is_sound() and state.is_covered_by([])
 
     // A pass can take exponentially longer as the budget grows, so it only grows a little.
@@ -161,11 +163,11 @@ fn is_gentler(a: Loosening, b: Loosening) -> Bool {
 fn is_harsher(a: Loosening, b: Loosening) -> Bool { is_gentler(b, a) }
 
 // Adds a new loosening, and then drops the worst if there are too many.
-fn keep_best(edit best: Heap<Loosening>, take added: Loosening, limit: Size) {
-  proved require is_shortlist(best.items(), limit),
+fn keep_best(edit best: Heap<Loosening>, take added: Loosening, max_offers: Size) {
+  proved require is_shortlist(best.items(), max_offers),
     every known in best.items() { known.rungs != added.rungs }
-  claim is_shortlist(best.items(), limit)
-  claim are_best_of(best.items(), (old best).items(), added, limit)
+  claim is_shortlist(best.items(), max_offers)
+  claim are_best_of(best.items(), (old best).items(), added, max_offers)
 
   spec all = best.items() + [added]
   proof is_an_order(all)
@@ -174,7 +176,7 @@ fn keep_best(edit best: Heap<Loosening>, take added: Loosening, limit: Size) {
   spec pushed = best.items()
   proof is_an_order(pushed)
   proof permutation_distinct(pushed, all, each => each.rungs)
-  if best.size > limit {
+  if best.size > max_offers {
     _ = best.pop(is_harsher)
     proof permutation_distinct(best.items() + [pushed[0]], pushed, each => each.rungs)
     prove every kept in best.items() { kept.rungs != pushed[0].rungs }
@@ -207,14 +209,15 @@ fn Search.run_pass(edit self) {
   }
 }
 
-// Rules a region out, takes its one tight loosening, or adds smaller regions to `pending`.
+// Rules a region out, takes the one loosening in it that's just enough, or adds smaller regions to
+// `pending`.
 fn Search.explore(edit self, take region: Region, edit pending: List<Region>, work: Int) {
   proved require @is_sound(), @is_covered_by(pending + [region])
   claim @has_task_of(old self) and @is_sound() and @is_covered_by(pending)
 
   spec before = self
   spec whole = region
-  @drop_disallowed(edit region)
+  @drop_over_limits(edit region)
   @drop_unaffordable(edit region)
   @drop_superseded(edit region)
   proof narrowing_keeps_cover(before, self, pending, whole, [region])
@@ -231,14 +234,14 @@ fn Search.explore(edit self, take region: Region, edit pending: List<Region>, wo
   }
 
   // If the floor has enough records, then everything else in the region could be tightened.
-  least = count_within(@groups, region.candidates, region.floor)
+  least = count_returned_from(@groups, region.candidates, region.floor)
   if least >= @wanted {
     @consider_floor(region)
     return
   }
 
   var is_tied = false
-  if outlook.is_worthwhile(@allowance, region.floor, demand, most - least, work) {
+  if outlook.is_worthwhile(@limits, region.floor, demand, most - least, work) {
     hope = @hope_for(region) else return
     if hope.effort > @budget {
       spec unrefused = self
@@ -247,7 +250,7 @@ fn Search.explore(edit self, take region: Region, edit pending: List<Region>, wo
       return
     }
 
-    if @best.size == @limit and @best.peek() is some(worst) {
+    if @best.size == @max_offers and @best.peek() is some(worst) {
       if is_gentler(worst, hope) {
         proof beaten_is_settled(self, region, hope)
         return
@@ -270,7 +273,7 @@ fn Search.hope_for(self, region: Region) -> Loosening? {
     if region.has(rungs) and @is_missing(rungs) { result is some(hope) and @is_bound(hope, rungs) }
   }
 
-  all = outlook.prospects(@groups, @costs, @allowance, region.floor, region.candidates)
+  all = outlook.prospects(@groups, @costs, @limits, region.floor, region.candidates)
   enough = all.filter(each => each.count >= @wanted)
   prove every rungs: List<Size> {
     if region.has(rungs) and @is_missing(rungs) {
@@ -339,19 +342,19 @@ fn Search.split(self, edit region: Region, demand: [List<Size>], is_tied: Bool) 
   stays
 }
 
-// Drops the groups that no loosening in the region can return within the allowance. This comes
+// Drops the groups that no loosening in the region can return within the limits. This comes
 // before the budget is applied, so that they're never a reason to raise it.
-fn Search.drop_disallowed(self, edit region: Region) {
+fn Search.drop_over_limits(self, edit region: Region) {
   proved require @is_sound(), @is_stocked(region)
   claim @is_stocked(region)
   claim region.floor == old region.floor and region.ceiling == old region.ceiling
-  claim region.candidates.size == 0 or @allows(region.floor)
+  claim region.candidates.size == 0 or @is_within_limits(region.floor)
 
-  if @allowance == Limits {} { return }
+  if @limits == Limits {} { return }
   floor = copy region.floor
   spec whole = region
-  region.candidates.retain(at => can_reach(@allowance, @costs, @groups[at].needs, floor))
-  proof disallowed_is_settled(self, whole, region)
+  region.candidates.retain(at => can_reach(@limits, @costs, @groups[at].needs, floor))
+  proof over_limits_is_settled(self, whole, region)
 }
 
 // Drops the groups that no loosening in the region can return within the budget.
@@ -447,7 +450,7 @@ fn Search.raise_floor(self, edit region: Region, demand: [List<Size>]) -> Bool {
 fn Search.consider_floor(edit self, region: Region) {
   proved require @is_sound(), @is_stocked(region), not @is_superseded(region.floor)
   proved require returned_from(@groups, region.candidates, region.floor) >= @wanted
-  proved require total_effort(@efforts, region.floor) <= @budget, @allows(region.floor)
+  proved require total_effort(@efforts, region.floor) <= @budget, @is_within_limits(region.floor)
   claim @follows(old self) and @is_sound()
   claim every rungs: List<Size> {
     if region.has(rungs) { not @is_missing(rungs) }
@@ -455,7 +458,7 @@ fn Search.consider_floor(edit self, region: Region) {
 
   proof candidates_suffice(self, region, region.floor, region.floor)
   prove every rungs: List<Size> {
-    if region.has(rungs) and is_tight(@groups, rungs, @wanted) { rungs == region.floor }
+    if region.has(rungs) and is_just_enough(@groups, rungs, @wanted) { rungs == region.floor }
   } by {
     nothing_tighter_has_enough(@groups, region.floor, rungs, @wanted)
   }
@@ -470,13 +473,13 @@ fn Search.consider_floor(edit self, region: Region) {
     var tighter = copy region.floor
     tighter[ladder] = rung - 1
     proof candidates_suffice(self, region, region.floor, tighter)
-    if count_within(@groups, region.candidates, tighter) >= @wanted { return }
+    if count_returned_from(@groups, region.candidates, tighter) >= @wanted { return }
   }
 
   @add(Loosening {
     rungs: region.floor,
     effort: @effort_to_reach(region.floor, region.floor),
-    count: count_within(@groups, region.candidates, region.floor),
+    count: count_returned_from(@groups, region.candidates, region.floor),
   })
 }
 
@@ -488,11 +491,11 @@ fn Search.add(edit self, take loosening: Loosening) {
 
   spec before = self
   spec added = loosening
-  keep_best(edit @best, loosening, @limit)
+  keep_best(edit @best, loosening, @max_offers)
   proof is_an_order(@best.items())
   proof top_is_worst(@best.items())
 
   // Once the list is full, nothing that takes more effort than its worst can get on it.
-  if @best.size == @limit and @best.peek() is some(worst) { @budget = worst.effort }
+  if @best.size == @max_offers and @best.peek() is some(worst) { @budget = worst.effort }
   proof adding_settles(before, self, added)
 }

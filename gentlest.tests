@@ -4,20 +4,20 @@ import ./groups { group, records_returned }
 test "the cheapest loosenings come first, and only as many as were asked for" {
   groups = [group([1, 0, 0]), group([0, 1, 0]), group([0, 0, 1])]
   costs: List<List<Cost>> = [[0, 5], [0, 1], [0, 900]]
-  expect find(groups, costs, wanted: 1, limit: 9) == [[0, 1, 0], [1, 0, 0], [0, 0, 1]]
-  expect find(groups, costs, wanted: 1, limit: 2) == [[0, 1, 0], [1, 0, 0]]
+  expect find(groups, costs, wanted: 1, max_offers: 9) == [[0, 1, 0], [1, 0, 0], [0, 0, 1]]
+  expect find(groups, costs, wanted: 1, max_offers: 2) == [[0, 1, 0], [1, 0, 0]]
 }
 
 test "the needs of several records are combined when none has enough alone" {
   groups = [group([2, 0]), group([0, 1], count: 2), group([1, 0])]
-  expect find(groups, [[0, 1, 2], [0, 1]], wanted: 3, limit: 9) == [[1, 1]]
-  expect find(groups, [[0, 1, 2], [0, 1]], wanted: 4, limit: 9) == [[2, 1]]
-  expect find(groups, [[0, 1, 2], [0, 1]], wanted: 5, limit: 9).is_empty()
+  expect find(groups, [[0, 1, 2], [0, 1]], wanted: 3, max_offers: 9) == [[1, 1]]
+  expect find(groups, [[0, 1, 2], [0, 1]], wanted: 4, max_offers: 9) == [[2, 1]]
+  expect find(groups, [[0, 1, 2], [0, 1]], wanted: 5, max_offers: 9).is_empty()
 }
 
 test "a rung that isn't needed isn't climbed, even if it's free" {
   groups = [group([1, 0]), group([2, 1], count: 50)]
-  expect find(groups, [[0, 0, 0], [0, 0]], wanted: 1, limit: 9) == [[1, 0]]
+  expect find(groups, [[0, 0, 0], [0, 0]], wanted: 1, max_offers: 9) == [[1, 0]]
 }
 
 test "a tie goes to fewer rungs, then to more records, then to keeping earlier conditions" {
@@ -28,14 +28,14 @@ test "a tie goes to fewer rungs, then to more records, then to keeping earlier c
     group([0, 0, 0, 1]),
   ]
 
-  expect find(groups, [[0, 1, 4], [0, 4], [0, 4], [0, 4]], wanted: 1, limit: 9)
+  expect find(groups, [[0, 1, 4], [0, 4], [0, 4], [0, 4]], wanted: 1, max_offers: 9)
     == [[0, 1, 0, 0], [0, 0, 0, 1], [0, 0, 1, 0], [2, 0, 0, 0]]
 }
 
 test "a loosening that's over a limit is left out, and doesn't use up a place" {
   groups = [group([1, 1, 0]), group([2, 0, 0]), group([0, 0, 1])]
   costs: List<List<Cost>> = [[0, 1, 5], [0, 1], [0, 7]]
-  expect find(groups, costs, wanted: 1, limit: 2) == [[1, 1, 0], [2, 0, 0]]
+  expect find(groups, costs, wanted: 1, max_offers: 2) == [[1, 1, 0], [2, 0, 0]]
   expect find(groups, costs, 1, 2, Limits { max_loosened: 1 }) == [[2, 0, 0], [0, 0, 1]]
   expect find(groups, costs, 1, 2, Limits { max_cost: 5, max_loosened: 1 }) == [[2, 0, 0]]
   expect find(groups, costs, 1, 2, Limits { max_cost: 4, max_loosened: 1 }).is_empty()
@@ -51,26 +51,27 @@ test "records that are each within the limits may not be together" {
 test "the largest costs are added up exactly" {
   most = u32.max_value()
   groups = [group([1, 1, 0]), group([0, 1, 1])]
-  expect find(groups, [[0, most - 1], [0, most], [0, most]], wanted: 1, limit: 1) == [[1, 1, 0]]
+  expect find(groups, [[0, most - 1], [0, most], [0, most]], wanted: 1, max_offers: 1)
+    == [[1, 1, 0]]
 }
 
 test "the cheaper loosening wins, however many more rungs it climbs" {
   top = Size(each(2, 40, 300, 70_000))
   groups = [group([0, 1]), group([top, 0])]
   costs: List<List<Cost>> = [List.filled(top + 1, Cost(0)), [0, 1]]
-  expect find(groups, costs, wanted: 1, limit: 1) == [[top, 0]]
-  expect find(groups, costs, wanted: 1, limit: 2) == [[top, 0], [0, 1]]
+  expect find(groups, costs, wanted: 1, max_offers: 1) == [[top, 0]]
+  expect find(groups, costs, wanted: 1, max_offers: 2) == [[top, 0], [0, 1]]
 }
 
 test "forty ladders don't take a trillion tries" {
   groups = List.filled_by(40, own => group(List.filled_by(40, at => Size(at == own))))
   costs = List.filled_by(40, at => List.filled_by(2, rung => Cost(rung * (at + 1))))
-  expect find(groups, costs, wanted: 3, limit: 1) == [List.filled_by(40, at => Size(at < 3))]
+  expect find(groups, costs, wanted: 3, max_offers: 1) == [List.filled_by(40, at => Size(at < 3))]
 }
 
 // Many records need one of the first two ladders and most of the others, so there are billions of
 // loosenings that have enough. All but two could be tightened, and no third fills the list.
-test "having fewer offers than the limit doesn't mean trying everything" {
+test "having fewer offers than were asked for doesn't mean trying everything" {
   var rng = random.new(1)
   var groups = List.filled_by(20_000, at => {
     group(
@@ -84,7 +85,7 @@ test "having fewer offers than the limit doesn't mean trying everything" {
   offers = List.filled_by(2, own => List.filled_by(40, ladder => Size(ladder == own)))
   for needs in offers { groups.push(group(needs, count: 5)) }
   costs = List.filled_by(40, ladder => List.filled_by(2, rung => Cost(rung * (ladder + 1))))
-  expect find(groups, costs, wanted: 5, limit: 3) == offers
+  expect find(groups, costs, wanted: 5, max_offers: 3) == offers
 }
 
 // Each record needs any rung of each ladder, so that hardly any two have the same needs.
@@ -96,7 +97,7 @@ test "five ladders of a thousand rungs aren't climbed a rung at a time" {
   var rng = random.new(1)
   groups = scattered(edit rng, records: 10_000, ladders: 5, rungs: 1000)
   costs = List.filled(5, List.filled_by(1000, rung => Cost(rung)))
-  expect find(groups, costs, wanted: 100, limit: 1) == [[359, 452, 273, 427, 365]]
+  expect find(groups, costs, wanted: 100, max_offers: 1) == [[359, 452, 273, 427, 365]]
 }
 
 // These are too large for the model. A search that's too slow runs into stet's limit on steps.
@@ -113,7 +114,7 @@ test "a few ladders are searched in time, however long they are and whatever the
   })
 
   wanted = Size(rng.between(20, 80))
-  found = find(groups, costs, wanted, limit: 3)
+  found = find(groups, costs, wanted, max_offers: 3)
   expect found.size == 3
   for offer in found {
     expect records_returned(groups, offer) >= wanted

@@ -38,7 +38,7 @@ pub spec fn Prospect.is_as_gentle(self, cost: Int, climbed: Int) -> Bool {
 // affects the time that a search takes. `kept_out` is how many of the candidates' records the floor
 // doesn't return, and `work` is how many needs the pass has looked at so far.
 pub fn is_worthwhile(
-  allowance: Limits,
+  limits: Limits,
   floor: [Size],
   demand: [List<Size>],
   kept_out: Int,
@@ -51,7 +51,7 @@ pub fn is_worthwhile(
 
   // Finding them takes about as long as trying every pair of steps, so there have to be more
   // combinations than that. The numbers here come from timing bench/main.stet and test/ties.stet.
-  if allowance.max_loosened is some(most) and most <= 2 { return false }
+  if limits.max_loosened is some(most) and most <= 2 { return false }
   var steps = 0.0, combinations = 1.0
   for ladder, counts in demand {
     needed = F64(counts[floor[ladder] + 1..].count(count => count > 0))
@@ -64,19 +64,19 @@ pub fn is_worthwhile(
   combinations > max(pairs, 4000.0) and F64(work) > 200.0 * pairs
 }
 
-// Returns prospects such that each loosening from the floor up, within the allowance, has one
+// Returns prospects such that each loosening from the floor up, within the limits, has one
 // that's at least as good. Only the candidates are counted.
 internal fn prospects(
   groups: [Group],
   costs: [List<Cost>],
-  allowance: Limits,
+  limits: Limits,
   floor: [Size],
   candidates: [Size],
   sought: [Size] = [],
 ) -> List<Prospect> {
   proved require are_ladders(costs), floor.size == costs.size
   claim every rungs: List<Size> {
-    if is_within(allowance, costs, rungs) and is_as_tight(floor, rungs) {
+    if is_within(limits, costs, rungs) and is_as_tight(floor, rungs) {
       any each in result {
         each.is_as_gentle(total_cost(costs, rungs), rungs.sum())
           and each.count >= returned_from(groups, candidates, rungs)
@@ -90,25 +90,25 @@ internal fn prospects(
   var all: List<Prospect> = [Prospect {}]
   for ladder, rung_costs in costs {
     invariant every rungs: List<Size> {
-      if is_within(allowance, costs, rungs) and is_as_tight(floor, rungs) {
+      if is_within(limits, costs, rungs) and is_as_tight(floor, rungs) {
         has_as_good(all, totals_up_to(costs, misses, sought_misses, rungs, ladder))
       }
     }
 
-    steps = steps_of(rung_costs, ladder, floor[ladder], misses, sought_misses, allowance)
+    steps = steps_of(rung_costs, ladder, floor[ladder], misses, sought_misses, limits)
     spec before = all
-    all = combine(all, steps, allowance)
+    all = combine(all, steps, limits)
     prove every rungs: List<Size> {
-      if is_within(allowance, costs, rungs) and is_as_tight(floor, rungs) {
+      if is_within(limits, costs, rungs) and is_as_tight(floor, rungs) {
         has_as_good(all, totals_up_to(costs, misses, sought_misses, rungs, ladder + 1))
       }
     } by {
-      totals_grow(costs, misses, sought_misses, allowance, rungs, ladder)
+      totals_grow(costs, misses, sought_misses, limits, rungs, ladder)
       sum_is_matched(
         before,
         steps,
         all,
-        allowance,
+        limits,
         totals_up_to(costs, misses, sought_misses, rungs, ladder),
         totals_of(rung_costs, misses, sought_misses, ladder, rungs[ladder]),
       )
@@ -144,7 +144,7 @@ fn steps_of(
   start: Size,
   misses: [Miss],
   sought: [Miss],
-  allowance: Limits,
+  limits: Limits,
 ) -> List<Prospect> {
   proved require are_rising(costs)
   claim every rung in start..costs.size {
@@ -169,7 +169,7 @@ fn steps_of(
     steps.push(Prospect {
       cost: costs[rung],
       climbed: rung,
-      loosened: Size(rung > 0 and allowance.max_loosened is not none),
+      loosened: Size(rung > 0 and limits.max_loosened is not none),
       count: counts[rung],
       has_sought: sought_counts[rung] > 0,
     })
@@ -203,15 +203,15 @@ fn credits_on(misses: [Miss], ladder: Size, rungs: Size) -> List<Size> {
   counts
 }
 
-// Adds each step to each prospect, and keeps the best of the sums that are within the allowance.
-fn combine(known: [Prospect], steps: [Prospect], allowance: Limits) -> List<Prospect> {
-  claim are_best_sums(result, known, steps, allowance)
+// Adds each step to each prospect, and keeps the best of the sums that are within the limits.
+fn combine(known: [Prospect], steps: [Prospect], limits: Limits) -> List<Prospect> {
+  claim are_best_sums(result, known, steps, limits)
 
   var best = List<Prospect>()
   for done, step in steps {
-    invariant are_best_sums(best, known, steps[..done], allowance)
+    invariant are_best_sums(best, known, steps[..done], limits)
 
-    sums = known.map(each => each.plus(step)).filter(each => each.is_within(allowance))
+    sums = known.map(each => each.plus(step)).filter(each => each.is_within(limits))
     best = merge(best, sums)
   }
 
@@ -228,8 +228,8 @@ fn Prospect.plus(self, other: Prospect) -> Prospect {
   }
 }
 
-fn Prospect.is_within(self, allowance: Limits) -> Bool {
-  @cost <= (allowance.max_cost else @cost) and @loosened <= (allowance.max_loosened else @loosened)
+fn Prospect.is_within(self, limits: Limits) -> Bool {
+  @cost <= (limits.max_cost else @cost) and @loosened <= (limits.max_loosened else @loosened)
 }
 
 // Merges two lists that are gentlest first, and leaves out each prospect that the last one of its

@@ -28,7 +28,7 @@ test "where each record misses one ladder, each prospect is that of a real loose
 
   all = List.filled_by(groups.size, at => Size(at))
   sought = all.filter(_ => rng.below(4) == 0)
-  allowance = Limits { max_cost: rng.below(12), max_loosened: rng.below(4) }
+  limits = Limits { max_cost: rng.below(12), max_loosened: rng.below(4) }
   real = List.filled_by(64, cell => {
     rungs = [cell % 4, cell / 4 % 4, cell / 16]
     returned = all.filter(at => every ladder, need in groups[at].needs { need <= rungs[ladder] })
@@ -41,7 +41,7 @@ test "where each record misses one ladder, each prospect is that of a real loose
     }
   })
 
-  for each in prospects(groups, costs, allowance, [0, 0, 0], all, sought) {
-    expect real.has(each) and each.is_within(allowance)
+  for each in prospects(groups, costs, limits, [0, 0, 0], all, sought) {
+    expect real.has(each) and each.is_within(limits)
   }
 }

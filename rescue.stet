@@ -433,19 +433,19 @@ fn offer_partial<R>(
   records: [R],
   conditions: [Condition<R>],
   groups: [needs.Group],
-  limit: OfferLimit,
-  allowance: Limits,
+  max_offers: OfferLimit,
+  limits: Limits,
 ) -> List<Offer> {
   spec groups_are_true =
     stand_for(groups, records, conditions) and needs.sort_out(groups, records, conditions)
 
-  claim result.size <= limit
+  claim result.size <= max_offers
   claim if groups_are_true {
-    are_partial_offers(result, records, conditions, allowance, limit)
+    are_partial_offers(result, records, conditions, limits, max_offers)
   }
 
   claim every each in result {
-    is_true(each, records, conditions) and is_within(allowance, conditions, each.rungs)
+    is_true(each, records, conditions) and is_within(limits, conditions, each.rungs)
   }
 
   claim if groups_are_true {
@@ -454,18 +454,18 @@ fn offer_partial<R>(
 
   claim if groups_are_true { each_adds_a_near_miss(result) }
   claim if groups_are_true and result.size > 0 {
-    none_has_more(records, conditions, allowance, result[0].count)
+    none_has_more(records, conditions, limits, result[0].count)
   }
 
   costs = costs_of(conditions)
-  proof costs_agree(conditions, costs, allowance)
+  proof costs_agree(conditions, costs, limits)
 
   // A grid with a few cells for each record takes less time to fill than the records did to group.
-  chosen = fullest.find(groups, costs, limit, allowance, max_cells: 4 * records.size)
+  chosen = fullest.find(groups, costs, max_offers, limits, max_cells: 4 * records.size)
   offers = describe_all(records, conditions, chosen)
   proof if groups_are_true {
-    kept_are_partial_offers(groups, records, conditions, costs, allowance, limit, chosen, offers)
-    kept_are_tight_and_fullest(groups, records, conditions, costs, allowance, chosen)
+    kept_are_partial_offers(groups, records, conditions, costs, limits, max_offers, chosen, offers)
+    kept_are_just_enough_and_fullest(groups, records, conditions, costs, limits, chosen)
     new_records_are_near_misses(records, conditions, offers)
   }
 
@@ -496,13 +496,13 @@ fn choose<R>(
   conditions: [Condition<R>],
   groups: [needs.Group],
   wanted: Size,
-  limit: OfferLimit,
-  allowance: Limits,
+  max_offers: OfferLimit,
+  limits: Limits,
 ) -> List<List<Size>> {
   spec groups_are_true = stand_for(groups, _records, conditions)
 
-  claim result.size <= limit
-  claim every rungs in result { is_within(allowance, conditions, rungs) }
+  claim result.size <= max_offers
+  claim every rungs in result { is_within(limits, conditions, rungs) }
   claim if groups_are_true {
     every rungs in result { is_just_enough(_records, conditions, rungs, wanted) }
   }
@@ -517,18 +517,18 @@ fn choose<R>(
 
   claim if groups_are_true {
     every other: List<Size> {
-      if is_within(allowance, conditions, other)
+      if is_within(limits, conditions, other)
           and is_just_enough(_records, conditions, other, wanted) {
         result.has(other)
-          or (result.size == limit
+          or (result.size == max_offers
             and every rungs in result { goes_before(_records, conditions, rungs, other) })
       }
     }
   }
 
   costs = costs_of(conditions)
-  proof costs_agree(conditions, costs, allowance)
-  gentlest.find(groups, costs, wanted, limit, allowance)
+  proof costs_agree(conditions, costs, limits)
+  gentlest.find(groups, costs, wanted, max_offers, limits)
 }
 
 // Runs the search with each condition on the given rung, such as those of an offer that was taken,

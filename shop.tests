@@ -17,7 +17,7 @@ pub fn shoes() -> List<Shoe> {
   ]
 }
 
-pub fn costs_at_most(shoe: Shoe, limit: Int) -> Bool { shoe.price <= limit }
+pub fn costs_at_most(shoe: Shoe, most: Int) -> Bool { shoe.price <= most }
 fn has_color(shoe: Shoe, color: Str) -> Bool { shoe.color == color }
 fn has_size(shoe: Shoe, size: Int) -> Bool { shoe.size == size }
 

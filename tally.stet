@@ -24,7 +24,7 @@ internal fn demand_of<T>(
 }
 
 // Counts the candidate records that a loosening returns.
-internal inline fn count_within(groups: [Group], candidates: [Size], rungs: [Size]) -> Size {
+internal inline fn count_returned_from(groups: [Group], candidates: [Size], rungs: [Size]) -> Size {
   proved require every group in groups { group.needs.size == rungs.size }
   claim result == returned_from(groups, candidates, rungs)
 

@@ -12,22 +12,22 @@ import ../tally { returned_from }
 fn find_on_grid(
   groups: [Group],
   costs: [List<Cost>],
-  limit: Size,
-  allowance: Limits,
+  max_offers: Size,
+  limits: Limits,
   grid: Grid,
 ) -> List<List<Size>> {
   proved require is_task(groups, costs), grid.is_of(costs)
-  claim result.size <= limit and are_kept(groups, costs, allowance, result)
-  claim result.size == limit or shows_all(groups, costs, allowance, result)
+  claim result.size <= max_offers and are_kept(groups, costs, limits, result)
+  claim result.size == max_offers or shows_all(groups, costs, limits, result)
 
   counts = count_on(grid, groups)
-  allowed = cells_within(grid, costs, allowance)
+  within = cells_within(grid, costs, limits)
   var is_new = near_misses(groups), kept = List<List<Size>>()
-  while kept.size < limit {
-    cells = cells_with_new(allowed, grid, groups, is_new)
+  while kept.size < max_offers {
+    cells = cells_with_new(within, grid, groups, is_new)
     best = fullest_of(cells, grid, counts, groups, costs) else break
 
-    proof best_is_next(groups, costs, allowance, is_new, kept, best.rungs)
+    proof best_is_next(groups, costs, limits, is_new, kept, best.rungs)
     mark_shown(edit is_new, groups, best.rungs)
     kept.push(best.rungs)
   }
@@ -43,12 +43,12 @@ fn count_on(grid: Grid, groups: [Group]) -> List<Size> {
   grid.count_all(groups, all)
 }
 
-fn cells_within(grid: Grid, costs: [List<Cost>], allowance: Limits) -> List<Size> {
+fn cells_within(grid: Grid, costs: [List<Cost>], limits: Limits) -> List<Size> {
   proved require grid.is_of(costs)
   claim every cell in result { cell < grid.cell_count() }
   claim every rungs: List<Size> {
     if grid.has(rungs) {
-      is_among(result, grid, rungs) == is_within(allowance, costs, rungs)
+      is_among(result, grid, rungs) == is_within(limits, costs, rungs)
     }
   }
 
@@ -58,12 +58,12 @@ fn cells_within(grid: Grid, costs: [List<Cost>], allowance: Limits) -> List<Size
     invariant every each in cells { each < cell }
     invariant every rungs: List<Size> {
       if grid.has(rungs) and grid.cell(rungs) < cell {
-        is_among(cells, grid, rungs) == is_within(allowance, costs, rungs)
+        is_among(cells, grid, rungs) == is_within(limits, costs, rungs)
       }
     }
 
     here = grid.rungs_at(cell)
-    if can_reach(allowance, costs, here, here) { cells.push(cell) }
+    if can_reach(limits, costs, here, here) { cells.push(cell) }
   }
 
   cells
@@ -103,7 +103,7 @@ fn fullest_of(
   claim if result is some(best) {
     grid.has(best.rungs) and is_among(cells, grid, best.rungs) and every rungs: List<Size> {
       if grid.has(rungs) and is_among(cells, grid, rungs) {
-        goes_first(_groups, costs, best.rungs, rungs)
+        is_as_full(_groups, costs, best.rungs, rungs)
       }
     }
   }

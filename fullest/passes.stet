@@ -14,7 +14,7 @@ import ../limits { Limits, can_reach, returned_can_be_reached }
 import ../needs { Group, count_returned }
 import ../outlook { Prospect }
 import ../search { is_as_tight }
-import ../tally { count_within, demand_of, first_with_enough, is_demand_of }
+import ../tally { count_returned_from, demand_of, first_with_enough, is_demand_of }
 
 // The loosenings that are at least as loose as `floor`, and only return groups in `candidates`.
 type Region { floor: List<Size>, candidates: List<Size> }
@@ -22,7 +22,7 @@ type Region { floor: List<Size>, candidates: List<Size> }
 type Search {
   groups: [Group],
   costs: [List<Cost>],
-  allowance: Limits,
+  limits: Limits,
   // Whether each group is a near miss that no offer has shown yet.
   is_new: List<Bool>,
   // The best loosening so far that returns each new group.
@@ -35,23 +35,23 @@ type Search {
 fn find_by_passes(
   groups: [Group],
   costs: [List<Cost>],
-  limit: Size,
-  allowance: Limits,
+  max_offers: Size,
+  limits: Limits,
 ) -> List<List<Size>> {
   proved require is_task(groups, costs)
-  claim result.size <= limit and are_kept(groups, costs, allowance, result)
-  claim result.size == limit or shows_all(groups, costs, allowance, result)
+  claim result.size <= max_offers and are_kept(groups, costs, limits, result)
+  claim result.size == max_offers or shows_all(groups, costs, limits, result)
 
-  var state = Search { groups, costs, allowance, is_new: near_misses(groups) }
+  var state = Search { groups, costs, limits, is_new: near_misses(groups) }
   var kept = List<List<Size>>()
   state.run_pass()
-  while kept.size < limit {
+  while kept.size < max_offers {
     // Showing an offer only leaves fewer new groups, so the last pass's leaders still stand.
     invariant state.is_sound() and state.is_finished()
     invariant marks_unseen(state.is_new, groups, kept)
 
     if state.best_leader() is some(best) {
-      proof best_is_next(groups, costs, allowance, state.is_new, kept, best.rungs)
+      proof best_is_next(groups, costs, limits, state.is_new, kept, best.rungs)
       mark_shown(edit state.is_new, groups, best.rungs)
       kept.push(best.rungs)
     } else if state.cutoff > 0 {
@@ -69,8 +69,8 @@ fn find_by_passes(
 // been ignored.
 fn Search.best_leader(self) -> Frozen<Loosening>? {
   proved require @is_sound(), @is_finished()
-  claim if result is some(best) { is_best(@groups, @costs, @allowance, @is_new, best.rungs) }
-  claim if result is none and @cutoff == 0 { none_is_new(@groups, @costs, @allowance, @is_new) }
+  claim if result is some(best) { is_best(@groups, @costs, @limits, @is_new, best.rungs) }
+  claim if result is none and @cutoff == 0 { none_is_new(@groups, @costs, @limits, @is_new) }
 
   var best: Frozen<Loosening>? = none
   for at, leader in @leaders {
@@ -98,7 +98,7 @@ fn Search.best_leader(self) -> Frozen<Loosening>? {
   }
 
   prove every rungs: List<Size> {
-    if @allows(rungs)
+    if @is_within_limits(rungs)
         and returns_new(@groups, @is_new, rungs)
         and count_returned(@groups, rungs) >= @cutoff {
       best is some(known) and known.leads(@groups, @costs, rungs)
@@ -138,17 +138,17 @@ fn Search.explore(edit self, take region: Region, edit pending: List<Region>, wo
   proved require @is_sound(), @is_covered_by(pending + [region])
   claim @has_task_of(old self) and @is_sound() and @is_covered_by(pending)
 
-  @drop_disallowed(edit region)
+  @drop_over_limits(edit region)
   most = Size(region.candidates.sum(at => @groups[at].count))
-  wanted = @fewest_to_lead(region) else return
+  fewest = @fewest_to_lead(region) else return
 
-  if most < wanted {
+  if most < fewest {
     proof none_has_more(self, region)
     return
   }
 
   demand = demand_of(@groups, @costs, region.candidates)
-  if @raise_floor(edit region, demand, wanted) {
+  if @raise_floor(edit region, demand, fewest) {
     pending.push(region)
     return
   }
@@ -156,15 +156,15 @@ fn Search.explore(edit self, take region: Region, edit pending: List<Region>, wo
   // If the candidates can all be returned at once, then nothing else in the region is as good.
   top = @top_of(region)
   prove looser_of(top, region.floor) == top
-  if can_reach(@allowance, @costs, top, region.floor) {
+  if can_reach(@limits, @costs, top, region.floor) {
     best = Loosening { rungs: top, cost: cost_of(@costs, top), count: most }
     proof top_leads(self, region, best)
     @nominate(region, best)
     return
   }
 
-  least = count_within(@groups, region.candidates, region.floor)
-  if outlook.is_worthwhile(@allowance, region.floor, demand, most - least, work) {
+  least = count_returned_from(@groups, region.candidates, region.floor)
+  if outlook.is_worthwhile(@limits, region.floor, demand, most - least, work) {
     if not @may_lead(region) { return }
 
     // Going in the order of the tie-break finds the winners of ties before the rest.
@@ -210,7 +210,7 @@ fn Search.hope_for(self, region: Region, sought: [Size]) -> Prospect? {
     if @returns_sought(region, sought, rungs) { result is some(hope) and @is_bound(hope, rungs) }
   }
 
-  all = outlook.prospects(@groups, @costs, @allowance, region.floor, region.candidates, sought)
+  all = outlook.prospects(@groups, @costs, @limits, region.floor, region.candidates, sought)
   hopes = all.filter(each => each.has_sought)
   prove every rungs: List<Size> {
     if @returns_sought(region, sought, rungs) {
@@ -231,24 +231,24 @@ fn Loosening.beats(self, hope: Prospect, floor: [Size]) -> Bool {
   (-@count, @cost, @rungs.sum(), @rungs[..]) <= (-hope.count, hope.cost, hope.climbed, floor)
 }
 
-// Drops the groups that no loosening in the region can return within the allowance.
-fn Search.drop_disallowed(self, edit region: Region) {
+// Drops the groups that no loosening in the region can return within the limits.
+fn Search.drop_over_limits(self, edit region: Region) {
   proved require is_task(@groups, @costs), @is_well_formed(region)
   claim @is_well_formed(region)
   claim every rungs: List<Size> {
-    if @allows(rungs) and @is_in(old region, rungs) { @is_in(region, rungs) }
+    if @is_within_limits(rungs) and @is_in(old region, rungs) { @is_in(region, rungs) }
   }
 
   floor = copy region.floor
-  proof returned_can_be_reached(@allowance, @costs, floor)
-  region.candidates.retain(at => can_reach(@allowance, @costs, @groups[at].needs, floor))
+  proof returned_can_be_reached(@limits, @costs, floor)
+  region.candidates.retain(at => can_reach(@limits, @costs, @groups[at].needs, floor))
 }
 
 // Returns the fewest records with which a loosening in the region could become a leader, or none if
 // the region has nothing new.
 fn Search.fewest_to_lead(self, region: Region) -> Size? {
-  claim if result is some(wanted) {
-    @all_need(region, wanted)
+  claim if result is some(fewest) {
+    @all_need(region, fewest)
   } else {
     every rungs: List<Size> { not (@is_in(region, rungs) and @is_missing(rungs)) }
   }
@@ -257,11 +257,11 @@ fn Search.fewest_to_lead(self, region: Region) -> Size? {
   for done, at in region.candidates {
     invariant every i in 0..done {
       if region.candidates[i] < @is_new.size and @is_new[region.candidates[i]] {
-        fewest is some(wanted)
-          and (wanted <= @cutoff
+        fewest is some(count)
+          and (count <= @cutoff
             or (@leaders.get(region.candidates[i]) is some(leader)
               and leader is some(known)
-              and wanted <= known.count))
+              and count <= known.count))
       }
     }
 
@@ -275,18 +275,18 @@ fn Search.fewest_to_lead(self, region: Region) -> Size? {
 
 // Climbs past the rungs that would leave too few records whatever the other ladders did. Returns
 // whether there were any.
-fn Search.raise_floor(self, edit region: Region, demand: [List<Size>], wanted: Size) -> Bool {
-  proved require @is_well_formed(region), @all_need(region, wanted)
+fn Search.raise_floor(self, edit region: Region, demand: [List<Size>], fewest: Size) -> Bool {
+  proved require @is_well_formed(region), @all_need(region, fewest)
   proved require is_demand_of(demand, @groups, @costs, region.candidates)
   claim @is_well_formed(region) and (result or identical(region, old region))
   claim every rungs: List<Size> {
     if @is_in(old region, rungs) and @is_missing(rungs) { @is_in(region, rungs) }
   }
 
-  floor = List.filled_by(demand.size, at => first_with_enough(demand[at], region.floor[at], wanted))
+  floor = List.filled_by(demand.size, at => first_with_enough(demand[at], region.floor[at], fewest))
   prove every rungs: List<Size> {
     every at in 0..floor.size {
-      if @is_in(region, rungs) and rungs[at] < floor[at] { count_returned(@groups, rungs) < wanted }
+      if @is_in(region, rungs) and rungs[at] < floor[at] { count_returned(@groups, rungs) < fewest }
     }
   } by {
     rung_admits(self, region, demand, rungs, at, floor[at])

@@ -7,23 +7,29 @@ import ../limits { is_within }
 import ../needs { count_returned }
 import ../search { is_as_tight }
 
-spec fn is_shortlist(best: [Loosening], limit: Size) -> Bool {
-  best.size <= limit and is_heap(best, is_harsher) and best.all_distinct(each => each.rungs)
+spec fn is_shortlist(best: [Loosening], max_offers: Size) -> Bool {
+  best.size <= max_offers and is_heap(best, is_harsher) and best.all_distinct(each => each.rungs)
 }
 
 // Whether `best` is what's left of `before` and one more, once any surplus is dropped.
-spec fn are_best_of(best: [Loosening], before: [Loosening], added: Loosening, limit: Size) -> Bool {
-  best.size == min(before.size + 1, limit)
+spec fn are_best_of(
+  best: [Loosening],
+  before: [Loosening],
+  added: Loosening,
+  max_offers: Size,
+) -> Bool {
+  best.size == min(before.size + 1, max_offers)
     and (every kept in best { kept == added or before.has(kept) })
-    and is_kept_or_beaten(added, best, limit)
-    and (every known in before { is_kept_or_beaten(known, best, limit) })
-    and if before.size == limit and best.has(added) {
+    and is_kept_or_beaten(added, best, max_offers)
+    and (every known in before { is_kept_or_beaten(known, best, max_offers) })
+    and if before.size == max_offers and best.has(added) {
       any known in before { is_gentler(added, known) }
     }
 }
 
-spec fn is_kept_or_beaten(loosening: Loosening, best: [Loosening], limit: Size) -> Bool {
-  best.has(loosening) or (best.size == limit and every kept in best { is_gentler(kept, loosening) })
+spec fn is_kept_or_beaten(loosening: Loosening, best: [Loosening], max_offers: Size) -> Bool {
+  best.has(loosening)
+    or (best.size == max_offers and every kept in best { is_gentler(kept, loosening) })
 }
 
 proof fn is_an_order(loosenings: [Loosening]) {
@@ -39,7 +45,7 @@ proof fn top_is_worst(best: [Loosening]) {
 // What holds between any two steps of a search.
 spec fn Search.is_sound(self) -> Bool {
   @wanted > 0
-    and @limit > 0
+    and @max_offers > 0
     and @budget >= 0
     and (every ladder in @efforts {
       ladder.size > 0 and every effort in ladder { effort >= 0 }
@@ -50,17 +56,17 @@ spec fn Search.is_sound(self) -> Bool {
     and @costs.size == @efforts.size
     and (every at, ladder in @efforts { ladder.size == @costs[at].size })
     and (every group in @groups { is_on(@efforts, group.needs) })
-    and is_shortlist(@best.items(), @limit)
+    and is_shortlist(@best.items(), @max_offers)
     and every known in @best.items() { @is_measured(known) and known.effort <= @budget }
 }
 
-spec fn Search.allows(self, rungs: [Size]) -> Bool { is_within(@allowance, @costs, rungs) }
+spec fn Search.is_within_limits(self, rungs: [Size]) -> Bool { is_within(@limits, @costs, rungs) }
 
-// Whether the loosening is allowed and tight, and has its true effort and count.
+// Whether the loosening is within the limits and just enough, and has its true effort and count.
 spec fn Search.is_measured(self, loosening: Loosening) -> Bool {
   is_on(@efforts, loosening.rungs)
-    and @allows(loosening.rungs)
-    and is_tight(@groups, loosening.rungs, @wanted)
+    and @is_within_limits(loosening.rungs)
+    and is_just_enough(@groups, loosening.rungs, @wanted)
     and loosening.effort == total_effort(@efforts, loosening.rungs)
     and loosening.count == count_returned(@groups, loosening.rungs)
 }
@@ -68,10 +74,10 @@ spec fn Search.is_measured(self, loosening: Loosening) -> Bool {
 spec fn Search.has_task_of(self, other: Search) -> Bool {
   identical(@groups, other.groups)
     and identical(@costs, other.costs)
-    and identical(@allowance, other.allowance)
+    and identical(@limits, other.limits)
     and identical(@efforts, other.efforts)
     and @wanted == other.wanted
-    and @limit == other.limit
+    and @max_offers == other.max_offers
 }
 
 // Whether this is a later state of the same pass.
@@ -84,7 +90,7 @@ spec fn Search.follows(self, before: Search) -> Bool {
 // Whether this pass has no more need to look at the loosening.
 spec fn Search.is_settled(self, rungs: [Size]) -> Bool {
   opaque
-  not @allows(rungs)
+  not @is_within_limits(rungs)
     or @is_superseded(rungs)
     or @is_beaten(rungs)
     or (total_effort(@efforts, rungs) > @budget and @least_refused is not none)
@@ -95,7 +101,7 @@ spec fn Search.is_superseded(self, rungs: [Size]) -> Bool {
 }
 
 spec fn Search.is_beaten(self, rungs: [Size]) -> Bool {
-  @best.size == @limit and every known in @best.items() { @prefers(known.rungs, rungs) }
+  @best.size == @max_offers and every known in @best.items() { @prefers(known.rungs, rungs) }
 }
 
 spec fn Search.prefers(self, a: [Size], b: [Size]) -> Bool {
@@ -105,7 +111,7 @@ spec fn Search.prefers(self, a: [Size], b: [Size]) -> Bool {
 
 // Whether this pass has yet to find the loosening.
 spec fn Search.is_missing(self, rungs: [Size]) -> Bool {
-  is_on(@efforts, rungs) and is_tight(@groups, rungs, @wanted) and not @is_settled(rungs)
+  is_on(@efforts, rungs) and is_just_enough(@groups, rungs, @wanted) and not @is_settled(rungs)
 }
 
 // Whether the loosening is at least as loose as the hope, and does no better.
@@ -118,7 +124,7 @@ spec fn Search.is_bound(self, hope: Loosening, rungs: [Size]) -> Bool {
 
 spec fn Search.may_add(self, added: Loosening) -> Bool {
   is_on(@efforts, added.rungs)
-    and @allows(added.rungs)
+    and @is_within_limits(added.rungs)
     and not @is_superseded(added.rungs)
     and added.effort == total_effort(@efforts, added.rungs)
     and added.effort <= @budget
@@ -128,7 +134,7 @@ spec fn Search.may_add(self, added: Loosening) -> Bool {
 
 proof fn adding_settles(before: Search, after: Search, added: Loosening) {
   require before.is_sound(), before.may_add(added), after.has_task_of(before)
-  require are_best_of(after.best.items(), before.best.items(), added, before.limit)
+  require are_best_of(after.best.items(), before.best.items(), added, before.max_offers)
   require after.budget <= before.budget, after.least_refused == before.least_refused
   claim every kept in after.best.items() { after.is_measured(kept) }
   claim after.follows(before) and after.is_settled(added.rungs)
@@ -157,13 +163,13 @@ proof fn adding_settles(before: Search, after: Search, added: Loosening) {
   }
 }
 
-// Once the passes end, each allowed, tight loosening is either among the best, or beaten by them
-// all.
+// Once the passes end, each loosening that's within the limits and just enough is either among the
+// best, or beaten by them all.
 proof fn nothing_is_missed(state: Search) {
   require state.is_sound(), state.is_covered_by([])
-  require state.best.size == state.limit or state.least_refused is none
+  require state.best.size == state.max_offers or state.least_refused is none
   claim every rungs: List<Size> {
-    if state.allows(rungs) and is_tight(state.groups, rungs, state.wanted) {
+    if state.is_within_limits(rungs) and is_just_enough(state.groups, rungs, state.wanted) {
       state.is_beaten(rungs) or any known in state.best.items() { known.rungs == rungs }
     }
   } by {

@@ -41,45 +41,40 @@ spec fn returns_new(groups: [Group], is_new: [Bool], rungs: [Size]) -> Bool {
   }
 }
 
-// Whether this is the first loosening within the allowance that returns a new group.
+// Whether this is the first loosening within the limits that returns a new group.
 spec fn is_best(
   groups: [Group],
   costs: [List<Cost>],
-  allowance: Limits,
+  limits: Limits,
   is_new: [Bool],
   rungs: [Size],
 ) -> Bool {
-  is_within(allowance, costs, rungs)
+  is_within(limits, costs, rungs)
     and returns_new(groups, is_new, rungs)
     and every other: List<Size> {
-      if is_within(allowance, costs, other) and returns_new(groups, is_new, other) {
-        goes_first(groups, costs, rungs, other)
+      if is_within(limits, costs, other) and returns_new(groups, is_new, other) {
+        is_as_full(groups, costs, rungs, other)
       }
     }
 }
 
-spec fn none_is_new(
-  groups: [Group],
-  costs: [List<Cost>],
-  allowance: Limits,
-  is_new: [Bool],
-) -> Bool {
+spec fn none_is_new(groups: [Group], costs: [List<Cost>], limits: Limits, is_new: [Bool]) -> Bool {
   every rungs: List<Size> {
-    not (is_within(allowance, costs, rungs) and returns_new(groups, is_new, rungs))
+    not (is_within(limits, costs, rungs) and returns_new(groups, is_new, rungs))
   }
 }
 
 proof fn best_is_next(
   groups: [Group],
   costs: [List<Cost>],
-  allowance: Limits,
+  limits: Limits,
   is_new: [Bool],
   kept: [List<Size>],
   best: List<Size>,
 ) {
-  require marks_unseen(is_new, groups, kept), are_kept(groups, costs, allowance, kept)
-  require is_best(groups, costs, allowance, is_new, best)
-  claim are_kept(groups, costs, allowance, kept + [best])
+  require marks_unseen(is_new, groups, kept), are_kept(groups, costs, limits, kept)
+  require is_best(groups, costs, limits, is_new, best)
+  claim are_kept(groups, costs, limits, kept + [best])
 }
 
 spec fn counts_each(counts: [Size], grid: Grid, groups: [Group]) -> Bool {
@@ -96,15 +91,15 @@ spec fn is_among(cells: [Size], grid: Grid, rungs: [Size]) -> Bool {
 
 // If a tighter loosening had as many records, it would have the same ones, and would have gone
 // first.
-pub proof fn next_is_tight(
+pub proof fn next_is_just_enough(
   groups: [Group],
   costs: [List<Cost>],
-  allowance: Limits,
+  limits: Limits,
   kept: [List<Size>],
   rungs: [Size],
   at: Int,
 ) {
-  require is_task(groups, costs), is_next(groups, costs, allowance, kept, rungs)
+  require is_task(groups, costs), is_next(groups, costs, limits, kept, rungs)
   require 0 <= at < rungs.size, rungs[at] > 0
 
   spec tighter = rungs.with_item_at(at, rungs[at] - 1)
@@ -117,11 +112,11 @@ pub proof fn next_is_tight(
 pub proof fn first_is_fullest(
   groups: [Group],
   costs: [List<Cost>],
-  allowance: Limits,
+  limits: Limits,
   first: [Size],
   other: List<Size>,
 ) {
-  require is_next(groups, costs, allowance, [], first), is_within(allowance, costs, other)
+  require is_next(groups, costs, limits, [], first), is_within(limits, costs, other)
   claim count_returned(groups, other) <= count_returned(groups, first)
 
   if not shows_new(groups, [], other) {

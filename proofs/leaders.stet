@@ -11,7 +11,7 @@ import ../tally {
   candidates_count_once, demand_adds_up, has_all_returned, is_demand_of, records_in, returned_from,
 }
 
-spec fn Search.allows(self, rungs: [Size]) -> Bool { is_within(@allowance, @costs, rungs) }
+spec fn Search.is_within_limits(self, rungs: [Size]) -> Bool { is_within(@limits, @costs, rungs) }
 
 // What holds between any two steps of a pass.
 spec fn Search.is_sound(self) -> Bool {
@@ -25,10 +25,10 @@ spec fn Search.is_sound(self) -> Bool {
     }
 }
 
-// Whether the loosening is allowed, has its true cost, and isn't counted too high. That a leader
-// isn't counted too low either follows once the pass has ended, since it leads its own rungs.
+// Whether the loosening is within the limits, has its true cost, and isn't counted too high. That a
+// leader isn't counted too low either follows once the pass has ended, as it leads its own rungs.
 spec fn Search.is_fair(self, loosening: Loosening) -> Bool {
-  @allows(loosening.rungs)
+  @is_within_limits(loosening.rungs)
     and loosening.cost == total_cost(@costs, loosening.rungs)
     and loosening.count <= count_returned(@groups, loosening.rungs)
 }
@@ -36,7 +36,7 @@ spec fn Search.is_fair(self, loosening: Loosening) -> Bool {
 spec fn Search.has_task_of(self, other: Search) -> Bool {
   identical(@groups, other.groups)
     and identical(@costs, other.costs)
-    and identical(@allowance, other.allowance)
+    and identical(@limits, other.limits)
     and identical(@is_new, other.is_new)
 }
 
@@ -47,9 +47,14 @@ spec fn Search.is_led(self, at: Int, rungs: [Size]) -> Bool {
 
 // Whether this pass has yet to find the loosening, or a better one, for some new group.
 spec fn Search.is_missing(self, rungs: [Size]) -> Bool {
-  @allows(rungs) and count_returned(@groups, rungs) >= @cutoff and any at, group in @groups {
-    at < @is_new.size and @is_new[at] and is_as_tight(group.needs, rungs) and not @is_led(at, rungs)
-  }
+  @is_within_limits(rungs)
+    and count_returned(@groups, rungs) >= @cutoff
+    and any at, group in @groups {
+      at < @is_new.size
+        and @is_new[at]
+        and is_as_tight(group.needs, rungs)
+        and not @is_led(at, rungs)
+    }
 }
 
 spec fn Search.is_finished(self) -> Bool {
@@ -76,9 +81,9 @@ spec fn Search.is_covered_by(self, regions: [Region]) -> Bool {
 }
 
 // Whether each missing loosening in the region has at least this many records.
-spec fn Search.all_need(self, region: Region, wanted: Size) -> Bool {
+spec fn Search.all_need(self, region: Region, fewest: Size) -> Bool {
   every rungs: List<Size> {
-    if @is_in(region, rungs) and @is_missing(rungs) { count_returned(@groups, rungs) >= wanted }
+    if @is_in(region, rungs) and @is_missing(rungs) { count_returned(@groups, rungs) >= fewest }
   }
 }
 
@@ -111,9 +116,9 @@ proof fn rung_admits(
   demand_adds_up(state.groups, region.candidates, demand[ladder], ladder, end)
 }
 
-// Whether the loosening is in the region, is allowed, and returns one of the sought groups.
+// Whether the loosening is in the region and within the limits, and returns a sought group.
 spec fn Search.returns_sought(self, region: Region, sought: [Size], rungs: [Size]) -> Bool {
-  @allows(rungs)
+  @is_within_limits(rungs)
     and @is_in(region, rungs)
     and any at in sought { at < @groups.size and is_as_tight(@groups[at].needs, rungs) }
 }
@@ -122,7 +127,7 @@ spec fn Search.returns_sought(self, region: Region, sought: [Size], rungs: [Size
 spec fn Search.has_all_unled(self, region: Region, sought: [Size]) -> Bool {
   every rungs: List<Size> {
     every at, group in @groups {
-      if @allows(rungs)
+      if @is_within_limits(rungs)
           and @is_in(region, rungs)
           and is_as_tight(group.needs, rungs)
           and at < @is_new.size
@@ -223,7 +228,7 @@ proof fn top_leads(state: Search, region: Region, top: Loosening) {
     top.cost == total_cost(state.costs, top.rungs)
   claim top.count <= count_returned(state.groups, top.rungs)
   claim every rungs: List<Size> {
-    if state.allows(rungs) and state.is_in(region, rungs) {
+    if state.is_within_limits(rungs) and state.is_in(region, rungs) {
       top.leads(state.groups, state.costs, rungs)
     }
   } by {

@@ -99,11 +99,11 @@ spec fn are_best_sums(
   best: [Prospect],
   known: [Prospect],
   steps: [Prospect],
-  allowance: Limits,
+  limits: Limits,
 ) -> Bool {
   every step in steps {
     every each in known {
-      if allowance.allow(each.cost + step.cost, each.loosened + step.loosened) {
+      if limits.allow(each.cost + step.cost, each.loosened + step.loosened) {
         has_as_good(best, each.totals().plus(step.totals()))
       }
     }
@@ -114,16 +114,16 @@ proof fn totals_grow(
   costs: [List<Cost>],
   misses: [Miss],
   sought: [Miss],
-  allowance: Limits,
+  limits: Limits,
   rungs: [Size],
   ladder: Int,
 ) {
-  require is_within(allowance, costs, rungs), 0 <= ladder < costs.size
+  require is_within(limits, costs, rungs), 0 <= ladder < costs.size
 
   spec next = totals_up_to(costs, misses, sought, rungs, ladder + 1)
   claim next == totals_up_to(costs, misses, sought, rungs, ladder)
     .plus(totals_of(costs[ladder], misses, sought, ladder, rungs[ladder]))
-  claim allowance.allow(next.cost, next.loosened)
+  claim limits.allow(next.cost, next.loosened)
 
   // These steps keep the proof short, since each caller with a claim has to find it again.
   credits_grow(misses, rungs, ladder)
@@ -143,11 +143,11 @@ proof fn sum_is_matched(
   known: [Prospect],
   steps: [Prospect],
   best: [Prospect],
-  allowance: Limits,
+  limits: Limits,
   a: Totals,
   b: Totals,
 ) {
-  require are_best_sums(best, known, steps, allowance), has_as_good(known, a), has_as_good(steps, b)
-  require allowance.allow(a.cost + b.cost, a.loosened + b.loosened)
+  require are_best_sums(best, known, steps, limits), has_as_good(known, a), has_as_good(steps, b)
+  require limits.allow(a.cost + b.cost, a.loosened + b.loosened)
   claim has_as_good(best, a.plus(b))
 }

@@ -77,16 +77,17 @@ proof fn narrowing_keeps_cover(
   claim after.is_covered_by(others + parts)
 }
 
-proof fn disallowed_is_settled(state: Search, whole: Region, region: Region) {
+proof fn over_limits_is_settled(state: Search, whole: Region, region: Region) {
   require state.is_sound(), state.is_stocked(whole), region.is_thinned_from(whole)
   require every at in whole.candidates {
-    region.candidates.has(at) == state.allows(looser_of(state.groups[at].needs, whole.floor))
+    region.candidates.has(at)
+      == state.is_within_limits(looser_of(state.groups[at].needs, whole.floor))
   }
 
   claim state.is_stocked(region)
-  claim region.candidates.size == 0 or state.allows(region.floor)
+  claim region.candidates.size == 0 or state.is_within_limits(region.floor)
 
-  returned_can_be_reached(state.allowance, state.costs, whole.floor)
+  returned_can_be_reached(state.limits, state.costs, whole.floor)
   prove every rungs: List<Size> {
     every at in whole.candidates {
       if whole.has(rungs) and is_as_tight(state.groups[at].needs, rungs) {
@@ -97,7 +98,7 @@ proof fn disallowed_is_settled(state: Search, whole: Region, region: Region) {
 
   if region.candidates.first() is some(at) {
     tighter_is_within(
-      state.allowance,
+      state.limits,
       state.costs,
       whole.floor,
       looser_of(state.groups[at].needs, whole.floor),
@@ -182,7 +183,7 @@ proof fn over_budget_is_settled(
 
 // If the worst of a full list is gentler than the hope, then all of them beat the whole region.
 proof fn beaten_is_settled(state: Search, region: Region, hope: Loosening) {
-  require state.is_sound(), state.bounds(hope, region), state.best.size == state.limit
+  require state.is_sound(), state.bounds(hope, region), state.best.size == state.max_offers
   require is_gentler(state.best.items()[0], hope)
   claim every rungs: List<Size> {
     if region.has(rungs) { not state.is_missing(rungs) }
@@ -273,6 +274,6 @@ proof fn unneeded_rung_is_loose(state: Search, region: Region, rungs: [Size], la
 }
 
 proof fn nothing_tighter_has_enough(groups: [Group], tighter: [Size], rungs: [Size], wanted: Size) {
-  require is_tight(groups, rungs, wanted), is_as_tight(tighter, rungs)
+  require is_just_enough(groups, rungs, wanted), is_as_tight(tighter, rungs)
   claim tighter == rungs or count_returned(groups, tighter) < wanted
 }

@@ -63,8 +63,8 @@ proof fn one_is_just_enough<R>(
 ) {
   require is_within(limits, conditions, rungs), count_passing(records, conditions, rungs) >= wanted
   decreases rungs.sum()
-  claim any tight: List<Size> {
-    is_within(limits, conditions, tight) and is_just_enough(records, conditions, tight, wanted)
+  claim any enough: List<Size> {
+    is_within(limits, conditions, enough) and is_just_enough(records, conditions, enough, wanted)
   }
 
   if range_list(0, rungs.size).first_where(
@@ -196,7 +196,7 @@ proof fn kept_are_partial_offers<R>(
   novelty_agrees(groups, records, conditions, kept, offers)
 }
 
-proof fn kept_are_tight_and_fullest<R>(
+proof fn kept_are_just_enough_and_fullest<R>(
   groups: [needs.Group],
   records: [R],
   conditions: [Condition<R>],
@@ -227,7 +227,7 @@ proof fn kept_are_tight_and_fullest<R>(
       }
     }
   } by {
-    fullest.next_is_tight(groups, costs, limits, kept[..i], rungs, at)
+    fullest.next_is_just_enough(groups, costs, limits, kept[..i], rungs, at)
   }
 
   if kept.size > 0 {

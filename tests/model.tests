@@ -48,15 +48,15 @@ fn random_world(edit rng: random.Rng, shape: Shape) -> World {
   World { items, ladders }
 }
 
-fn is_within(item: Item, ladder: Size, reach: Int) -> Bool { item.distances[ladder] <= reach }
+fn reaches(item: Item, ladder: Size, reach: Int) -> Bool { item.distances[ladder] <= reach }
 
 fn conditions_of(world: World) -> List<Condition<Item>> {
   List.filled_by(world.ladders.size, at => {
     ladder = world.ladders[at]
-    var condition = Condition<Item>.new("{at}", "0", is_within(_, at, ladder.steps[0].reach))
+    var condition = Condition<Item>.new("{at}", "0", reaches(_, at, ladder.steps[0].reach))
     for rung in 1..ladder.steps.size {
       step = ladder.steps[rung]
-      condition = condition.or_else(step.label, is_within(_, at, step.reach), step.cost)
+      condition = condition.or_else(step.label, reaches(_, at, step.reach), step.cost)
     }
 
     if ladder.is_mandatory { condition.mandatory() } else { condition }
