@@ -12,11 +12,11 @@ import ./condition { Cost }
 import ./ladders { are_ladders, is_on, is_tighter_first, looser_of, total_cost }
 import ./limits { Limits, can_reach, is_within }
 import ./needs { Group, count_returned }
-import ./outlook
+import ./outlook { Prospect }
 import ./search { is_as_tight }
 import ./tally {
-  count_returned_from, demand_of, first_with_enough, is_demand_of, needing, records_in,
-  returned_from,
+  count_returned_from, demand_of, first_with_enough, is_demand_of, kept_out_by, ladder_to_split,
+  needing, records_in, returned_from,
 }
 
 // Orders loosenings by their cost, and then by how many rungs they climb, in one number that can be
@@ -31,6 +31,9 @@ type Loosening { rungs: List<Size>, effort: Effort, count: Size }
 // The loosenings from `floor` up to `ceiling`. Those that still matter only return groups in
 // `candidates`. No candidate is above the ceiling, so the code never has to look at it.
 type Region { floor: List<Size>, ceiling: ProofOnly<List<Size>>, candidates: List<Size> }
+
+// How a region could do against the worst of the best loosenings so far.
+type Chance = ruled_out | may_tie | may_win
 
 type Search {
   groups: [Group],
@@ -240,34 +243,50 @@ fn Search.explore(edit self, take region: Region, edit pending: List<Region>, wo
     return
   }
 
-  var is_tied = false
-  if outlook.is_worthwhile(@limits, region.floor, demand, most - least, work) {
-    hope = @hope_for(region) else return
-    if hope.effort > @budget {
-      spec unrefused = self
-      @least_refused = min(hope.effort, @least_refused else hope.effort)
-      proof over_budget_is_settled(unrefused, self, pending, region, hope)
-      return
-    }
+  kept_out = kept_out_by(demand, region.floor)
+  looks_ahead = outlook.is_worthwhile(@limits, region.floor, demand, kept_out, most - least, work)
+  chance = if looks_ahead { @chance_of(region) } else { Chance.may_win }
+  if chance is :ruled_out { return }
 
-    if @best.size == @max_offers and @best.peek() is some(worst) {
-      if is_gentler(worst, hope) {
-        proof beaten_is_settled(self, region, hope)
-        return
-      }
-
-      is_tied = hope.effort == worst.effort and hope.count == worst.count
-    }
-  }
-
-  stays = @split(edit region, demand, is_tied)
+  stays = @split(edit region, demand, kept_out, may_tie: chance is :may_tie)
   pending.push(region)
   pending.push(stays)
 }
 
-// Returns the region's floor, with an effort and a count that none of its loosenings can beat, or
-// none if they all have too few records or are over a limit.
-fn Search.hope_for(self, region: Region) -> Loosening? {
+// Compares the best that a region could do with the budget, and with the best loosenings so far.
+fn Search.chance_of(edit self, region: Region) -> Chance {
+  proved require @is_sound(), @is_stocked(region)
+  claim @follows(old self) and @is_sound()
+  claim if result is :ruled_out {
+    every rungs: List<Size> {
+      if region.has(rungs) { not @is_missing(rungs) }
+    }
+  } else {
+    identical(self, old self)
+  }
+
+  hope = @hope_for(region) else return :ruled_out
+  effort = effort_of(hope)
+  if effort > @budget {
+    spec before = self
+    @least_refused = min(effort, @least_refused else effort)
+    proof over_budget_is_settled(before, self, region, hope)
+    return :ruled_out
+  }
+
+  if @best.size < @max_offers { return :may_win }
+  worst = @best.peek() else panic("a full list has a loosening")
+  if worst.beats(hope, region.floor) {
+    proof beaten_is_settled(self, region, hope)
+    return :ruled_out
+  }
+
+  if effort == worst.effort and hope.count == worst.count { :may_tie } else { :may_win }
+}
+
+// Returns the gentlest of the region's prospects that has enough records. None of its loosenings
+// can beat that.
+fn Search.hope_for(self, region: Region) -> Prospect? {
   proved require @is_sound(), @is_stocked(region)
   claim every rungs: List<Size> {
     if region.has(rungs) and @is_missing(rungs) { result is some(hope) and @is_bound(hope, rungs) }
@@ -283,18 +302,26 @@ fn Search.hope_for(self, region: Region) -> Loosening? {
     candidates_suffice(self, region, rungs, rungs)
   }
 
-  best = try enough.min_by(each => each.rank())
-  Loosening {
-    rungs: region.floor,
-    effort: Effort(best.cost) * effort_per_cost + best.climbed,
-    count: best.count,
-  }
+  enough.min_by(each => each.rank())
 }
 
-// Splits on the ladder that keeps the most records out. The region climbs it, and the part that
-// stays below is returned. If it can only win a tie, it splits on the first ladder that keeps any
-// out, so that the winners are found before the rest.
-fn Search.split(self, edit region: Region, demand: [List<Size>], is_tied: Bool) -> Region {
+fn effort_of(hope: Prospect) -> Effort { Effort(hope.cost) * effort_per_cost + hope.climbed }
+
+// Whether this goes before every loosening from the floor up that does no better than the hope.
+fn Loosening.beats(self, hope: Prospect, floor: [Size]) -> Bool {
+  claim if @rungs.size == floor.size { result == @is_before(hope, floor) }
+
+  (@effort, -@count, @rungs[..]) < (effort_of(hope), -hope.count, floor)
+}
+
+// Splits one ladder. The region climbs it, and the part that stays below is returned.
+fn Search.split(
+  self,
+  edit region: Region,
+  demand: [List<Size>],
+  kept_out: [Size],
+  may_tie: Bool,
+) -> Region {
   proved require @is_sound(),
     @is_stocked(region),
     is_demand_of(demand, @groups, @efforts, region.candidates)
@@ -303,9 +330,7 @@ fn Search.split(self, edit region: Region, demand: [List<Size>], is_tied: Bool) 
     if (old region).has(rungs) and @is_missing(rungs) { region.has(rungs) or result.has(rungs) }
   }
 
-  kept_out = List.filled_by(demand.size, at => demand[at][region.floor[at] + 1..].sum())
-  ladder = kept_out.find_max_by(count => if is_tied { Int(count > 0) } else { count })
-    else panic("only a ladder can keep a record out")
+  ladder = ladder_to_split(kept_out, may_tie)
   highest = demand[ladder].find_last_where(count => count > 0) else panic("there are candidates")
 
   // Splitting halfway lets a long stretch of the ladder be ruled out at once.

@@ -34,24 +34,34 @@ pub spec fn Prospect.is_as_gentle(self, cost: Int, climbed: Int) -> Bool {
   @cost < cost or (@cost == cost and @climbed <= climbed)
 }
 
-// Whether it looks quicker to find a region's prospects than to go on splitting it. This only
-// affects the time that a search takes. `kept_out` is how many of the candidates' records the floor
-// doesn't return, and `work` is how many needs the pass has looked at so far.
+// These four only affect speed, and come from timing bench/main.stet and test/ties.stet.
+
+// Prospects are too hopeful to be of use if the average record misses more ladders than this.
+const max_mean_misses = 1.0625
+
+// Splitting is quick enough if only this many ladders may be loosened.
+const few_loosened = 2
+
+// So it is if the rungs that the candidates need only have this many combinations.
+const few_combinations = 4000.0
+
+// A pass has proved slow once it has looked at this many needs for each pair of steps.
+const slow_work_per_pair = 200.0
+
+// Whether it looks quicker to find a region's prospects than to go on splitting it. The floor
+// doesn't return `not_returned` of the candidates' records, and `kept_out` has how many of those
+// each ladder keeps out. `work` is how many needs the pass has looked at so far.
 pub fn is_worthwhile(
   limits: Limits,
   floor: [Size],
   demand: [List<Size>],
-  kept_out: Int,
+  kept_out: [Size],
+  not_returned: Int,
   work: Int,
 ) -> Bool {
-  // Prospects are too hopeful to be of use if records often miss several ladders.
-  var misses = 0
-  for ladder, counts in demand { misses += counts[floor[ladder] + 1..].sum() }
-  if 16 * misses > 17 * kept_out { return false }
+  if F64(kept_out.sum()) > max_mean_misses * F64(not_returned) { return false }
+  if limits.max_loosened is some(most) and most <= few_loosened { return false }
 
-  // Finding them takes about as long as trying every pair of steps, so there have to be more
-  // combinations than that. The numbers here come from timing bench/main.stet and test/ties.stet.
-  if limits.max_loosened is some(most) and most <= 2 { return false }
   var steps = 0.0, combinations = 1.0
   for ladder, counts in demand {
     needed = F64(counts[floor[ladder] + 1..].count(count => count > 0))
@@ -59,9 +69,10 @@ pub fn is_worthwhile(
     combinations *= needed + 1.0
   }
 
-  // Even then a pass may end at once, so this waits until it has proved slow.
+  // Finding them takes about as long as trying every pair of steps, so there have to be more
+  // combinations than that. Even then a pass may end at once, so this waits until it's slow.
   pairs = steps * steps
-  combinations > max(pairs, 4000.0) and F64(work) > 200.0 * pairs
+  combinations > max(pairs, few_combinations) and F64(work) > slow_work_per_pair * pairs
 }
 
 // Returns prospects such that each loosening from the floor up, within the limits, has one

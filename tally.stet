@@ -34,6 +34,27 @@ internal inline fn count_returned_from(groups: [Group], candidates: [Size], rung
   })
 }
 
+// Counts the candidate records that each ladder keeps out, while it's on the floor's rung.
+pub fn kept_out_by(demand: [List<Size>], floor: [Size]) -> List<Size> {
+  claim result.size == demand.size
+
+  List.filled_by(demand.size, ladder => demand[ladder][floor[ladder] + 1..].sum())
+}
+
+// Returns the ladder that keeps the most records out. If the region's loosenings may tie, it's the
+// first that keeps any out. Ties go to earlier ladders, so that finds the winners before the rest.
+pub fn ladder_to_split(kept_out: [Size], may_tie: Bool) -> Size {
+  claim result < kept_out.size
+
+  ladder = if may_tie {
+    kept_out.find_where(count => count > 0)
+  } else {
+    kept_out.find_max_by(count => count)
+  }
+
+  ladder else panic("only a ladder can keep a record out")
+}
+
 // Returns the first rung from `start` on that admits enough records, given how many need each.
 pub fn first_with_enough(counts: [Size], start: Size, wanted: Size) -> Size {
   claim start <= result < counts.size

@@ -14,7 +14,9 @@ import ../limits { Limits, can_reach, returned_can_be_reached }
 import ../needs { Group, count_returned }
 import ../outlook { Prospect }
 import ../search { is_as_tight }
-import ../tally { count_returned_from, demand_of, first_with_enough, is_demand_of }
+import ../tally {
+  count_returned_from, demand_of, first_with_enough, is_demand_of, kept_out_by, ladder_to_split,
+}
 
 // The loosenings that are at least as loose as `floor`, and only return groups in `candidates`.
 type Region { floor: List<Size>, candidates: List<Size> }
@@ -164,20 +166,15 @@ fn Search.explore(edit self, take region: Region, edit pending: List<Region>, wo
   }
 
   least = count_returned_from(@groups, region.candidates, region.floor)
-  if outlook.is_worthwhile(@limits, region.floor, demand, most - least, work) {
-    if not @may_lead(region) { return }
+  kept_out = kept_out_by(demand, region.floor)
+  may_tie = outlook.is_worthwhile(@limits, region.floor, demand, kept_out, most - least, work)
+  if may_tie and not @may_lead(region) { return }
 
-    // Going in the order of the tie-break finds the winners of ties before the rest.
-    tighter = @split(edit region, demand, most, in_order: true)
-    pending.push(region)
-    pending.push(tighter)
-    return
-  }
-
-  // The part that climbs is explored first, since it tends to raise the cutoff sooner.
-  stays = @split(edit region, demand, most, in_order: false)
-  pending.push(stays)
-  pending.push(region)
+  // The part that climbs tends to raise the cutoff sooner, but the part that stays wins any tie.
+  stays = @split(edit region, demand, kept_out, most, may_tie)
+  (sooner, later) = if may_tie { (stays, region) } else { (region, stays) }
+  pending.push(later)
+  pending.push(sooner)
 }
 
 // Returns false if the region's prospects show that it has no better leader for any new group.
@@ -359,15 +356,15 @@ fn Search.nominate(edit self, region: Region, take loosening: Loosening) {
   }
 }
 
-// Splits on the ladder that keeps the most records out, or with `in_order` the first that keeps any
-// out, at the rung that lets half of those in. The region climbs to that rung, and the part that
-// stays below it is returned.
+// Splits a ladder at the rung that lets in half of the records that it keeps out. The region climbs
+// to that rung, and the part that stays below it is returned.
 fn Search.split(
   self,
   edit region: Region,
   demand: [List<Size>],
+  kept_out: [Size],
   most: Size,
-  in_order: Bool,
+  may_tie: Bool,
 ) -> Region {
   proved require @is_well_formed(region), is_demand_of(demand, @groups, @costs, region.candidates)
   claim @is_well_formed(region) and @is_well_formed(result)
@@ -375,9 +372,7 @@ fn Search.split(
     if @is_in(old region, rungs) { @is_in(region, rungs) or @is_in(result, rungs) }
   }
 
-  kept_out = List.filled_by(demand.size, at => demand[at][region.floor[at] + 1..].sum())
-  ladder = kept_out.find_max_by(count => if in_order { Int(count > 0) } else { count })
-    else panic("only a ladder can keep a record out")
+  ladder = ladder_to_split(kept_out, may_tie)
   rung = first_with_enough(demand[ladder], region.floor[ladder], Size(most - kept_out[ladder] / 2))
   stays = Region {
     floor: region.floor,

@@ -2,9 +2,10 @@
 
 part of gentlest
 
-import ../ladders { are_ladders, is_on, tighter_first_is_transitive }
+import ../ladders { are_ladders, is_on, is_tighter_first, tighter_first_is_transitive }
 import ../limits { is_within }
 import ../needs { count_returned }
+import ../outlook { Prospect }
 import ../search { is_as_tight }
 
 spec fn is_shortlist(best: [Loosening], max_offers: Size) -> Bool {
@@ -114,12 +115,19 @@ spec fn Search.is_missing(self, rungs: [Size]) -> Bool {
   is_on(@efforts, rungs) and is_just_enough(@groups, rungs, @wanted) and not @is_settled(rungs)
 }
 
-// Whether the loosening is at least as loose as the hope, and does no better.
-spec fn Search.is_bound(self, hope: Loosening, rungs: [Size]) -> Bool {
-  is_as_tight(hope.rungs, rungs)
-    and hope.effort <= total_effort(@efforts, rungs)
-    and (hope.effort < total_effort(@efforts, rungs)
-      or hope.count >= count_returned(@groups, rungs))
+spec fn hoped_effort(hope: Prospect) -> Int { hope.cost * effort_per_cost + hope.climbed }
+
+// Whether the loosening does no better than the hope.
+spec fn Search.is_bound(self, hope: Prospect, rungs: [Size]) -> Bool {
+  hoped_effort(hope) < total_effort(@efforts, rungs)
+    or (hoped_effort(hope) == total_effort(@efforts, rungs)
+      and hope.count >= count_returned(@groups, rungs))
+}
+
+spec fn Loosening.is_before(self, hope: Prospect, floor: [Size]) -> Bool {
+  if @effort != hoped_effort(hope) { return @effort < hoped_effort(hope) }
+  if @count != hope.count { return @count > hope.count }
+  is_tighter_first(@rungs, floor)
 }
 
 spec fn Search.may_add(self, added: Loosening) -> Bool {

@@ -154,7 +154,7 @@ proof fn superseded_is_settled(state: Search, known: Loosening, whole: Region, r
   }
 }
 
-spec fn Search.bounds(self, hope: Loosening, region: Region) -> Bool {
+spec fn Search.bounds(self, hope: Prospect, region: Region) -> Bool {
   every rungs: List<Size> {
     if region.has(rungs) and @is_missing(rungs) { @is_bound(hope, rungs) }
   }
@@ -165,42 +165,39 @@ spec fn Search.is_as_good(self, prospect: Prospect, rungs: [Size]) -> Bool {
     and prospect.count >= count_returned(@groups, rungs)
 }
 
-proof fn over_budget_is_settled(
-  before: Search,
-  after: Search,
-  others: [Region],
-  region: Region,
-  hope: Loosening,
-) {
-  require before.is_sound(), before.is_covered_by(others + [region])
-  require before.bounds(hope, region), hope.effort > before.budget
+proof fn over_budget_is_settled(before: Search, after: Search, region: Region, hope: Prospect) {
+  require before.bounds(hope, region), hoped_effort(hope) > before.budget
   require identical(after, Search { ..before, least_refused: after.least_refused })
   require after.least_refused is not none
-  claim after.is_sound() and after.is_covered_by(others)
+  claim after.follows(before)
+  claim every rungs: List<Size> {
+    if region.has(rungs) { not after.is_missing(rungs) }
+  }
 
   prove after.follows(before)
 }
 
-// If the worst of a full list is gentler than the hope, then all of them beat the whole region.
-proof fn beaten_is_settled(state: Search, region: Region, hope: Loosening) {
+// If the worst of a full list goes before the hope, then all of them beat the whole region.
+proof fn beaten_is_settled(state: Search, region: Region, hope: Prospect) {
   require state.is_sound(), state.bounds(hope, region), state.best.size == state.max_offers
-  require is_gentler(state.best.items()[0], hope)
+  require state.best.items()[0].is_before(hope, region.floor)
   claim every rungs: List<Size> {
     if region.has(rungs) { not state.is_missing(rungs) }
   } by {
-    if state.is_missing(rungs) { bound_is_beaten(state, hope, rungs) }
+    if state.is_missing(rungs) { bound_is_beaten(state, hope, region.floor, rungs) }
   }
 }
 
-proof fn bound_is_beaten(state: Search, hope: Loosening, rungs: [Size]) {
+proof fn bound_is_beaten(state: Search, hope: Prospect, floor: [Size], rungs: [Size]) {
   require state.is_sound(), state.is_bound(hope, rungs), is_on(state.efforts, rungs)
-  require state.best.size > 0, is_gentler(state.best.items()[0], hope)
+  require is_as_tight(floor, rungs), state.best.size > 0
+  require state.best.items()[0].is_before(hope, floor)
   claim every known in state.best.items() { state.prefers(known.rungs, rungs) }
 
   // These steps keep the proof short, since each caller with a claim has to find it again.
   spec worst = state.best.items()[0]
-  prove state.is_measured(worst) and worst.rungs.size == hope.rungs.size
-  tighter_first_outlasts(worst.rungs, hope.rungs, rungs)
+  prove state.is_measured(worst) and worst.rungs.size == floor.size
+  tighter_first_outlasts(worst.rungs, floor, rungs)
   prove state.prefers(worst.rungs, rungs)
   is_an_order(state.best.items())
   prove every known in state.best.items() { state.prefers(known.rungs, rungs) } by {
