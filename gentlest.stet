@@ -133,7 +133,7 @@ internal fn find(
 fn efforts_of(costs: [List<Cost>]) -> List<List<Effort>> {
   require costs.sum(ladder => ladder.size) < 1 << 56  // No memory could hold more rungs.
   claim are_efforts_of(result, costs)
-  claim adds_up(result, costs) and orders_by_cost(result, costs)
+  claim adds_up(result, costs)
   claim if are_ladders(costs) { grows_with_rungs(result) }
 
   efforts = costs.map(ladder => {

@@ -36,25 +36,13 @@ spec fn grows_with_rungs(efforts: [List<Effort>]) -> Bool {
   }
 }
 
+// Whether an effort is a cost and then a count of rungs, which is too small to outweigh any cost.
 spec fn adds_up(efforts: [List<Effort>], costs: [List<Cost>]) -> Bool {
   opaque
   every rungs: List<Size> {
     if is_on(costs, rungs) {
       total_effort(efforts, rungs) == total_cost(costs, rungs) * effort_per_cost + rungs.sum()
         and 0 <= rungs.sum() < effort_per_cost
-    }
-  }
-}
-
-// Whether less effort means a lower cost, or the same cost and fewer rungs.
-spec fn orders_by_cost(efforts: [List<Effort>], costs: [List<Cost>]) -> Bool {
-  every a: List<Size> {
-    every b: List<Size> {
-      if is_on(costs, a) and is_on(costs, b) {
-        (total_effort(efforts, a) < total_effort(efforts, b))
-          == (total_cost(costs, a) < total_cost(costs, b)
-            or (total_cost(costs, a) == total_cost(costs, b) and a.sum() < b.sum()))
-      }
     }
   }
 }
@@ -66,7 +54,7 @@ proof fn looser_takes_more_effort(efforts: [List<Effort>], costs: [List<Cost>]) 
 
 proof fn cost_outweighs_rungs(efforts: [List<Effort>], costs: [List<Cost>]) {
   require are_efforts_of(efforts, costs), costs.sum(ladder => ladder.size) < effort_per_cost
-  claim adds_up(efforts, costs) and orders_by_cost(efforts, costs)
+  claim adds_up(efforts, costs)
 
   prove every rungs: List<Size> {
     if is_on(costs, rungs) {
