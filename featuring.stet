@@ -150,6 +150,8 @@ fn count_showings(offers: [Offer], record_count: Size) -> List<Int> {
 }
 
 fn add_showings(edit times_shown: List<Int>, offer: Offer, change: Int) {
+  // This says `is_rising`, which is a spec function and can't run. It has to be tested as the code
+  // runs, since a `proved require` would rest on the caller's tests, as choosing.stet explains.
   require every at in 1..offer.near_misses.size {
     offer.near_misses[at - 1] < offer.near_misses[at]
   }

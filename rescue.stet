@@ -1,11 +1,12 @@
 // Finds the gentlest ways to loosen a search that returned too little.
 //
 // Give each Condition a ladder of looser versions, and pass them to `suggest` with the records.
-// `suggest_within` also takes limits on how much may be given up.
+// `suggest_within` also takes limits on how much may be given up. The terms that their claims use
+// are defined in promises.stet, and choosing.stet picks their offers.
 
 pub module
 
-part proofs/rescue
+part choosing, promises, proofs/rescue
 
 import ./condition
 import ./featuring { shows_featured }
@@ -54,34 +55,6 @@ pub type LimitedOutcome =
 
 // How many records the search has now, and the most that any loosening returns with no limits.
 pub data Shortfall { count: Size, most: Size }
-
-// The order of full offers: by cost, then fewest rungs, then most records, then earlier conditions.
-spec fn goes_before<R>(records: [R], conditions: [Condition<R>], a: [Size], b: [Size]) -> Bool {
-  opaque
-
-  claim if result { a != b and cost_of(conditions, a) <= cost_of(conditions, b) }
-
-  saving = cost_of(conditions, b) - cost_of(conditions, a)
-  if saving != 0 { return saving > 0 }
-  if a.sum() != b.sum() { return a.sum() < b.sum() }
-  gain = count_passing(records, conditions, a) - count_passing(records, conditions, b)
-  if gain != 0 { gain > 0 } else { ladders.is_tighter_first(a, b) }
-}
-
-// The order that full offers are listed in: the featured ones first, and each kind gentlest first.
-spec fn is_listed_before<R>(
-  records: [R],
-  conditions: [Condition<R>],
-  featured: [Size],
-  a: Offer,
-  b: Offer,
-) -> Bool {
-  if shows_featured(a, featured) != shows_featured(b, featured) {
-    shows_featured(a, featured)
-  } else {
-    a.cost <= b.cost and goes_before(records, conditions, a.rungs, b.rungs)
-  }
-}
 
 // Finds the cheapest ways to loosen the conditions so that at least `wanted` records meet them all.
 // Offers of equal cost go by fewest rungs climbed, then by most records, and then by keeping the
@@ -189,68 +162,6 @@ pub fn suggest<R>(
   proof one_is_just_enough(records, conditions, search.loosest(conditions), wanted, Limits {})
   prove chosen.size > 0
   :offers(offer_full(records, conditions, chosen, featured))
-}
-
-// The order of partial offers: by most records, then cost, then fewest rungs, then earlier
-// conditions. A loosening is as full as itself.
-spec fn is_as_full<R>(records: [R], conditions: [Condition<R>], a: [Size], b: [Size]) -> Bool {
-  opaque
-
-  gain = count_passing(records, conditions, a) - count_passing(records, conditions, b)
-  if gain != 0 { return gain > 0 }
-  saving = cost_of(conditions, b) - cost_of(conditions, a)
-  if saving != 0 { return saving > 0 }
-  if a.sum() != b.sum() { a.sum() < b.sum() } else { a == b or ladders.is_tighter_first(a, b) }
-}
-
-// Whether the loosening adds a record that none of these offers returns.
-spec fn shows_new<R>(
-  records: [R],
-  conditions: [Condition<R>],
-  shown: [Offer],
-  rungs: [Size],
-) -> Bool {
-  opaque
-
-  any record in records {
-    passes(record, conditions, rungs)
-      and not is_exact(record, conditions)
-      and every each in shown { not passes(record, conditions, each.rungs) }
-  }
-}
-
-// Whether each offer is the first loosening within the limits, in the order of partial offers, that
-// adds a record which those before it don't. The list only ends early if there's no such loosening.
-spec fn are_partial_offers<R>(
-  offers: [Offer],
-  records: [R],
-  conditions: [Condition<R>],
-  limits: Limits,
-  max_offers: Size,
-) -> Bool {
-  offers.size <= max_offers
-    and (every at, each in offers {
-      shows_new(records, conditions, offers[..at], each.rungs) and every other: List<Size> {
-        if is_within(limits, conditions, other)
-            and shows_new(records, conditions, offers[..at], other) {
-          is_as_full(records, conditions, each.rungs, other)
-        }
-      }
-    })
-    and (offers.size == max_offers or every other: List<Size> {
-      not (is_within(limits, conditions, other) and shows_new(records, conditions, offers, other))
-    })
-}
-
-spec fn none_has_more<R>(
-  records: [R],
-  conditions: [Condition<R>],
-  limits: Limits,
-  most: Int,
-) -> Bool {
-  every rungs: List<Size> {
-    if is_within(limits, conditions, rungs) { count_passing(records, conditions, rungs) <= most }
-  }
 }
 
 // Finds the best ways to loosen the conditions within the limits. If any has `wanted` records, the
@@ -392,143 +303,6 @@ pub fn suggest_within<R>(
   } else {
     :partial_offers(featuring.order_partial(partial, featured, records.size), shortfall)
   }
-}
-
-// Returns an offer for each of the chosen loosenings, with the featured ones first.
-fn offer_full<R>(
-  records: [R],
-  conditions: [Condition<R>],
-  chosen: [List<Size>],
-  featured: [Size],
-) -> List<Offer> {
-  spec is_in_order = every later in 0..chosen.size {
-    every earlier in 0..later {
-      goes_before(records, conditions, chosen[earlier], chosen[later])
-    }
-  }
-
-  claim result.size == chosen.size
-  claim every each in result {
-    chosen.has(each.rungs) and is_true(each, records, conditions)
-  }
-
-  claim every rungs in chosen {
-    any each in result { each.rungs == rungs }
-  }
-
-  claim if is_in_order {
-    every later, each in result {
-      every earlier in 0..later {
-        result[earlier].rungs != each.rungs
-          and is_listed_before(records, conditions, featured, result[earlier], each)
-      }
-    }
-  }
-
-  featuring.order_full(describe_all(records, conditions, chosen), featured)
-}
-
-// Returns the partial offers. Its claims restate those of `fullest.find` in terms of the records.
-fn offer_partial<R>(
-  records: [R],
-  conditions: [Condition<R>],
-  groups: [needs.Group],
-  max_offers: OfferLimit,
-  limits: Limits,
-) -> List<Offer> {
-  spec groups_are_true =
-    stand_for(groups, records, conditions) and needs.sort_out(groups, records, conditions)
-
-  claim result.size <= max_offers
-  claim if groups_are_true {
-    are_partial_offers(result, records, conditions, limits, max_offers)
-  }
-
-  claim every each in result {
-    is_true(each, records, conditions) and is_within(limits, conditions, each.rungs)
-  }
-
-  claim if groups_are_true {
-    every each in result { is_just_enough(records, conditions, each.rungs, each.count) }
-  }
-
-  claim if groups_are_true { each_adds_a_near_miss(result) }
-  claim if groups_are_true and result.size > 0 {
-    none_has_more(records, conditions, limits, result[0].count)
-  }
-
-  costs = costs_of(conditions)
-  proof costs_agree(conditions, costs, limits)
-
-  // A grid with a few cells for each record takes less time to fill than the records did to group.
-  chosen = fullest.find(groups, costs, max_offers, limits, max_cells: 4 * records.size)
-  offers = describe_all(records, conditions, chosen)
-  proof if groups_are_true {
-    kept_are_partial_offers(groups, records, conditions, costs, limits, max_offers, chosen, offers)
-    kept_are_just_enough_and_fullest(groups, records, conditions, costs, limits, chosen)
-    new_records_are_near_misses(records, conditions, offers)
-  }
-
-  offers
-}
-
-fn describe_all<R>(records: [R], conditions: [Condition<R>], chosen: [List<Size>]) -> List<Offer> {
-  claim result.size == chosen.size
-  claim every at, each in result {
-    each.rungs == chosen[at] and is_true(each, records, conditions)
-  }
-
-  var offers = List<Offer>()
-  for rungs in chosen { offers.push(offer.describe(records, conditions, rungs)) }
-  offers
-}
-
-// The cost of each rung that an offer may use, on each ladder.
-fn costs_of<R>(conditions: [Condition<R>]) -> List<List<Cost>> {
-  claim are_costs_of(result, conditions)
-
-  conditions.map(each => each.rungs[..each.top_rung() + 1].map(rung => rung.cost))
-}
-
-// Returns the rungs to offer. Its claims restate those of `gentlest.find` in terms of the records.
-fn choose<R>(
-  _records: [R],
-  conditions: [Condition<R>],
-  groups: [needs.Group],
-  wanted: Size,
-  max_offers: OfferLimit,
-  limits: Limits,
-) -> List<List<Size>> {
-  spec groups_are_true = stand_for(groups, _records, conditions)
-
-  claim result.size <= max_offers
-  claim every rungs in result { is_within(limits, conditions, rungs) }
-  claim if groups_are_true {
-    every rungs in result { is_just_enough(_records, conditions, rungs, wanted) }
-  }
-
-  claim if groups_are_true {
-    every later in 0..result.size {
-      every earlier in 0..later {
-        goes_before(_records, conditions, result[earlier], result[later])
-      }
-    }
-  }
-
-  claim if groups_are_true {
-    every other: List<Size> {
-      if is_within(limits, conditions, other)
-          and is_just_enough(_records, conditions, other, wanted) {
-        result.has(other)
-          or (result.size == max_offers
-            and every rungs in result { goes_before(_records, conditions, rungs, other) })
-      }
-    }
-  }
-
-  costs = costs_of(conditions)
-  proof costs_agree(conditions, costs, limits)
-  gentlest.find(groups, costs, wanted, max_offers, limits)
 }
 
 // Runs the search with each condition on the given rung, such as those of an offer that was taken,
