@@ -12,6 +12,7 @@ import ./fullest
 import ./gentlest
 import ./needs
 import ./offer { each_adds_a_near_miss, is_just_enough, is_true, is_within }
+import ./search { is_allowed }
 
 // Returns the rungs of the full offers. Its claims restate those of `gentlest.find` in terms of the
 // records.
@@ -62,7 +63,7 @@ fn offer_full<R>(
   chosen: [List<Size>],
   featured: [Size],
 ) -> List<Offer> {
-  spec is_in_order = every later in 0..chosen.size {
+  spec is_gentlest_first = every later in 0..chosen.size {
     every earlier in 0..later {
       goes_before(records, conditions, chosen[earlier], chosen[later])
     }
@@ -77,16 +78,16 @@ fn offer_full<R>(
     any each in result { each.rungs == rungs }
   }
 
-  claim if is_in_order {
-    every later, each in result {
-      every earlier in 0..later {
-        result[earlier].rungs != each.rungs
-          and is_listed_before(records, conditions, featured, result[earlier], each)
-      }
-    }
+  claim if (every rungs in chosen { is_allowed(conditions, rungs) })
+      and not would_lose_a_record(records, conditions) {
+    lose_no_result(result, records, conditions)
   }
 
-  featuring.order_full(describe_all(records, conditions, chosen), featured)
+  claim if is_gentlest_first { are_in_order(result, records, conditions, featured) }
+
+  offers = featuring.order_full(describe_all(records, conditions, chosen), featured)
+  proof allowed_offers_do_no_harm(offers, records, conditions)
+  offers
 }
 
 // Returns the partial offers. Its claims restate those of `fullest.find` in terms of the records.

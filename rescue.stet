@@ -10,15 +10,9 @@ part choosing, promises, proofs/rescue
 
 import ./condition
 import ./featuring { shows_featured }
-import ./fullest
-import ./gentlest
-import ./ladders
 import ./limits as limiting
 import ./needs
-import ./offer {
-  cost_of, each_adds_a_near_miss, is_just_enough, is_true, is_within, lists_concessions,
-  lists_near_misses,
-}
+import ./offer { each_adds_a_near_miss, is_just_enough, is_within }
 import ./search { count_passing, is_allowed, is_exact, is_never_lost, passes }
 
 pub type Condition<R> = condition.Condition<R>
@@ -73,82 +67,37 @@ pub fn suggest<R>(
   claim (succeeds and result is :enough(_)) == (exact >= wanted)
   claim if succeeds and result is :enough(count) { count == exact }
 
-  // An offer returns exactly the number of records that it promises, and names those that are new.
-  claim if succeeds and result is :offers(offers) {
-    every each in offers {
-      each.count == count_passing(records, conditions, each.rungs)
-        and lists_near_misses(each, records, conditions)
-    }
-  }
-
-  // An offer says just what it gives up, and what that costs.
-  claim if succeeds and result is :offers(offers) {
-    every each in offers {
-      lists_concessions(each.concessions, conditions, each.rungs)
-        and each.cost == cost_of(conditions, each.rungs)
-        and each.cost == each.concessions.sum(concession => Int(concession.cost))
-    }
-  }
-
-  // An offer never loosens a mandatory condition.
-  claim if succeeds and result is :offers(offers) {
-    every each in offers {
-      every at, kept in conditions { not kept.is_mandatory or each.rungs.get(at) == 0 }
-    }
-  }
-
-  // An offer has enough records, and wouldn't if it were tightened by one rung.
-  claim if succeeds and result is :offers(offers) {
-    every each in offers { is_just_enough(records, conditions, each.rungs, wanted) }
-  }
-
   // There are no more offers than were asked for. This says nothing of the tests, and stands alone
   // so that a caller can use it even if one of those calls this package (AGENTS.md).
   claim if succeeds and result is :offers(offers) { offers.size <= max_offers }
 
-  // There's at least one offer. They're in order, and none repeats.
+  // There's at least one offer. Each is true to its word, loosens nothing that's mandatory, and
+  // loses no result that the search already had.
+  claim if succeeds and result is :offers(offers) { offers.size >= 1 }
+  claim if succeeds and result is :offers(offers) { are_true(offers, records, conditions) }
+  claim if succeeds and result is :offers(offers) { loosen_nothing_mandatory(offers, conditions) }
+  claim if succeeds and result is :offers(offers) { lose_no_result(offers, records, conditions) }
+
+  // They're the gentlest loosenings that are just enough, and are in order.
   claim if succeeds and result is :offers(offers) {
-    offers.size >= 1 and every later in 0..offers.size {
-      every earlier in 0..later {
-        offers[earlier].rungs != offers[later].rungs
-          and is_listed_before(records, conditions, featured, offers[earlier], offers[later])
-      }
-    }
+    are_just_enough(offers, records, conditions, wanted)
   }
 
-  // A loosening that's just enough is only left out if the list is full of gentler offers.
   claim if succeeds and result is :offers(offers) {
-    every other: List<Size> {
-      if is_allowed(conditions, other) and is_just_enough(records, conditions, other, wanted) {
-        (any each in offers { each.rungs == other })
-          or (offers.size == max_offers
-            and every each in offers { goes_before(records, conditions, each.rungs, other) })
-      }
-    }
+    are_in_order(offers, records, conditions, featured)
   }
 
-  // Taking an offer loses no result that the search already had.
   claim if succeeds and result is :offers(offers) {
-    every each in offers {
-      every record in records {
-        if is_exact(record, conditions) { passes(record, conditions, each.rungs) }
-      }
-    }
+    leave_out_none_gentler(offers, records, conditions, Limits {}, wanted, max_offers)
   }
 
   // It gives up only if no loosening has enough, and then says the most that one has.
   claim if succeeds and result is :out_of_reach(most) {
-    most < wanted
-      and most == count_passing(records, conditions, search.loosest(conditions))
-      and every rungs: List<Size> {
-        if is_allowed(conditions, rungs) { count_passing(records, conditions, rungs) <= most }
-      }
+    most < wanted and is_the_most(records, conditions, most)
   }
 
-  // It fails only if it has to loosen the search, and a ladder would lose one of the records that
-  // the mandatory conditions accept.
-  claim fails
-    == (exact < wanted and any record in records { not is_never_lost(record, conditions) })
+  // It fails just when it has to loosen the search, and a ladder would lose a record.
+  claim fails == (exact < wanted and would_lose_a_record(records, conditions))
 
   found = search.count(records, conditions, search.strictest(conditions))
   if found >= wanted { return :enough(found) }
@@ -188,9 +137,22 @@ pub fn suggest_within<R>(
     offers.size <= max_offers
   }
 
-  // There's at least one offer, and each is true to its word.
+  // There's at least one offer. Each is true to its word, loosens nothing that's mandatory, and
+  // loses no result that the search already had.
   claim if succeeds and result is :full_offers(offers) | :partial_offers(offers, _) {
-    offers.size >= 1 and every each in offers { is_true(each, records, conditions) }
+    offers.size >= 1
+  }
+
+  claim if succeeds and result is :full_offers(offers) | :partial_offers(offers, _) {
+    are_true(offers, records, conditions)
+  }
+
+  claim if succeeds and result is :full_offers(offers) | :partial_offers(offers, _) {
+    loosen_nothing_mandatory(offers, conditions)
+  }
+
+  claim if succeeds and result is :full_offers(offers) | :partial_offers(offers, _) {
+    lose_no_result(offers, records, conditions)
   }
 
   // It never asks the shopper for more than they allowed.
@@ -198,40 +160,21 @@ pub fn suggest_within<R>(
     every each in offers {
       is_within(limits, conditions, each.rungs)
         and (if limits.max_cost is some(most) { each.cost <= most })
-        and (if limits.max_loosened is some(most) { each.concessions.size <= most })
-        and every at, kept in conditions { not kept.is_mandatory or each.rungs.get(at) == 0 }
+        and if limits.max_loosened is some(most) { each.concessions.size <= most }
     }
   }
 
-  // Taking it loses no result that the search already had.
-  claim if succeeds and result is :full_offers(offers) | :partial_offers(offers, _) {
-    every each in offers {
-      every record in records {
-        if is_exact(record, conditions) { passes(record, conditions, each.rungs) }
-      }
-    }
-  }
-
-  // Full offers are just enough, and are in order.
+  // Full offers keep the rules that `suggest`'s do, among the loosenings within the limits.
   claim if succeeds and result is :full_offers(offers) {
-    every later, each in offers {
-      is_just_enough(records, conditions, each.rungs, wanted) and every earlier in 0..later {
-        offers[earlier].rungs != each.rungs
-          and is_listed_before(records, conditions, featured, offers[earlier], each)
-      }
-    }
+    are_just_enough(offers, records, conditions, wanted)
   }
 
-  // One that's within the limits is only left out if the list is full of gentler offers.
   claim if succeeds and result is :full_offers(offers) {
-    every other: List<Size> {
-      if is_within(limits, conditions, other)
-          and is_just_enough(records, conditions, other, wanted) {
-        (any each in offers { each.rungs == other })
-          or (offers.size == max_offers
-            and every each in offers { goes_before(records, conditions, each.rungs, other) })
-      }
-    }
+    are_in_order(offers, records, conditions, featured)
+  }
+
+  claim if succeeds and result is :full_offers(offers) {
+    leave_out_none_gentler(offers, records, conditions, limits, wanted, max_offers)
   }
 
   // Partial offers are just those that the rule picks, and in its order if none is featured.
@@ -272,14 +215,11 @@ pub fn suggest_within<R>(
 
   // A shortfall has the count now, and the most that any loosening has with no limits.
   claim if succeeds and result is :partial_offers(_, shortfall) | :nothing_to_offer(shortfall) {
-    shortfall.count == exact
-      and shortfall.most == count_passing(records, conditions, search.loosest(conditions))
-      and none_has_more(records, conditions, Limits {}, shortfall.most)
+    shortfall.count == exact and is_the_most(records, conditions, shortfall.most)
   }
 
   // It fails just when `suggest` does.
-  claim fails
-    == (exact < wanted and any record in records { not is_never_lost(record, conditions) })
+  claim fails == (exact < wanted and would_lose_a_record(records, conditions))
 
   found = search.count(records, conditions, search.strictest(conditions))
   if found >= wanted { return :enough(found) }
@@ -298,11 +238,13 @@ pub fn suggest_within<R>(
 
   partial = offer_partial(records, conditions, groups, max_offers, limits)
   shortfall = Shortfall { count: found, most }
-  if partial.is_empty() {
-    :nothing_to_offer(shortfall)
-  } else {
-    :partial_offers(featuring.order_partial(partial, featured, records.size), shortfall)
-  }
+  if partial.is_empty() { return :nothing_to_offer(shortfall) }
+
+  ordered = featuring.order_partial(partial, featured, records.size)
+
+  // This keeps the proof short, since each caller with a claim has to find it again.
+  proof allowed_offers_do_no_harm(ordered, records, conditions)
+  :partial_offers(ordered, shortfall)
 }
 
 // Runs the search with each condition on the given rung, such as those of an offer that was taken,
