@@ -13,8 +13,8 @@ from pathlib import Path
 PACKAGE = Path(__file__).resolve().parent.parent
 
 
-def readme_blocks(language):
-    return re.findall(rf"^```{language}\n(.*?)^```", (PACKAGE / "README.md").read_text(), re.M | re.S)
+def code_blocks(page, language):
+    return re.findall(rf"^```{language}\n(.*?)^```", (PACKAGE / page).read_text(), re.M | re.S)
 
 
 def run(folder, *command):

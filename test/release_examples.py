@@ -1,10 +1,12 @@
 #!/usr/bin/env python3
-"""Releases README.md's examples, as they are and with everyday changes to their tests."""
-from callers import check_all, expect_output, readme_blocks, release_and_run
+"""Releases the examples in README.md and EXAMPLES.md, as they are and with everyday changes."""
+from callers import check_all, code_blocks, expect_output, release_and_run
 from shops import SMALLEST_SHOP
 
-FIRST, WITH_LIMITS, WITH_FEATURED = readme_blocks("stet")
-FIRST_OUTPUT, WITH_LIMITS_OUTPUT, WITH_FEATURED_OUTPUT = readme_blocks("text")
+[FIRST] = code_blocks("README.md", "stet")
+[FIRST_OUTPUT] = code_blocks("README.md", "text")
+WITH_LIMITS, WITH_FEATURED = code_blocks("EXAMPLES.md", "stet")
+WITH_LIMITS_OUTPUT, WITH_FEATURED_OUTPUT = code_blocks("EXAMPLES.md", "text")
 
 TAX = ("{ shoe.dollars }", "{ shoe.dollars * 108 / 100 }")
 
