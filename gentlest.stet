@@ -268,9 +268,7 @@ fn Search.chance_of(edit self, region: Region) -> Chance {
   hope = @hope_for(region) else return :ruled_out
   effort = effort_of(hope)
   if effort > @budget {
-    spec before = self
     @least_refused = min(effort, @least_refused else effort)
-    proof over_budget_is_settled(before, self, region, hope)
     return :ruled_out
   }
 

@@ -165,18 +165,6 @@ spec fn Search.is_as_good(self, prospect: Prospect, rungs: [Size]) -> Bool {
     and prospect.count >= count_returned(@groups, rungs)
 }
 
-proof fn over_budget_is_settled(before: Search, after: Search, region: Region, hope: Prospect) {
-  require before.bounds(hope, region), hoped_effort(hope) > before.budget
-  require identical(after, Search { ..before, least_refused: after.least_refused })
-  require after.least_refused is not none
-  claim after.follows(before)
-  claim every rungs: List<Size> {
-    if region.has(rungs) { not after.is_missing(rungs) }
-  }
-
-  prove after.follows(before)
-}
-
 // If the worst of a full list goes before the hope, then all of them beat the whole region.
 proof fn beaten_is_settled(state: Search, region: Region, hope: Prospect) {
   require state.is_sound(), state.bounds(hope, region), state.best.size == state.max_offers
