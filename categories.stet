@@ -2,7 +2,6 @@
 
 pub module
 
-import hint
 import ./lookup { Lookup }
 import ./rescue { CheaperRung, Condition, Cost }
 
@@ -97,9 +96,14 @@ type FirstRungs = Map<Text, Size>
 fn Taxonomy.accepted_by(self, ladder: [Text], is_shared: Bool) -> List<Accepted> {
   if not is_shared { return ladder.map(category => :listed(@members(category))) }
 
+  // This asks the map, though going backward wouldn't have to. If `Accepted.has` were the only one
+  // to search it, the compiler would inline that search into a program's rung tests. Those would
+  // then be too large to inline themselves, and bench/shoes.stet would take a fifth longer.
   var first_rungs = FirstRungs()
-  for rung, category in reverse ladder {
-    for member in @members(category) { first_rungs[member] = rung }
+  for rung, category in ladder {
+    for member in @members(category) {
+      if not first_rungs.has(member) { first_rungs[member] = rung }
+    }
   }
 
   shared = Frozen.of(first_rungs)
@@ -108,14 +112,7 @@ fn Taxonomy.accepted_by(self, ladder: [Text], is_shared: Bool) -> List<Accepted>
 
 fn Accepted.has(self, category: Str) -> Bool {
   match self {
-    :up_to(rung, first_rungs) => is_accepted_by(rung, category, first_rungs)
+    :up_to(rung, first_rungs) => first_rungs.get(category) is some(first) and first <= rung
     :listed(names) => names.has(category)
   }
-}
-
-// A search's loops inline the tests of all a program's rungs, but only while those are small. With
-// this inside them, every rung cost a call, and bench/shoes.stet took a fifth longer.
-fn is_accepted_by(rung: Size, category: Str, first_rungs: FirstRungs) -> Bool {
-  hint.no_inline()
-  first_rungs.get(category) is some(first) and first <= rung
 }
