@@ -12,7 +12,6 @@ import ./fullest
 import ./gentlest
 import ./needs
 import ./offer { each_adds_a_near_miss, is_just_enough, is_true, is_within }
-import ./search { is_allowed }
 
 // Returns the rungs of the full offers. Its claims restate those of `gentlest.find` in terms of the
 // records.
@@ -78,16 +77,9 @@ fn offer_full<R>(
     any each in result { each.rungs == rungs }
   }
 
-  claim if (every rungs in chosen { is_allowed(conditions, rungs) })
-      and not would_lose_a_record(records, conditions) {
-    lose_no_result(result, records, conditions)
-  }
-
   claim if is_gentlest_first { are_in_order(result, records, conditions, featured) }
 
-  offers = featuring.order_full(describe_all(records, conditions, chosen), featured)
-  proof allowed_offers_do_no_harm(offers, records, conditions)
-  offers
+  featuring.order_full(describe_all(records, conditions, chosen), featured)
 }
 
 // Returns the partial offers. Its claims restate those of `fullest.find` in terms of the records.

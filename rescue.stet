@@ -230,7 +230,11 @@ pub fn suggest_within<R>(
   if most >= wanted {
     full = choose(records, conditions, groups, wanted, max_offers, limits)
     if full.size > 0 {
-      return :full_offers(offer_full(records, conditions, full, featured))
+      offers = offer_full(records, conditions, full, featured)
+
+      // This keeps the proof short, since each caller with a claim has to find it again.
+      proof allowed_offers_do_no_harm(offers, records, conditions)
+      return :full_offers(offers)
     }
 
     proof none_has_enough(records, conditions, limits, wanted)
@@ -242,7 +246,7 @@ pub fn suggest_within<R>(
 
   ordered = featuring.order_partial(partial, featured, records.size)
 
-  // This keeps the proof short, since each caller with a claim has to find it again.
+  // This keeps the proof short too.
   proof allowed_offers_do_no_harm(ordered, records, conditions)
   :partial_offers(ordered, shortfall)
 }
