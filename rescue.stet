@@ -230,11 +230,7 @@ pub fn suggest_within<R>(
   if most >= wanted {
     full = choose(records, conditions, groups, wanted, max_offers, limits)
     if full.size > 0 {
-      offers = offer_full(records, conditions, full, featured)
-
-      // This keeps the proof short, since each caller with a claim has to find it again.
-      proof allowed_offers_do_no_harm(offers, records, conditions)
-      return :full_offers(offers)
+      return :full_offers(offer_full(records, conditions, full, featured))
     }
 
     proof none_has_enough(records, conditions, limits, wanted)
@@ -242,13 +238,11 @@ pub fn suggest_within<R>(
 
   partial = offer_partial(records, conditions, groups, max_offers, limits)
   shortfall = Shortfall { count: found, most }
-  if partial.is_empty() { return :nothing_to_offer(shortfall) }
-
-  ordered = featuring.order_partial(partial, featured, records.size)
-
-  // This keeps the proof short too.
-  proof allowed_offers_do_no_harm(ordered, records, conditions)
-  :partial_offers(ordered, shortfall)
+  if partial.is_empty() {
+    :nothing_to_offer(shortfall)
+  } else {
+    :partial_offers(featuring.order_partial(partial, featured, records.size), shortfall)
+  }
 }
 
 // Runs the search with each condition on the given rung, such as those of an offer that was taken,

@@ -107,15 +107,6 @@ proof fn loosest_has_most<R>(records: [R], conditions: [Condition<R>]) {
   )
 }
 
-proof fn allowed_offers_do_no_harm<R>(offers: [Offer], records: [R], conditions: [Condition<R>]) {
-  spec are_allowed = every each in offers { is_allowed(conditions, each.rungs) }
-
-  claim if are_allowed { loosen_nothing_mandatory(offers, conditions) }
-  claim if are_allowed and not would_lose_a_record(records, conditions) {
-    lose_no_result(offers, records, conditions)
-  }
-}
-
 spec fn have_rungs(offers: [Offer], kept: [List<Size>]) -> Bool {
   offers.size == kept.size and every at, each in offers { each.rungs == kept[at] }
 }
