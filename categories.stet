@@ -96,9 +96,9 @@ type FirstRungs = Map<Text, Size>
 fn Taxonomy.accepted_by(self, ladder: [Text], is_shared: Bool) -> List<Accepted> {
   if not is_shared { return ladder.map(category => :listed(@members(category))) }
 
-  // This asks the map, though going backward wouldn't have to. If `Accepted.has` were the only one
-  // to search it, the compiler would inline that search into a program's rung tests. Those would
-  // then be too large to inline themselves, and bench/shoes.stet would take a fifth longer.
+  // Keep the call of `has` below. If `Accepted.has` were the only code to search this kind of map,
+  // the compiler would inline that search into a program's rung tests. Those would then be too
+  // large to inline themselves, and bench/shoes.stet would take a fifth longer.
   var first_rungs = FirstRungs()
   for rung, category in ladder {
     for member in @members(category) {
